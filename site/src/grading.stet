@@ -1,0 +1,102 @@
+// Grades one wheel, from its record and nothing else.
+import ./cheese { Care, Record }
+
+pub type Score = Int where 0 <= it <= 100
+
+pub const missed_penalty = 15
+pub const extra_penalty = 10
+pub const daily_penalty = 25
+
+pub type Fault =
+  | missed(care: Care, age: Int)
+  | extra(care: Care, age: Int, times: Int)
+  | early(days: Int)
+  | late(days: Int)
+  | never_shipped
+
+pub fn Fault.penalty(self) -> Int {
+  match self {
+    :missed(_, _) => missed_penalty
+    :extra(_, _, times) => extra_penalty * times
+    :early(days) | :late(days) => daily_penalty * days
+    :never_shipped => 100
+  }
+}
+
+// On every day of its life, the wheel got just the turns and washes that its kind needs.
+spec fn was_cared_for(record: Record) -> Bool {
+  every age in 0..=record.age {
+    every care: Care {
+      record.times_given(care, age) == record.kind.times_needed(care, age)
+    }
+  }
+}
+
+spec fn is_on_time(record: Record, is_shipped: Bool) -> Bool {
+  if is_shipped { record.age == record.kind.ripe_at } else { record.age < record.kind.ripe_at }
+}
+
+// All that has gone wrong with a wheel by nightfall, in the order that it happened.
+pub fn faults(record: Record, is_shipped: Bool) -> List<Fault> {
+  claim result.is_empty() == (was_cared_for(record) and is_on_time(record, is_shipped))
+  claim every fault in result { fault.penalty() > 0 }
+
+  var found = List<Fault>()
+  for age in 0..=record.age {
+    if care_fault(record, :turn, age) is some(fault) { found.push(fault) }
+    if care_fault(record, :wash, age) is some(fault) { found.push(fault) }
+  }
+
+  if timing_fault(record, is_shipped) is some(fault) { found.push(fault) }
+  found
+}
+
+fn care_fault(record: Record, care: Care, age: Int) -> Fault? {
+  surplus = record.times_given(care, age) - record.kind.times_needed(care, age)
+  if surplus < 0 { return :missed(care, age) }
+  if surplus > 0 { return :extra(care, age, surplus) }
+  none
+}
+
+fn timing_fault(record: Record, is_shipped: Bool) -> Fault? {
+  days_over = record.age - record.kind.ripe_at
+  if not is_shipped {
+    return if days_over >= 0 { :never_shipped } else { none }
+  }
+
+  if days_over < 0 { return :early(-days_over) }
+  if days_over > 0 { return :late(days_over) }
+  none
+}
+
+// A wheel that's still in the cave and isn't ripe yet has no score, since nobody tastes it.
+pub fn score(record: Record, is_shipped: Bool) -> Score? {
+  claim (result is none) == (not is_shipped and record.age < record.kind.ripe_at)
+  claim (result == 100)
+    == (is_shipped and record.age == record.kind.ripe_at and was_cared_for(record))
+
+  // Hoarding cheese never earns a point.
+  claim if not is_shipped { (result else 0) == 0 }
+
+  if not is_shipped {
+    return if record.age < record.kind.ripe_at { none } else { 0 }
+  }
+
+  max(0, 100 - faults(record, is_shipped).sum(fault => fault.penalty()))
+}
+
+pub table Grade | label: Str {
+  superb        | "Superb"
+  good          | "Good"
+  poor          | "Poor"
+  spoiled       | "Spoiled"
+  ripening      | "Still ripening"
+}
+
+pub table grade(points: Score?) -> Grade {
+  none          => :ripening
+  some(100)     => :superb
+  some(70..=99) => :good
+  some(30..=69) => :poor
+  else          => :spoiled
+}
