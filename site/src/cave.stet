@@ -1,4 +1,5 @@
 // The cave, its wheels, and all that the cart can do to them.
+import json { Json }
 import ./cheese { Care, Kind, Record }
 import ./layout { Layout, Spot, hatch }
 
@@ -8,6 +9,7 @@ pub type Place = waiting | shelf(Spot) | cart | shipped
 pub data Wheel { arrived: Int, place: Place, record: Record }
 
 pub type Action = left | right | up | down | lift | put | turn | wash
+pub Action is Json
 
 // What came of an action. A wheel is known by its position in `Cave.wheels`.
 pub type Outcome =

@@ -1,4 +1,5 @@
 // The kinds of cheese, the care that each needs, and the record of the care that a wheel was given.
+import json { Json }
 
 pub type Care = turn | wash
 
@@ -13,6 +14,8 @@ pub table Kind | label: Str | ripe_at: Int | turn_at: [Int]     | wash_at: [Int]
   bleu         | "Bleu"     | 8            | [2, 6]             | [1]
   parmesan     | "Parmesan" | 730          | []                 | []
 }
+
+pub Kind is Json
 
 // How many times a wheel should be given this care on the day that it's `age` days old.
 pub fn Kind.times_needed(self, care: Care, age: Int) -> Int {
