@@ -10,7 +10,7 @@ pub table Kind | label: Str | ripe_at: Int | turn_at: [Int]     | wash_at: [Int]
   taleggio     | "Taleggio" | 6            | [1, 3, 5]          | [2, 4]
   brie         | "Brie"     | 3            | [1, 2, 3]          | []
   comte        | "Comté"    | 8            | [2, 4, 6, 8]       | [3]
-  edam         | "Edam"     | 8            | [1, 3, 5, 7]       | [4]
+  edam         | "Edam"     | 6            | [1, 3, 5]          | [4]
   bleu         | "Bleu"     | 8            | [2, 6]             | [1]
   parmesan     | "Parmesan" | 730          | []                 | []
 }

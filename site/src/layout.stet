@@ -1,7 +1,9 @@
 // The shape of a cave, seen from the side. The hatch is on the floor in column 0, the shelves come
 // next, and the last column is the chute, which takes wheels at any height.
+import json { Json }
 
 pub data Spot { column: Int, tier: Int }
+pub Spot is Json
 
 pub const hatch = Spot { column: 0, tier: 0 }
 

@@ -1,0 +1,68 @@
+// What the cart can inspect from where it stands.
+import ./cards { Mark, Question }
+import ./cave { Cave, Place }
+import ./cheese { Kind }
+import ./layout { Spot, hatch }
+
+pub data Sight {
+  is_wheel_here: Bool,
+  held: Kind?,
+  mark: Mark?,
+  is_at_chute: Bool,
+  is_at_left_wall: Bool,
+  is_at_top: Bool,
+  is_at_bottom: Bool,
+}
+
+pub fn look(cave: Cave, chalk: Map<Spot, Mark>) -> Sight {
+  Sight {
+    is_wheel_here: cave.within_reach() is not none,
+    held: cave.carried().map(wheel => cave.wheels[wheel].record.kind),
+    mark: chalk.get(cave.cart),
+    is_at_chute: cave.cart.column == cave.layout.chute_column(),
+    is_at_left_wall: cave.cart.column == 0,
+    is_at_top: cave.cart.tier == cave.layout.tiers() - 1,
+    is_at_bottom: cave.cart.tier == 0,
+  }
+}
+
+pub fn Sight.answer(self, question: Question) -> Bool {
+  is_so = match question.sense {
+    :wheel_here => @is_wheel_here
+    :holding => @held is not none
+    :holding_kind(kind) => @held == kind
+    :chalked(mark) => @mark == mark
+    :at_hatch => @is_at_left_wall and @is_at_bottom
+    :at_chute => @is_at_chute
+    :at_left_wall => @is_at_left_wall
+    :at_top => @is_at_top
+    :at_bottom => @is_at_bottom
+  }
+
+  is_so != question.is_negated
+}
+
+spec fn has_wheel_by_cart(cave: Cave) -> Bool {
+  any wheel in cave.wheels {
+    if cave.cart == hatch { wheel.place == :waiting } else { wheel.place == :shelf(cave.cart) }
+  }
+}
+
+spec fn is_holding(cave: Cave, kind: Kind) -> Bool {
+  any wheel in cave.wheels { wheel.place == :cart and wheel.record.kind == kind }
+}
+
+// Two caves look the same if they agree on the cart's spot and on the kind of cheese that it
+// holds. They may differ in the date, in every wheel's record, and on every other shelf.
+pub proof fn sees_only_what_is_here(
+  a: Cave,
+  b: Cave,
+  a_chalk: Map<Spot, Mark>,
+  b_chalk: Map<Spot, Mark>,
+) {
+  require a.layout == b.layout and a.cart == b.cart
+  require a_chalk.get(a.cart) == b_chalk.get(b.cart)
+  require has_wheel_by_cart(a) == has_wheel_by_cart(b)
+  require every kind: Kind { is_holding(a, kind) == is_holding(b, kind) }
+  claim look(a, a_chalk) == look(b, b_chalk)
+}
