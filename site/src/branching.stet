@@ -26,6 +26,7 @@ fn enter(routine: Routine, block: Size) -> Size? {
 
 // Goes on past a line and all that's inside it. The end of a Repeat leads back to its question.
 fn leave(routine: Routine, at: Size) -> Size? {
+  claim terminates
   decreases at
 
   if routine.sibling_after(at) is some(next) { return next }

@@ -14,6 +14,8 @@ pub data Frame { cave: Cave, step: Step? }
 
 pub fn shoot(season: Season, plan: Plan) -> Film {
   var cave = Cave(season.layout), days = List<Day>(), frames = 0
+
+  // allow(slow-guard): The cave has no wheels to search yet.
   if season.resident is some((kind, spot)) { cave.stock(kind, spot) }
   for day in 1..=season.days {
     if day > 1 { cave.pass_night() }
