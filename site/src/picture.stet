@@ -1,0 +1,90 @@
+// The cave, as it is in one frame of the season.
+import ./cave { Cave }
+import ./film { Frame }
+import ./geometry { chute_x, point_of, wheel_point }
+import ./layout { Spot }
+import ./morning { Event }
+import ./scenery { Scenery }
+import ./vehicles { Cart, Mood, Van }
+import ./wheel_art { WheelArt }
+
+pub view Picture(frame: Frame) {
+  live scene = frame.cave
+  live happening = frame.step?.event
+
+  <svg
+    class="picture"
+    viewBox={geometry.view_box(@scene.layout)}
+    role="group"
+    aria-label="The cave"
+  >
+    <Scenery shape={@scene.layout}/>
+    for spot in @scene.layout.shelves() key spot { <Shelf spot={spot}/> }
+    <Cart
+      spot={@scene.cart}
+      is_holding={@scene.carried() is not none}
+      mood={mood_after(@happening)}
+    />
+    for number in 0..@scene.wheels.size { <PlacedWheel scene={@scene} number={number}/> }
+    <Van
+      x={chute_x(@scene.layout) + 110}
+      load={@scene.wheels.count(wheel => wheel.place == :shipped)}
+    />
+    if @happening is some(happening) {
+      <g transform={point_of(@scene.cart).translation()}><Flourish happening={happening}/></g>
+    }
+  </svg>
+}
+
+table mood_after(happening: Event?) -> Mood {
+  some(:acted(_, :refused(_)))   => :puzzled
+  some(:acted(_, :shipped(_)))   => :happy
+  some(:acted(_, :tended(_, _))) => :happy
+  some(:parked(_, _))            => :asleep
+  else                           => :ready
+}
+
+view Shelf(spot: Spot) {
+  <g class="shelf" transform={point_of(spot).translation()}>
+    <path class="bracket" d="M-36 14 v12 l12 -12 M36 14 v12 l-12 -12"/>
+    <rect class="plank" x="-45" width="90" height="16" rx="3"/>
+    <text class="shelf-name" x="-31" y="12">{spot.label()}</text>
+  </g>
+}
+
+// The label with its age is for the player. The cart can't read it.
+view PlacedWheel(scene: Cave, number: Size) {
+  wheel = scene.wheels.get(number) else return
+  point = wheel_point(scene, number)
+  record = wheel.record
+
+  <g
+    class="wheel"
+    class.gone={wheel.place == :shipped}
+    class.ripe={record.age == record.kind.ripe_at}
+    class.overripe={record.age > record.kind.ripe_at}
+    style.translate="{point.x}px {point.y}px"
+  >
+    <g class="tumbler" style.rotate="{record.turns.size * 360}deg">
+      <WheelArt kind={record.kind}/>
+    </g>
+    <circle class="age-label" cy="-12" r="11"/>
+    <text class="age" y="-7">{record.age}</text>
+  </g>
+}
+
+// What shows for a moment by the gripper: suds, or the answer to a question.
+view Flourish(happening: Event) {
+  match happening {
+    :acted(_, :tended(_, :wash)) => for bubble in 0..9 {
+      <circle class="suds" cx={bubble * 9 - 36} cy={-58 - bubble * 17 % 29} r={5 + bubble * 5 % 4}/>
+    }
+    :asked(answer) => <g class="answer" class.yes={answer}>
+      <rect x="14" y="-122" width="44" height="24" rx="12"/>
+      <text x="36" y="-105">
+        if answer { "yes" } else { "no" }
+      </text>
+    </g>
+    else => {}
+  }
+}
