@@ -1,7 +1,18 @@
-import ./almanac { seasons }
+import widgets/tabs
+import ./brief { Brief }
 import ./film
+import ./game
+import ./masthead { Masthead }
 import ./picture { Picture }
 
 view Page() {
-  <main><Picture frame={film.shoot(seasons[0], seasons[0].starter).frame(0)}/></main>
+  <main>
+    <Masthead/>
+    <tabs.Panel id="seasons" class="season">
+      <div class="cave-side" key={game.season_index}>
+        <Brief/>
+        <Picture frame={film.shoot(game.puzzle, game.orders).frame(0)}/>
+      </div>
+    </tabs.Panel>
+  </main>
 }

@@ -1,0 +1,29 @@
+// Which season is open, and what the player has done in each.
+import json { Json }
+import storage
+import ./almanac { seasons }
+import ./plan { Plan }
+import ./tasting { Stars }
+
+// Seasons are known by their ids.
+data Progress {
+  last_opened: Text = "",
+  plans: Map<Text, Plan> = Map(),
+  stars: Map<Text, Stars> = Map(),
+}
+
+Progress is Json
+
+live progress = storage.slot("cheese-cave", Progress {})
+
+pub var season_index: Int = seasons.find_where(it => it.id == @progress.value.last_opened) else 0
+
+pub live puzzle = seasons[@season_index]
+pub live orders: Plan = @progress.value.plans.get(@puzzle.id) else @puzzle.starter
+
+pub fn best_stars(id: Str) -> Stars { @progress.value.stars.get(id) else 0 }
+
+pub fn open_season(index: Int) {
+  @season_index = index
+  @progress.change(it => it.last_opened = seasons[index].id)
+}

@@ -1,0 +1,29 @@
+.masthead { display: flex; flex-wrap: wrap; align-items: center; gap: 0.5rem 1rem }
+h1 { display: flex; flex: 1; align-items: center; gap: 0.5rem; margin: 0; font-size: 1.45rem; white-space: nowrap }
+
+.seasons { display: flex; gap: 0.25rem; border: 0; box-shadow: none }
+.seasons :global([role=tab]) {
+  display: grid;
+  gap: 1px;
+  place-content: center;
+  justify-items: center;
+  width: 3rem;
+  height: 2.6rem;
+  margin: 0;
+  padding: 0;
+  border: 1px solid var(--rule);
+  border-radius: 0.5rem;
+  box-shadow: none;
+}
+.seasons :global([aria-selected=true]) { border: 2px solid var(--primary); background: var(--paper) }
+.season-number { font: 700 1.05rem/1 var(--font-heading) }
+
+.stars { display: inline-flex; color: color-mix(in srgb, var(--foreground) 18%, var(--background)) }
+.stars :global(svg) { display: block; width: var(--star-size, 0.7rem); height: auto; fill: currentColor }
+.earned { color: var(--gold) }
+
+@media (width < 46rem) {
+  h1 { font-size: 1.2rem }
+  .seasons { order: 1; width: 100% }
+  .seasons :global([role=tab]) { flex: 1; width: auto; min-width: 0 }
+}

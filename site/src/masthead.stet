@@ -1,0 +1,33 @@
+// The title, and a tab for each season.
+import icons { Icon }
+import widgets/tabs
+import ./almanac { seasons }
+import ./game
+import ./wheel_art { WheelIcon }
+
+pub view Masthead() {
+  <header class="masthead">
+    <h1><WheelIcon kind={:comte}/>"The Cheese Cave Robot"</h1>
+    <tabs.Tabs
+      id="seasons"
+      class="seasons"
+      aria-label="Seasons"
+      items={List.filled_by(seasons.size, index => Int(index))}
+      selected={game.season_index}
+      on.select={game.open_season(value)}
+    >
+      view label(index) {
+        <span class="season-number"><span class="sr-only">"Season "</span>{index + 1}</span>
+        <StarRow stars={game.best_stars(seasons[index].id)}/>
+      }
+    </tabs.Tabs>
+  </header>
+}
+
+pub view StarRow(stars: Int) {
+  <span class="stars" role="img" aria-label="{stars} of 3 stars">
+    for star in 0..3 {
+      <span class.earned={star < stars}><Icon name={icons.star}/></span>
+    }
+  </span>
+}
