@@ -1,9 +1,9 @@
 import widgets/tabs
+import widgets/tooltips
 import ./brief { Brief }
-import ./film
 import ./game
 import ./masthead { Masthead }
-import ./picture { Picture }
+import ./stage { Stage }
 
 view Page() {
   <main>
@@ -11,8 +11,9 @@ view Page() {
     <tabs.Panel id="seasons" class="season">
       <div class="cave-side" key={game.season_index}>
         <Brief/>
-        <Picture frame={film.shoot(game.puzzle, game.orders).frame(0)}/>
+        <Stage/>
       </div>
     </tabs.Panel>
+    <tooltips.Tooltips/>
   </main>
 }

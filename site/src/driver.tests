@@ -10,3 +10,9 @@ pub fn open_season(number: Int) -> BrowserTab {
 pub fn pick_season(tab: BrowserTab, number: Int) {
   tab.click(css(".seasons [role=tab]:nth-child({number})"))
 }
+
+pub fn step(tab: BrowserTab, times: Int) {
+  for _ in 0..times { tab.click("Step forward") }
+}
+
+pub fn caption(tab: BrowserTab) -> Text { tab.texts(css(".caption"))[0] }

@@ -1,0 +1,62 @@
+import test_tabs { BrowserTab, css, open_tab, wait }
+import ./driver { caption, open_season, pick_season, step }
+
+with test_tabs
+
+test "stepping tells what each card does" {
+  tab = open_tab("/")
+  expect caption(tab) == "Day 1 of 8 Morning. New at the hatch: Agathe the Chèvre."
+  step(tab, 1)
+  expect caption(tab) == "Day 1 of 8 Lifts Agathe."
+  step(tab, 4)
+  expect caption(tab) == "Day 1 of 8 Ships Agathe at age 0."
+  expect tab.texts(css(".load")) == ["1"]
+  tab.click("Step back")
+  expect caption(tab) == "Day 1 of 8 Moves right."
+  expect tab.texts(css(".load")) == ["0"]
+}
+
+fn is_drawn_at(tab: BrowserTab, selector: Str, place: Str) -> Bool {
+  (tab.attribute(css(selector), "style") else "").contains("translate: {place}")
+}
+
+test "the cart and its wheel are drawn where they are" {
+  tab = open_tab("/")
+  expect is_drawn_at(tab, ".cart", "0px") and is_drawn_at(tab, ".wheel", "0px -84px")
+  step(tab, 3)
+  expect is_drawn_at(tab, ".cart", "200px") and is_drawn_at(tab, ".wheel", "200px -128px")
+}
+
+test "a season can be paused, and carries on from there" {
+  tab = open_tab("/")
+  tab.click("Slow")
+  tab.click("Run the season")
+  wait(700ms)
+  tab.click("Pause")
+  wait(5s)
+  expect caption(tab) == "Day 1 of 8 Lifts Agathe."
+  tab.click("Flying")
+  tab.click("Carry on")
+  wait(3s)
+  expect caption(tab).starts_with("Day 8 of 8 The routine is over.")
+  expect tab.texts(css(".load")) == ["6"]
+}
+
+test "the calendar shows the deliveries, and goes to any morning" {
+  tab = open_season(8)
+  expect tab.attribute("Day 3", "data-tip") == "Delivery: Taleggio, Brie"
+  expect tab.attribute("Day 12", "data-tip") == "No delivery"
+  tab.click("Day 5")
+  expect caption(tab) == "Day 5 of 14 Morning. New at the hatch: Jules the Tomme."
+  expect tab.texts(css(".wheel")) == ["4", "4", "4", "3", "3", "2", "2", "1", "1", "0"]
+  expect tab.texts(css(".wheel.ripe")) == ["3"] and tab.texts(css(".wheel.overripe")) == ["4"]
+}
+
+test "changing season stops the one that's running" {
+  tab = open_tab("/")
+  tab.click("Run the season")
+  wait(6s)
+  pick_season(tab, 2)
+  wait(2s)
+  expect caption(tab) == "Day 1 of 12 Morning. New at the hatch: Agathe the Tomme."
+}
