@@ -1,0 +1,90 @@
+// The changes that a player can make to a routine. A block always takes its cards with it.
+import ./cards { Card, Question }
+import ./routine { Line, Routine }
+
+// A place for a card, just before the line at `at`.
+pub data Gap { at: Size, depth: Size }
+
+pub data Draft { routine: Routine, cursor: Gap }
+
+pub fn last_gap(program: Routine) -> Gap { Gap { at: program.lines.size, depth: 0 } }
+
+pub fn gap_before(program: Routine, at: Size) -> Gap { Gap { at, depth: program.lines[at].depth } }
+
+// The gap that's drawn just under a line, which for a block is inside it.
+pub fn gap_under(program: Routine, at: Size) -> Gap {
+  line = program.lines[at]
+  Gap { at: at + 1, depth: if line.card.is_block() { line.depth + 1 } else { line.depth } }
+}
+
+pub fn last_gap_inside(program: Routine, block: Size) -> Gap {
+  Gap { at: program.end_of(block), depth: program.lines[block].depth + 1 }
+}
+
+pub fn gap_past(program: Routine, block: Size) -> Gap {
+  Gap { at: program.end_of(block), depth: program.lines[block].depth }
+}
+
+// Whether a card could go here without changing which block any other is in.
+pub fn Gap.fits(self, program: Routine) -> Bool {
+  if @at > program.lines.size { return false }
+  deepest = if @at == 0 { 0 } else { gap_under(program, @at - 1).depth }
+  (program.lines.get(@at)?.depth else 0) <= @depth <= deepest
+}
+
+pub fn Draft.block_around_cursor(self) -> Size? {
+  @routine.lines[..@cursor.at].find_last_where(line => line.depth < @cursor.depth)
+}
+
+pub fn Draft.add(edit self, card: Card) {
+  gap = if card == :otherwise { @gap_for_otherwise() } else { @cursor }
+  id = (@routine.lines.map(line => line.id).max() else 0) + 1
+  var lines = @routine.lines
+  lines.insert(gap.at, Line { id, depth: gap.depth, card })
+  @routine = Routine { lines }
+  @cursor = gap_under(@routine, gap.at)
+}
+
+// Someone who adds an Otherwise while filling an If means it to follow that If.
+fn Draft.gap_for_otherwise(self) -> Gap {
+  if follows_if(@routine, @cursor) { return @cursor }
+  block = @block_around_cursor() else return @cursor
+  if @routine.lines[block].card is :when(_) { gap_past(@routine, block) } else { @cursor }
+}
+
+pub fn follows_if(program: Routine, gap: Gap) -> Bool {
+  above = program.lines[..gap.at].last_where(line => line.depth <= gap.depth) else return false
+  above.depth == gap.depth and above.card is :when(_)
+}
+
+// The cursor takes the card's place, ready for another.
+pub fn Draft.remove(edit self, at: Size) {
+  var lines = @routine.lines
+  lines.remove_range(at, @routine.end_of(at))
+  @cursor = gap_before(@routine, at)
+  @routine = Routine { lines }
+}
+
+// Moving a block into itself does nothing.
+pub fn Draft.move(edit self, at: Size, gap: Gap) {
+  end = @routine.end_of(at)
+  shift = gap.depth - @routine.lines[at].depth
+  if at < gap.at <= end and shift > 0 { return }
+
+  moved = @routine.lines[at..end].map(line => Line { ..line, depth: line.depth + shift })
+  rest = @routine.lines[..at] + @routine.lines[end..]
+  landing = if gap.at > at { gap.at - moved.size } else { gap.at }
+  @cursor = Gap { at: landing + moved.size, depth: gap.depth }
+  @routine = Routine { lines: rest[..landing] + moved + rest[landing..] }
+}
+
+pub fn Draft.ask(edit self, at: Size, question: Question) {
+  var lines = @routine.lines
+  match lines[at].card {
+    :when(_) => lines[at].card = :when(question)
+    :until(_) => lines[at].card = :until(question)
+    :act(_) | :otherwise => return
+  }
+
+  @routine = Routine { lines }
+}

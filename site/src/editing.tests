@@ -1,0 +1,80 @@
+import ./routine { written }
+
+const at_chute = Question { sense: :at_chute }
+
+fn draft_of(text: Str) -> Draft {
+  Draft { routine: written(text), cursor: last_gap(written(text)) }
+}
+
+fn Draft.outline(self) -> Text {
+  @routine.lines.map(line => ">".repeat(line.depth) + line.card.title()).join(" ")
+}
+
+test "cards go inside a block that has just been added" {
+  var draft = draft_of("Lift")
+  draft.add(:until(at_chute))
+  draft.add(:act(:right))
+  draft.cursor = gap_past(draft.routine, 1)
+  draft.add(:act(:put))
+  expect draft.outline() == "Lift Repeat until >Right Put"
+}
+
+test "an Otherwise steps out of the If that's being filled" {
+  var draft = draft_of("")
+  for card in [Card.when(at_chute), :act(:put), :otherwise, :act(:right)] { draft.add(card) }
+  expect draft.outline() == "If >Put Otherwise >Right"
+}
+
+test "removing a block removes its cards, and leaves the cursor there" {
+  var draft = draft_of("Lift\nIf at the chute\n  Put, Left\nWash")
+  draft.remove(1)
+  draft.add(:act(:turn))
+  expect draft.outline() == "Lift Turn Wash"
+}
+
+test "a block moves into another with its cards, but not into itself" {
+  var draft = draft_of("If at the chute\n  Put\nRepeat until at the hatch\n  Left")
+  draft.move(0, last_gap_inside(draft.routine, 0))
+  expect draft.outline() == "If >Put Repeat until >Left"
+  draft.move(0, last_gap_inside(draft.routine, 2))
+  expect draft.outline() == "Repeat until >Left >If >>Put"
+  draft.move(3, gap_before(draft.routine, 0))
+  expect draft.outline() == "Put Repeat until >Left >If"
+}
+
+type Change = add(Card) | remove(u8) | move(from: u8, to: u8, depth: u8)
+
+fn parent_ids(program: Routine) -> Map<Int, Int> {
+  var parents = Map<Int, Int>()
+  for at, line in program.lines {
+    parents[line.id] = program.parent_of(at).map(parent => program.lines[parent].id) else -1
+  }
+
+  parents
+}
+
+test "no change takes another card out of its block, or strands the cursor" (
+  changes: List<Change>,
+) {
+  var draft = draft_of("Lift\nIf at the chute\n  Put\n  If at the top\n    Down\nWash")
+  for change in changes {
+    (before, size) = (copy draft.routine, draft.routine.lines.size)
+    var moved_id: Int? = none
+    match change {
+      :add(card) => draft.add(card)
+      :remove(at) if size > 0 => draft.remove(Int(at) % size)
+      :move(from, to, depth) if size > 0 => {
+        gap = Gap { at: Int(to) % (size + 1), depth: depth % 3 }
+        if gap.fits(before) { draft.move(Int(from) % size, gap) }
+        moved_id = before.lines[Int(from) % size].id
+        expect draft.routine.lines.size == size
+      }
+      else => {}
+    }
+
+    expect draft.cursor.fits(draft.routine)
+    for id, parent in parent_ids(draft.routine) {
+      expect moved_id == id or (parent_ids(before).get(id) else parent) == parent
+    }
+  }
+}
