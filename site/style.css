@@ -16,3 +16,31 @@
   --fault: light-dark(#b3261e, #ff9a8f);
   --gold: #e0a018;
 }
+
+/* A command card, in the tray or in the routine. */
+.command {
+  border: 1px solid color-mix(in srgb, var(--suit) 45%, var(--paper));
+  border-radius: 0.4rem;
+  background: color-mix(in srgb, var(--suit) 11%, var(--paper));
+  color: var(--suit);
+  font-weight: 700;
+}
+.suit-drive { --suit: light-dark(#146b64, #78d6cb) }
+.suit-carry { --suit: light-dark(#6b5300, #e8d070) }
+.suit-turn { --suit: var(--turn) }
+.suit-wash { --suit: var(--wash) }
+.suit-inspect { --suit: light-dark(#7a3d8f, #dcaaee) }
+
+h2, h3 { font-family: var(--font-heading); letter-spacing: 0 }
+
+/* Blocks are always open, so a bar beside their cards takes the place of the tree's arrows. */
+.routine .tree-arrow { display: none }
+.routine .tree-row {
+  padding-inline-start: calc(0.5rem + var(--depth) * 1.25rem);
+  background-image: repeating-linear-gradient(90deg, #a56cb866 0 0.35rem, #0000 0 1.25rem);
+  background-position: 0.6rem 0;
+  background-size: calc(var(--depth) * 1.25rem) 100%;
+  background-repeat: no-repeat;
+  cursor: grab;
+}
+.routine .tree-row[aria-selected=true]:not(:hover) { background-color: #0000 }

@@ -1,6 +1,7 @@
 import widgets/tabs
 import widgets/tooltips
 import ./brief { Brief }
+import ./editor { Editor }
 import ./game
 import ./masthead { Masthead }
 import ./stage { Stage }
@@ -13,6 +14,7 @@ view Page() {
         <Brief/>
         <Stage/>
       </div>
+      <Editor key={game.season_index}/>
     </tabs.Panel>
     <tooltips.Tooltips/>
   </main>

@@ -16,3 +16,12 @@ pub fn step(tab: BrowserTab, times: Int) {
 }
 
 pub fn caption(tab: BrowserTab) -> Text { tab.texts(css(".caption"))[0] }
+
+// Takes the cards' titles, as in "Lift, Right".
+pub fn add(tab: BrowserTab, titles: Str) {
+  for title in titles.split(',') { tab.click("Add {title.trim()}") }
+}
+
+pub fn outline(tab: BrowserTab) -> Text { tab.texts(css(".routine .card-title")).join(", ") }
+
+pub fn row(title: Str) -> Text { css(".routine .card-title", text: title) }

@@ -5,6 +5,12 @@ import ./routine { Line, Routine }
 // A place for a card, just before the line at `at`.
 pub data Gap { at: Size, depth: Size }
 
+// The cursor is shown as a row among the cards, called the slot, and can be moved as they are.
+pub const slot_id = -1
+
+// The row `id` is dropped just before another, or else last in `parent` or in the whole routine.
+pub data Drop { id: Int, parent: Int? = none, before: Int? = none }
+
 pub data Draft { routine: Routine, cursor: Gap }
 
 pub fn last_gap(program: Routine) -> Gap { Gap { at: program.lines.size, depth: 0 } }
@@ -17,7 +23,7 @@ pub fn gap_under(program: Routine, at: Size) -> Gap {
   Gap { at: at + 1, depth: if line.card.is_block() { line.depth + 1 } else { line.depth } }
 }
 
-pub fn last_gap_inside(program: Routine, block: Size) -> Gap {
+fn last_gap_inside(program: Routine, block: Size) -> Gap {
   Gap { at: program.end_of(block), depth: program.lines[block].depth + 1 }
 }
 
@@ -65,17 +71,39 @@ pub fn Draft.remove(edit self, at: Size) {
   @routine = Routine { lines }
 }
 
-// Moving a block into itself does nothing.
-pub fn Draft.move(edit self, at: Size, gap: Gap) {
-  end = @routine.end_of(at)
-  shift = gap.depth - @routine.lines[at].depth
-  if at < gap.at <= end and shift > 0 { return }
+// The routine with the slot among its lines. The slot's card is never played.
+pub fn Draft.rows(self) -> Routine {
+  var lines = @routine.lines
+  lines.insert(@cursor.at, Line { id: slot_id, depth: @cursor.depth, card: :act(:left) })
+  Routine { lines }
+}
 
-  moved = @routine.lines[at..end].map(line => Line { ..line, depth: line.depth + shift })
-  rest = @routine.lines[..at] + @routine.lines[end..]
+// Nothing moves if one of the rows has gone since the drag began.
+pub fn Draft.move(edit self, drop: Drop) {
+  rows = @rows()
+  at = rows.position_of(drop.id) else return
+  var lines = moved_to(rows, at, drop.gap_in(rows) else return)
+  slot = lines.find_where(line => line.id == slot_id) else panic("a move keeps every row")
+  @cursor = Gap { at: slot, depth: lines.remove(slot).depth }
+  @routine = Routine { lines }
+}
+
+fn Drop.gap_in(self, rows: Routine) -> Gap? {
+  if @before is some(next) { return gap_before(rows, try rows.position_of(next)) }
+  block = try rows.position_of(@parent else return last_gap(rows))
+  if rows.lines[block].card.is_block() { last_gap_inside(rows, block) } else { none }
+}
+
+fn moved_to(rows: Routine, at: Size, gap: Gap) -> List<Line> {
+  end = rows.end_of(at)
+  shift = gap.depth - rows.lines[at].depth
+  is_into_itself = at < gap.at <= end and shift > 0
+  if is_into_itself { return rows.lines }
+
+  moved = rows.lines[at..end].map(line => Line { ..line, depth: line.depth + shift })
+  rest = rows.lines[..at] + rows.lines[end..]
   landing = if gap.at > at { gap.at - moved.size } else { gap.at }
-  @cursor = Gap { at: landing + moved.size, depth: gap.depth }
-  @routine = Routine { lines: rest[..landing] + moved + rest[landing..] }
+  rest[..landing] + moved + rest[landing..]
 }
 
 pub fn Draft.ask(edit self, at: Size, question: Question) {

@@ -34,15 +34,16 @@ test "removing a block removes its cards, and leaves the cursor there" {
 
 test "a block moves into another with its cards, but not into itself" {
   var draft = draft_of("If at the chute\n  Put\nRepeat until at the hatch\n  Left")
-  draft.move(0, last_gap_inside(draft.routine, 0))
+  draft.move(Drop { id: 0, parent: 0 })
   expect draft.outline() == "If >Put Repeat until >Left"
-  draft.move(0, last_gap_inside(draft.routine, 2))
+  draft.move(Drop { id: 0, parent: 2 })
   expect draft.outline() == "Repeat until >Left >If >>Put"
-  draft.move(3, gap_before(draft.routine, 0))
+  draft.move(Drop { id: 1, before: 2 })
   expect draft.outline() == "Put Repeat until >Left >If"
 }
 
-type Change = add(Card) | remove(u8) | move(from: u8, to: u8, depth: u8)
+type RowId = Int where -1 <= it <= 7
+type Change = add(Card) | remove(u8) | move(id: RowId, parent: RowId?, next: RowId?)
 
 fn parent_ids(program: Routine) -> Map<Int, Int> {
   var parents = Map<Int, Int>()
@@ -63,10 +64,9 @@ test "no change takes another card out of its block, or strands the cursor" (
     match change {
       :add(card) => draft.add(card)
       :remove(at) if size > 0 => draft.remove(Int(at) % size)
-      :move(from, to, depth) if size > 0 => {
-        gap = Gap { at: Int(to) % (size + 1), depth: depth % 3 }
-        if gap.fits(before) { draft.move(Int(from) % size, gap) }
-        moved_id = before.lines[Int(from) % size].id
+      :move(id, parent, next) => {
+        draft.move(Drop { id, parent, before: next })
+        moved_id = id
         expect draft.routine.lines.size == size
       }
       else => {}

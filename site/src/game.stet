@@ -27,3 +27,8 @@ pub fn open_season(index: Int) {
   @season_index = index
   @progress.change(it => it.last_opened = seasons[index].id)
 }
+
+pub fn save_plan(new_plan: Plan) {
+  id = @puzzle.id
+  @progress.change(it => it.plans[id] = new_plan)
+}

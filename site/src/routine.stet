@@ -23,6 +23,8 @@ fn is_outline(lines: [Line]) -> Bool {
   true
 }
 
+pub fn Routine.position_of(self, id: Int) -> Size? { @lines.find_where(line => line.id == id) }
+
 // The position just past this line and all that's inside it.
 pub fn Routine.end_of(self, at: Size) -> Size {
   var end = at + 1

@@ -1,5 +1,6 @@
 // A season is one puzzle: a cave, the wheels that will arrive, and a known solution.
-import ./cards { Mark }
+import ./cards { Card, Mark, Question }
+import ./cave { Action }
 import ./cheese { Kind }
 import ./layout { Layout, Spot }
 import ./plan { Plan }
@@ -34,3 +35,19 @@ pub fn Season.kinds(self) -> List<Kind> {
 
 // The number of cards to match for the third star.
 pub fn Season.par(self) -> Int { @solution.routine.lines.size }
+
+// The cards on offer. A cave with one tier has no use for Up and Down.
+pub fn Season.deck(self) -> List<Card> {
+  actions = Action.all.filter(it => @layout.tiers() > 1 or it is not :up | :down)
+  blocks: List<Card> = [
+    :until(Question { sense: :at_chute }),
+    :when(Question { sense: :wheel_here }),
+    :otherwise,
+  ]
+  actions.map(it => Card.act(it)) + blocks
+}
+
+pub fn Season.questions(self) -> List<Question> {
+  kinds_to_tell_apart = if @kinds().size > 1 { @kinds() } else { [] }
+  cards.questions(kinds_to_tell_apart, @marks, has_tiers: @layout.tiers() > 1)
+}

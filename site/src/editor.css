@@ -1,0 +1,27 @@
+.editor {
+  position: sticky;
+  top: 0.7rem;
+  display: flex;
+  flex-direction: column;
+  height: calc(100dvh - 4.7rem);
+  overflow: hidden;
+  border: 1px solid var(--rule);
+  border-radius: 0.9rem;
+  background: var(--paper);
+}
+header { display: flex; align-items: center; min-height: 2.8rem; padding: 0 0.3rem 0 0.8rem }
+h2 { margin: 0; font-size: 1.2rem }
+.tally { flex: 1; margin: 0 0 0 0.6rem; color: var(--muted-foreground); font-size: 0.85rem }
+
+.tray { display: flex; flex-wrap: wrap; gap: 0.35rem; padding: 0 0.7rem 0.7rem; border-bottom: 1px solid var(--rule) }
+.tray button { flex: 1 0 22%; gap: 0.3rem; min-width: fit-content; padding: 0 0.45rem; border-bottom-width: 3px }
+.tray button:hover { border-color: var(--suit) }
+.tray .suit-inspect { flex-basis: 28% }
+.tray.one-tier .suit-drive { flex-basis: 45% }
+
+.dawn { display: flex; align-items: center; justify-content: start; gap: 0.4rem; padding: 0.55rem 0.8rem 0.1rem; color: var(--primary-text); font-weight: 700 }
+.advice { margin: 0; padding: 0.4rem 0.8rem; border-top: 1px solid var(--rule); color: var(--muted-foreground); font-size: 0.75rem }
+
+@media (width < 58rem) {
+  .editor { position: static; height: auto; max-height: 90dvh }
+}

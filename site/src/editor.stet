@@ -1,0 +1,44 @@
+// The tray of cards, and the routine that's made from them.
+import icons { Icon }
+import ./card_art { CardFace, explanation, suit_of }
+import ./editing { Gap }
+import ./game
+import ./routine_tree { RoutineTree }
+import ./workshop
+
+pub view Editor() {
+  <section class="editor" aria-label="The routine">
+    <header>
+      <h2>"Routine"</h2>
+      <p class="tally">
+        "{game.orders.routine.lines.size.with_noun("card", "cards")} · par {game.puzzle.par()}"
+      </p>
+    </header>
+    <div
+      class="tray"
+      class.one-tier={game.puzzle.layout.tiers() == 1}
+      role="group"
+      aria-label="Cards to add"
+    >
+      for index, card in game.puzzle.deck() key index {
+        <button
+          class="command suit-{suit_of(card)}"
+          aria-label="Add {card.title()}"
+          data-tip={explanation(card)}
+          on.click={workshop.add(card)}
+        >
+          <CardFace card={card}/>
+        </button>
+      }
+    </div>
+    <button
+      class="plain dawn"
+      data-tip="Put the next card first"
+      on.click={workshop.point_at(Gap { at: 0, depth: 0 })}
+    >
+      <Icon name={icons.sunrise}/>"Every morning, from the hatch"
+    </button>
+    <RoutineTree/>
+    <p class="advice">"Click a card in the routine to add after it, or drag to move it."</p>
+  </section>
+}

@@ -1,0 +1,114 @@
+import test_tabs { BrowserTab, css, open_tab, wait }
+import ./driver { add, caption, open_season, outline, pick_season, row, step }
+
+with test_tabs
+
+fn inside_block(tab: BrowserTab) -> List<Text> { tab.texts(css("[aria-level='2'] .card-title")) }
+
+test "cards go into a new block until the player leaves it" {
+  tab = open_season(2)
+  add(tab, "Lift, Repeat until, Right")
+  tab.click("Leave block")
+  add(tab, "Put")
+  expect outline(tab) == "Lift, Repeat until, Right, Put, Next card"
+  expect inside_block(tab) == ["Right"]
+  expect tab.texts(css(".tally")) == ["4 cards · par 9"]
+}
+
+test "a card can go after any other, or first" {
+  tab = open_season(2)
+  add(tab, "Lift, Put")
+  tab.click(row("Lift"))
+  add(tab, "Turn")
+  tab.click("Every morning, from the hatch")
+  add(tab, "Left")
+  expect outline(tab) == "Left, Next card, Lift, Turn, Put"
+}
+
+test "a removed card leaves the slot in its place" {
+  tab = open_season(2)
+  add(tab, "Lift, Wash, Put")
+  tab.hover(row("Wash"))
+  tab.click("Remove Wash")
+  expect outline(tab) == "Lift, Next card, Put"
+}
+
+test "a card can be dragged into a block" {
+  tab = open_season(2)
+  add(tab, "Lift, If, Turn")
+  tab.click("Leave block")
+  tab.drag(row("Lift"), row("If"))
+  expect inside_block(tab) == ["Turn", "Lift"]
+}
+
+test "the keys move the same card again and again" {
+  tab = open_season(2)
+  add(tab, "Lift, Turn, Wash, Put")
+  tab.click(row("Wash"))
+  tab.press("alt+shift+up")
+  tab.press("alt+shift+up")
+  expect outline(tab) == "Wash, Lift, Turn, Next card, Put"
+  for _ in 0..4 { tab.press("alt+shift+down") }
+  expect outline(tab) == "Lift, Turn, Next card, Put, Wash"
+}
+
+test "the cart asks the question that was picked, and its card lights up" {
+  tab = open_season(2)
+  add(tab, "If, Right, Otherwise, Lift")
+  tab.type("Question on card 1", "no wheel is here")
+  step(tab, 1)
+  expect caption(tab) == "Day 1 of 12 If no wheel is here? No."
+  step(tab, 1)
+  expect tab.texts(css(".playing .card-title")) == ["Lift"]
+  expect not tab.is_visible("needs an If above it")
+}
+
+test "an Otherwise with no If says so" {
+  tab = open_season(2)
+  add(tab, "Lift, Otherwise")
+  expect tab.is_visible("needs an If above it")
+}
+
+test "a change in the middle of a run starts the season over" {
+  tab = open_tab("/")
+  tab.click("Run the season")
+  wait(2s)
+  add(tab, "Left")
+  wait(1s)
+  expect caption(tab).starts_with("Day 1 of 8 Morning.")
+}
+
+test "each season keeps its own routine through a reload" {
+  tab = open_season(2)
+  add(tab, "Lift, Turn")
+  pick_season(tab, 3)
+  add(tab, "Wash")
+  tab.reload()
+  expect outline(tab) == "Wash, Next card"
+  pick_season(tab, 2)
+  expect outline(tab) == "Lift, Turn, Next card"
+}
+
+test "two tabs that edit by turns lose nothing" {
+  (first, second) = (open_season(2), open_season(2))
+  add(first, "Lift")
+  add(second, "Turn")
+  pick_season(second, 3)
+  add(second, "Wash")
+  add(first, "Right")
+  pick_season(second, 2)
+  expect outline(second) == "Lift, Right, Turn, Next card"
+}
+
+test "the game can be played when nothing can be saved" {
+  tab = open_season(2)
+  tab.set_storage_full(true)
+  add(tab, "Lift, Turn")
+  expect outline(tab) == "Lift, Turn, Next card"
+}
+
+test "the slot stays in view as a routine grows" {
+  tab = open_season(2)
+  for _ in 0..30 { add(tab, "Left") }
+  expect tab.bounding_box(css(".slot")).y < tab.bounding_box(css(".advice")).y
+}
