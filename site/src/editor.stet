@@ -3,6 +3,7 @@ import icons { Icon }
 import ./card_art { CardFace, explanation, suit_of }
 import ./editing { Gap }
 import ./game
+import ./icon_button { IconButton }
 import ./routine_tree { RoutineTree }
 import ./workshop
 
@@ -13,6 +14,24 @@ pub view Editor() {
       <p class="tally">
         "{game.orders.routine.lines.size.with_noun("card", "cards")} · par {game.puzzle.par()}"
       </p>
+      <IconButton
+        icon={icons.undo_2}
+        label="Undo"
+        disabled={not workshop.history.can_undo()}
+        on.click={workshop.undo_change()}
+      />
+      <IconButton
+        icon={icons.redo_2}
+        label="Redo"
+        disabled={not workshop.history.can_redo()}
+        on.click={workshop.redo_change()}
+      />
+      <IconButton
+        icon={icons.trash_2}
+        label="Remove every card"
+        disabled={game.orders.routine.lines.is_empty()}
+        on.click={workshop.clear_cards()}
+      />
     </header>
     <div
       class="tray"

@@ -97,7 +97,7 @@ test "two tabs that edit by turns lose nothing" {
   add(second, "Wash")
   add(first, "Right")
   pick_season(second, 2)
-  expect outline(second) == "Lift, Right, Turn, Next card"
+  expect outline(second) == "Lift, Turn, Right, Next card"
 }
 
 test "the game can be played when nothing can be saved" {
@@ -111,4 +111,48 @@ test "the slot stays in view as a routine grows" {
   tab = open_season(2)
   for _ in 0..30 { add(tab, "Left") }
   expect tab.bounding_box(css(".slot")).y < tab.bounding_box(css(".advice")).y
+}
+
+test "Undo brings back cleared cards and the slot, and Redo clears them again" {
+  tab = open_season(2)
+  add(tab, "Lift, Put")
+  tab.click(row("Lift"))
+  tab.click("Remove every card")
+  tab.click("Undo")
+  expect outline(tab) == "Lift, Next card, Put"
+  tab.click("Redo")
+  expect outline(tab) == "Next card" and tab.is_disabled("Redo")
+}
+
+test "Undo reaches neither into another season nor past another tab's change" {
+  tab = open_season(2)
+  add(tab, "Lift")
+  pick_season(tab, 3)
+  expect tab.is_disabled("Undo")
+  add(tab, "Lift")
+  expect not tab.is_disabled("Undo")
+  add(open_tab("/"), "Turn")
+  expect tab.is_disabled("Undo")
+}
+
+test "a shelf goes through the marks and back to bare, by click or by key" {
+  tab = open_season(5)
+  tab.click("Chalk shelf B2")
+  expect tab.texts(css(".shelf:has(.mark-ring)")) == ["B2"]
+  tab.click("Chalk shelf B2, which has a ring")
+  tab.press_in("Chalk shelf B2, which has a triangle", "enter")
+  tab.press_in("Chalk shelf B2, which has a star", "space")
+  expect tab.count(css(".mark")) == 0
+  tab.click("Undo")
+  tab.reload()
+  expect tab.texts(css(".shelf:has(.mark-star)")) == ["B2"]
+}
+
+test "the cart reads the chalk" {
+  tab = open_season(3)
+  tab.click("Chalk shelf A1")
+  add(tab, "Right, If")
+  tab.type("Question on card 2", "at a chalk ring")
+  step(tab, 2)
+  expect caption(tab) == "Day 1 of 14 If at a chalk ring? Yes."
 }

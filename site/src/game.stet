@@ -14,7 +14,10 @@ data Progress {
 
 Progress is Json
 
-live progress = storage.slot("cheese-cave", Progress {})
+// How many times another tab has saved.
+pub var outside_changes = 0
+
+live progress = storage.slot("cheese-cave", Progress {}, on.outside_change: @outside_changes += 1)
 
 pub var season_index: Int = seasons.find_where(it => it.id == @progress.value.last_opened) else 0
 

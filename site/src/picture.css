@@ -1,10 +1,6 @@
 .picture { display: block; width: 100%; user-select: none }
 text { font-weight: 700; text-anchor: middle }
 
-.plank { fill: #c08d54; stroke: #6d4726; stroke-width: 1.5 }
-.bracket { fill: #6d4726 }
-.shelf-name { fill: #43290f; font-size: 11px }
-
 .wheel { pointer-events: none; transition: translate var(--beat), opacity var(--beat) var(--beat) }
 .wheel.gone { opacity: 0 }
 .tumbler { transform-origin: 0 -18px; transition: rotate calc(var(--beat) + 120ms) }
@@ -14,6 +10,7 @@ text { font-weight: 700; text-anchor: middle }
 .overripe .age-label { fill: #b3261e; stroke: #fff }
 .ripe .age, .overripe .age { fill: #fff }
 
+.suds, .answer { pointer-events: none }
 .suds { fill: #d6f1ffb0; stroke: #fff; stroke-width: 1.5 }
 .answer rect { fill: #f6d3c8 }
 .answer.yes rect { fill: #cdeebb }

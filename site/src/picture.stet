@@ -2,13 +2,13 @@
 import ./cave { Cave }
 import ./film { Frame }
 import ./geometry { chute_x, point_of, wheel_point }
-import ./layout { Spot }
 import ./morning { Event }
 import ./scenery { Scenery }
 import ./vehicles { Cart, Mood, Van }
 import ./wheel_art { WheelArt }
 
-pub view Picture(frame: Frame) {
+// Its children are the shelves.
+pub view Picture(frame: Frame, children: view()) {
   live scene = frame.cave
   live happening = frame.step?.event
 
@@ -19,7 +19,7 @@ pub view Picture(frame: Frame) {
     aria-label="The cave"
   >
     <Scenery shape={@scene.layout}/>
-    for spot in @scene.layout.shelves() key spot { <Shelf spot={spot}/> }
+    children()
     <Cart
       spot={@scene.cart}
       is_holding={@scene.carried() is not none}
@@ -42,14 +42,6 @@ table mood_after(happening: Event?) -> Mood {
   some(:acted(_, :tended(_, _))) => :happy
   some(:parked(_, _))            => :asleep
   else                           => :ready
-}
-
-view Shelf(spot: Spot) {
-  <g class="shelf" transform={point_of(spot).translation()}>
-    <path class="bracket" d="M-36 14 v12 l12 -12 M36 14 v12 l-12 -12"/>
-    <rect class="plank" x="-45" width="90" height="16" rx="3"/>
-    <text class="shelf-name" x="-31" y="12">{spot.label()}</text>
-  </g>
 }
 
 // The label with its age is for the player. The cart can't read it.

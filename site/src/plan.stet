@@ -6,3 +6,13 @@ import ./routine { Routine }
 
 pub data Plan { routine: Routine = Routine {}, chalk: Map<Spot, Mark> = Map() }
 pub Plan is Json
+
+// Gives a shelf the next of the marks, or wipes it after the last.
+pub fn Plan.rechalk(edit self, shelf: Spot) {
+  next = if @chalk.get(shelf) is some(mark) { Int(mark) + 1 } else { 0 }
+  if Mark.all.get(next) is some(mark) {
+    @chalk[shelf] = mark
+  } else {
+    _ = @chalk.swap_remove(shelf)
+  }
+}

@@ -5,11 +5,12 @@ import ./icon_button { IconButton }
 import ./narration
 import ./picture { Picture }
 import ./playback { Pace }
+import ./shelves { Shelves }
 import ./wheel_art { WheelIcon }
 
 pub view Stage() {
   <section class="stage" aria-label="The season" style.--beat="{playback.beat_ms}ms">
-    <Picture frame={playback.frame}/>
+    <Picture frame={playback.frame}><Shelves/></Picture>
     <p class="caption" aria-live={if playback.is_playing { "off" } else { "polite" }}>
       <strong>"Day {playback.frame.cave.day} of {game.puzzle.days} "</strong>
       <span>{narration.caption(playback.frame, game.orders.routine)}</span>

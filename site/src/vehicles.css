@@ -1,5 +1,6 @@
 .glides { transition: translate var(--beat), scale var(--beat), rotate var(--beat) }
 
+.cart { pointer-events: none }
 .body { fill: #35a79c; stroke: #17615b; stroke-width: 2 }
 .screen { fill: #10302f }
 .eyes { fill: none; stroke: #c9fff0; stroke-width: 4; stroke-linecap: round; stroke-linejoin: round }

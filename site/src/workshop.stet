@@ -1,11 +1,16 @@
 // The editor's state. A card is named by its id, since its position may have changed by the time
 // that a click arrives.
+import extra/undo { History }
 import ./cards { Card, Question }
 import ./editing { Draft, Drop, Gap }
 import ./game
+import ./layout { Spot }
 import ./plan { Plan }
 
+data Version { orders: Plan, cursor: Gap }
+
 var chosen_gap: Gap? = none
+pub var history = History<Version>.new()
 
 live program = game.orders.routine
 
@@ -18,17 +23,50 @@ pub live draft = Draft {
   },
 }
 
+// Undo mustn't bring in another season's plan, or erase another tab's work.
 task start_afresh {
-  restart on game.season_index
+  restart on game.season_index, game.outside_changes
 
   @chosen_gap = none
+  @history.clear()
 }
 
 fn revise(change: fn(edit Draft)) {
   var revised = copy @draft
   change(edit revised)
-  @chosen_gap = revised.cursor
-  game.save_plan(Plan { ..game.orders, routine: revised.routine })
+  commit(Plan { ..game.orders, routine: revised.routine }, revised.cursor)
+}
+
+fn commit(new_plan: Plan, cursor: Gap) {
+  if new_plan != game.orders { @history.record(current_version()) }
+  show(Version { orders: new_plan, cursor })
+}
+
+fn current_version() -> Version { Version { orders: game.orders, cursor: @draft.cursor } }
+
+fn show(version: Version) {
+  @chosen_gap = version.cursor
+  game.save_plan(version.orders)
+}
+
+pub fn undo_change() {
+  var version = current_version()
+  if @history.undo(edit version) { show(version) }
+}
+
+pub fn redo_change() {
+  var version = current_version()
+  if @history.redo(edit version) { show(version) }
+}
+
+pub fn replace_plan(new_plan: Plan) { commit(new_plan, editing.last_gap(new_plan.routine)) }
+
+pub fn clear_cards() { replace_plan(Plan { chalk: game.orders.chalk }) }
+
+pub fn rechalk(shelf: Spot) {
+  var chalked = copy game.orders
+  chalked.rechalk(shelf)
+  commit(chalked, @draft.cursor)
 }
 
 pub fn add(card: Card) { revise(it => it.add(card)) }
