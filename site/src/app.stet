@@ -4,6 +4,8 @@ import ./brief { Brief }
 import ./editor { Editor }
 import ./game
 import ./masthead { Masthead }
+import ./playback
+import ./report { Report }
 import ./stage { Stage }
 
 view Page() {
@@ -16,6 +18,7 @@ view Page() {
       </div>
       <Editor key={game.season_index}/>
     </tabs.Panel>
+    if playback.is_report_open { <Report/> }
     <tooltips.Tooltips/>
   </main>
 }

@@ -46,3 +46,7 @@ pub fn Film.frame(self, frame: Int) -> Frame {
   for step in played { step.replay(edit cave) }
   Frame { cave, step: played.last() }
 }
+
+pub fn Film.flat_battery_days(self) -> Int {
+  @days.count(day => day.steps.last()?.event is some(:parked(true, _)))
+}

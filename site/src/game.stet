@@ -35,3 +35,8 @@ pub fn save_plan(new_plan: Plan) {
   id = @puzzle.id
   @progress.change(it => it.plans[id] = new_plan)
 }
+
+pub fn award(stars: Stars) {
+  id = @puzzle.id
+  @progress.change(it => it.stars[id] = max(stars, it.stars.get(id) else 0))
+}

@@ -1,6 +1,7 @@
 // Where the player is in the film of the open season.
 import ./film
 import ./game
+import ./tasting
 
 pub table Pace | label: Str {
   slow         | "Slow"
@@ -12,6 +13,7 @@ const stepping_ms = 250.0
 
 var position = 0
 pub var is_playing = false
+pub var is_report_open = false
 pub var pace = Pace.brisk
 
 pub live reel = film.shoot(game.puzzle, game.orders)
@@ -20,6 +22,9 @@ pub live reel = film.shoot(game.puzzle, game.orders)
 pub live frame_number = min(@position, @reel.last_frame)
 pub live frame = @reel.frame(@frame_number)
 pub live is_at_end = @frame_number == @reel.last_frame
+
+pub live results = tasting.taste(@reel.end)
+pub live stars = @results.stars(game.orders.routine.lines.size, game.puzzle.par())
 
 // How long a thing in the picture takes to slide to its next place.
 pub live beat_ms = if @is_playing { max(45.0, 0.85 * frame_ms()) } else { stepping_ms }
@@ -65,6 +70,7 @@ fn advance() {
 
 pub fn seek(number: Int) {
   @is_playing = false
+  @is_report_open = false
   @position = number.clamp(0, @reel.last_frame)
 }
 
@@ -82,4 +88,10 @@ pub fn toggle() {
 
 pub fn set_pace(chosen: Pace) { @pace = chosen }
 
-pub fn finish() { seek(@reel.last_frame) }
+pub fn finish() {
+  seek(@reel.last_frame)
+  game.award(@stars)
+  @is_report_open = true
+}
+
+pub fn close_report() { @is_report_open = false }

@@ -5,6 +5,7 @@
 
 .controls { display: flex; flex-wrap: wrap; align-items: center; gap: 0.5rem; padding: 0.6rem 0.7rem 0 }
 .run { min-width: 9.5rem }
+.taste { margin-left: auto }
 .steps { display: flex }
 
 .calendar { --wheel-size: 1.35rem; display: grid; grid-template-columns: repeat(auto-fit, minmax(2.2rem, 1fr)); gap: 3px; padding: 0.6rem 0.7rem }

@@ -57,6 +57,9 @@ view Controls() {
         </button>
       }
     </div>
+    <button class="taste" on.click={playback.finish()}>
+      <Icon name={icons.utensils}/>"Go to the tasting"
+    </button>
   </div>
 }
 

@@ -1,0 +1,96 @@
+// The tasting report that ends a season.
+import icons { Icon }
+import widgets/dialog
+import ./almanac { seasons }
+import ./game
+import ./grading { Grade }
+import ./ledger { Ledger, tone_of }
+import ./morning
+import ./playback
+import ./remarks
+import ./tasting { Tasting, passing_score }
+
+pub view Report() {
+  live has_next = playback.stars > 0 and game.season_index + 1 < seasons.size
+
+  <dialog.Dialog class="report" aria-label="Tasting report" on.close={playback.close_report()}>
+    <div class="findings" tabindex="-1" autofocus>
+      <Summary results={playback.results}/>
+      <BatteryWarning days={playback.reel.flat_battery_days()}/>
+      <Ledger verdicts={playback.results.verdicts}/>
+    </div>
+    <div class="choices">
+      <button class.primary={not @has_next} on.click={playback.close_report()}>
+        "Back to the cave"
+      </button>
+      if @has_next {
+        <button class="primary" on.click={game.open_season(game.season_index + 1)}>
+          "Next season"
+        </button>
+      }
+    </div>
+  </dialog.Dialog>
+}
+
+view Summary(results: Tasting) {
+  live goals: List<Text> = [
+    "Average {passing_score} or more",
+    "Neglect no wheel",
+    "Do that in {game.puzzle.par()} cards or fewer (you used {game.orders.routine.lines.size})",
+  ]
+
+  <div class="summary">
+    <ScoreWheel score={results.average()}/>
+    <div class="verdict">
+      <p class="occasion">"Tasting report · {game.puzzle.title}"</p>
+      <h2>{remarks.headline(playback.stars)}</h2>
+      <p class="grades">
+        for grade in Grade.all if results.count(grade) > 0 {
+          <span class="badge {tone_of(grade)}">
+            "{results.count(grade)} {grade.label.lower_ascii()}"
+          </span>
+        }
+      </p>
+    </div>
+    <ul class="goals">
+      for star, goal in @goals key star {
+        <li class.met={star < playback.stars}>
+          <span
+            role="img"
+            aria-label={if star < playback.stars { "Earned:" } else { "Not earned:" }}
+          >
+            <Icon name={icons.star}/>
+          </span>
+          {goal}
+        </li>
+      }
+    </ul>
+  </div>
+}
+
+// A wheel of cheese, with a wedge cut out for the points that were lost.
+view ScoreWheel(score: Int) {
+  <svg
+    class="score-wheel"
+    viewBox="-50 -50 100 100"
+    role="img"
+    aria-label="Average score: {score} out of 100"
+  >
+    <circle class="board" r="50"/>
+    <g transform="rotate(-90)" stroke-dasharray="{score} 100">
+      <circle class="paste" r="30" pathLength="100"/>
+      <circle class="crust" r="43" pathLength="100"/>
+    </g>
+    <circle class="sticker" r="25"/>
+    <text class="average" y="9">{score}</text>
+  </svg>
+}
+
+view BatteryWarning(days: Int) {
+  if days > 0 {
+    <p class="alert warning">
+      "The battery ran flat on {days.with_noun("morning", "mornings")}. It lasts for {morning.battery} cards, "
+      "so look for a Repeat that never ends."
+    </p>
+  }
+}

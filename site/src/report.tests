@@ -1,0 +1,68 @@
+import test_tabs { BrowserTab, css, open_tab, wait }
+import ./driver { add, caption, open_season }
+
+with test_tabs
+
+fn stars_on_tab(tab: BrowserTab, season: Int) -> Text? {
+  tab.attribute(css(".seasons [role=tab]:nth-child({season}) .stars"), "aria-label")
+}
+
+fn solve_first_season() -> BrowserTab {
+  tab = open_tab("/")
+  tab.click("Remove every card")
+  add(tab, "Right, Right, Lift, Right, Put")
+  for _ in 0..2 { add(tab, "Left, Left, Lift, Right, Put") }
+  tab
+}
+
+test "a season ends with its report, where six wheels that are two days young average 50" {
+  tab = open_tab("/")
+  tab.click("Run the season")
+  wait(10s)
+  expect tab.texts(css(".average")) == ["50"]
+  expect tab.attribute(css(".score-wheel g"), "stroke-dasharray") == "50 100"
+  expect tab.texts(css(".grades .badge")) == ["6 poor"]
+  expect tab.count(css(".met")) == 0 and not tab.is_visible("Next season")
+}
+
+test "solving a season earns three stars, which are kept" {
+  tab = solve_first_season()
+  expect stars_on_tab(tab, 1) == "0 of 3 stars"
+  tab.click("Go to the tasting")
+  expect tab.texts(css(".grades .badge")) == ["5 superb", "1 still ripening"]
+  expect tab.count(css(".met")) == 3
+  tab.click("Next season")
+  expect caption(tab).starts_with("Day 1 of 12") and tab.count(css(".report")) == 0
+  tab.reload()
+  expect stars_on_tab(tab, 1) == "3 of 3 stars" and stars_on_tab(tab, 2) == "0 of 3 stars"
+}
+
+test "a card over par earns two stars, but doesn't take away an earlier third" {
+  tab = solve_first_season()
+  tab.click("Go to the tasting")
+  tab.click("Back to the cave")
+  add(tab, "Left")
+  tab.click("Go to the tasting")
+  expect tab.texts(css(".met")) == ["Average 70 or more", "Neglect no wheel"]
+  expect stars_on_tab(tab, 1) == "3 of 3 stars"
+}
+
+test "the ledger has each wheel's record and score" {
+  tab = open_season(2)
+  add(tab, "Lift, Turn, Turn, Wash, Repeat until, Right")
+  tab.click("Leave block")
+  add(tab, "Put")
+  tab.click("Go to the tasting")
+  expect tab.texts(css(".ledger tbody td:nth-child(2)"))
+    == ["1", "2", "4", "5", "6", "7", "9", "12"]
+  expect tab.texts(css(".ledger tbody td"))[..7]
+    == ["Agathe the Tomme", "1", "0", "2", "1", "Spoiled 0", "Squeaky. Tastes of impatience."]
+  expect tab.count(css(".alert")) == 0
+}
+
+test "the report counts the mornings on which a Repeat never ended" {
+  tab = open_season(2)
+  add(tab, "Repeat until")
+  tab.click("Go to the tasting")
+  expect tab.has_text(css(".alert"), "The battery ran flat on 12 mornings.")
+}
