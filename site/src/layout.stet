@@ -33,3 +33,8 @@ pub fn Layout.shelves(self) -> List<Spot> {
 
 // Shelves are named like seats, so B3 is the third in the second tier.
 pub fn Spot.label(self) -> Text { "{Char(u8(Int('A') + @tier))}{@column}" }
+
+pub fn Layout.name_of(self, spot: Spot) -> Text {
+  if spot == hatch { return "hatch" }
+  if spot.column == @chute_column() { "chute" } else { spot.label() }
+}

@@ -5,7 +5,8 @@ text { font-weight: 700; text-anchor: middle }
 .wheel.gone { opacity: 0 }
 .tumbler { transform-origin: 0 -18px; transition: rotate calc(var(--beat) + 120ms) }
 .age-label { fill: #fffaf0; stroke: #3a2a1c66 }
-.age { fill: var(--ink); font-size: 14px }
+.tag { fill: #ffce73 }
+.age, .wheel-name { fill: var(--ink); font-size: 14px }
 .ripe .age-label { fill: #2f7d3b; stroke: #fff }
 .overripe .age-label { fill: #b3261e; stroke: #fff }
 .ripe .age, .overripe .age { fill: #fff }

@@ -3,12 +3,13 @@ import ./cave { Cave }
 import ./film { Frame }
 import ./geometry { chute_x, point_of, wheel_point }
 import ./morning { Event }
+import ./narration { wheel_name }
 import ./scenery { Scenery }
 import ./vehicles { Cart, Mood, Van }
 import ./wheel_art { WheelArt }
 
 // Its children are the shelves.
-pub view Picture(frame: Frame, children: view()) {
+pub view Picture(frame: Frame, followed: Size?, children: view()) {
   live scene = frame.cave
   live happening = frame.step?.event
 
@@ -25,7 +26,9 @@ pub view Picture(frame: Frame, children: view()) {
       is_holding={@scene.carried() is not none}
       mood={mood_after(@happening)}
     />
-    for number in 0..@scene.wheels.size { <PlacedWheel scene={@scene} number={number}/> }
+    for number in 0..@scene.wheels.size {
+      <PlacedWheel scene={@scene} number={number} is_followed={followed == number}/>
+    }
     <Van
       x={chute_x(@scene.layout) + 110}
       load={@scene.wheels.count(wheel => wheel.place == :shipped)}
@@ -45,7 +48,7 @@ table mood_after(happening: Event?) -> Mood {
 }
 
 // The label with its age is for the player. The cart can't read it.
-view PlacedWheel(scene: Cave, number: Size) {
+view PlacedWheel(scene: Cave, number: Size, is_followed: Bool) {
   wheel = scene.wheels.get(number) else return
   point = wheel_point(scene, number)
   record = wheel.record
@@ -62,6 +65,13 @@ view PlacedWheel(scene: Cave, number: Size) {
     </g>
     <circle class="age-label" cy="-12" r="11"/>
     <text class="age" y="-7">{record.age}</text>
+    if is_followed {
+      <path
+        class="tag"
+        d="M-32 -66 h64 q5 0 5 5 v11 q0 5 -5 5 H6 L0 -38 L-6 -45 H-32 q-5 0 -5 -5 v-11 q0 -5 5 -5"
+      />
+      <text class="wheel-name" y="-50">{wheel_name(number)}</text>
+    }
   </g>
 }
 

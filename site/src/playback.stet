@@ -14,6 +14,7 @@ const stepping_ms = 250.0
 var position = 0
 pub var is_playing = false
 pub var is_report_open = false
+pub var followed_wheel: Size? = none
 pub var pace = Pace.brisk
 
 pub live reel = film.shoot(game.puzzle, game.orders)
@@ -42,6 +43,7 @@ fn frame_ms() -> F64 {
 task rewind_after_change {
   restart on game.season_index, game.orders
 
+  @followed_wheel = none
   seek(0)
 }
 
@@ -95,3 +97,8 @@ pub fn finish() {
 }
 
 pub fn close_report() { @is_report_open = false }
+
+pub fn follow(wheel: Size, day: Int) {
+  @followed_wheel = wheel
+  seek(@reel.dawn_of(day))
+}

@@ -1,5 +1,5 @@
 // What the taster has to say.
-import ./cheese { Kind }
+import ./cheese { Care, Kind }
 import ./grading { Fault }
 import ./tasting { Stars, Verdict }
 
@@ -35,4 +35,28 @@ table praise(kind: Kind) -> Literal {
   :edam     => "Mild, round and entirely dependable."
   :bleu     => "Cream, with a bolt of lightning in it."
   :parmesan => "Worth the wait."
+}
+
+// The faults to write in a wheel's diary at this age. Those of timing belong to its last day.
+pub fn faults_at(verdict: Verdict, age: Int) -> List<Text> {
+  verdict.faults
+    .filter(fault => match fault {
+      :missed(_, at) | :extra(_, at, _) => at == age
+      else => verdict.wheel.record.age == age
+    })
+    .map(fault => "{fault_text(fault)} −{fault.penalty()}")
+}
+
+fn fault_text(fault: Fault) -> Text {
+  match fault {
+    :missed(care, _) => "Missed a {care.name}"
+    :extra(care, _, times) => "{care_count(care, times)} too many"
+    :early(days) => "{days.with_noun("day", "days")} early"
+    :late(days) => "{days.with_noun("day", "days")} late"
+    :never_shipped => "Never shipped"
+  }
+}
+
+pub fn care_count(care: Care, times: Int) -> Text {
+  times.with_noun(care.name, if care == :turn { "turns" } else { "washes" })
 }

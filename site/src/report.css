@@ -2,6 +2,9 @@
 .findings { display: grid; grid-template-columns: minmax(0, 1fr); grid-auto-rows: max-content; gap: 0.8rem; overflow-y: auto; padding: 1.2rem; outline: none }
 .choices { display: flex; justify-content: end; gap: 0.5rem; margin: 0; padding: 0.7rem 1.2rem; border-top: 1px solid var(--rule) }
 
+.inquest { display: grid; grid-template-columns: minmax(0, 1fr); gap: 0.6rem; margin: 0; padding: 0 }
+.inquest > :global(*) { margin: 0 }
+
 .summary { display: flex; flex-wrap: wrap; align-items: center; gap: 0.8rem 1.2rem }
 .verdict { display: grid; flex: 1 1 12rem; gap: 0.35rem }
 .verdict > * { margin: 0 }

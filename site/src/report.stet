@@ -1,14 +1,19 @@
 // The tasting report that ends a season.
 import icons { Icon }
 import widgets/dialog
+import widgets/tabs
 import ./almanac { seasons }
 import ./game
 import ./grading { Grade }
+import ./journey
 import ./ledger { Ledger, tone_of }
 import ./morning
 import ./playback
 import ./remarks
 import ./tasting { Tasting, passing_score }
+import ./travels { Travels }
+
+type Section = neglected | every_wheel
 
 pub view Report() {
   live has_next = playback.stars > 0 and game.season_index + 1 < seasons.size
@@ -17,7 +22,11 @@ pub view Report() {
     <div class="findings" tabindex="-1" autofocus>
       <Summary results={playback.results}/>
       <BatteryWarning days={playback.reel.flat_battery_days()}/>
-      <Ledger verdicts={playback.results.verdicts}/>
+      if playback.results.neglected().is_empty() {
+        <Ledger verdicts={playback.results.verdicts}/>
+      } else {
+        <Inquest results={playback.results}/>
+      }
     </div>
     <div class="choices">
       <button class.primary={not @has_next} on.click={playback.close_report()}>
@@ -30,6 +39,37 @@ pub view Report() {
       }
     </div>
   </dialog.Dialog>
+}
+
+view Inquest(results: Tasting) {
+  var section = Section.neglected
+  live journeys = journey.trace_all(playback.reel)
+
+  <tabs.Tabs
+    id="inquest"
+    aria-label="Wheels"
+    items={Section.all}
+    selected={@section}
+    on.select={@section = value}
+  >
+    view label(it) {
+      match it {
+        :neglected => "Neglected wheels ({results.neglected().size})"
+        :every_wheel => "All wheels ({results.verdicts.size})"
+      }
+    }
+  </tabs.Tabs>
+  <tabs.Panel id="inquest" class="inquest">
+    match @section {
+      :neglected => {
+        <p class="muted">"Choose a day to go back to that morning."</p>
+        for verdict in results.neglected() {
+          <Travels verdict={verdict} trip={@journeys[verdict.number]}/>
+        }
+      }
+      :every_wheel => <Ledger verdicts={results.verdicts}/>
+    }
+  </tabs.Panel>
 }
 
 view Summary(results: Tasting) {

@@ -53,6 +53,7 @@ test "the ledger has each wheel's record and score" {
   tab.click("Leave block")
   add(tab, "Put")
   tab.click("Go to the tasting")
+  tab.click("All wheels (8)")
   expect tab.texts(css(".ledger tbody td:nth-child(2)"))
     == ["1", "2", "4", "5", "6", "7", "9", "12"]
   expect tab.texts(css(".ledger tbody td"))[..7]
@@ -65,4 +66,40 @@ test "the report counts the mornings on which a Repeat never ended" {
   add(tab, "Repeat until")
   tab.click("Go to the tasting")
   expect tab.has_text(css(".alert"), "The battery ran flat on 12 mornings.")
+}
+
+test "a neglected wheel's map and diary show what happened to it" {
+  tab = open_season(3)
+  add(tab, "Right, Lift, Turn, Wash, Repeat until, Right")
+  tab.click("Leave block")
+  add(tab, "Put, Repeat until, Left")
+  tab.type("Question on card 8", "at the hatch")
+  tab.click("Leave block")
+  add(tab, "Lift, Right, Put")
+  tab.click("Go to the tasting")
+
+  didier = "[aria-label='The travels of Didier']"
+  expect tab.texts(css("{didier} .diary-day")) == [
+    "Age 0 · day 5 hatch → A1",
+    "Age 1 · day 6 A1 → chute 1 turn 1 wash 1 wash too many −10 5 days early −125",
+  ]
+  expect tab.texts(css("{didier} .visited")) == ["A1", "chute", "hatch"]
+  expect tab.texts(css("{didier} .last")) == ["chute"]
+  expect tab.count(css("{didier} .hop")) == 2
+  expect tab.attribute(css("{didier} .hop:last-child"), "d") == "M40 0 Q160 -30 280 0"
+
+  // The wheel that came on the last day has had nothing go wrong yet.
+  expect tab.count(css(".travels")) == 8 and tab.is_visible("Neglected wheels (8)")
+  expect tab.is_visible("All wheels (9)")
+}
+
+test "a day in a diary leads back to that morning, with the wheel named" {
+  tab = open_season(2)
+  tab.click("Go to the tasting")
+  basile = "[aria-label='The travels of Basile']"
+  expect tab.texts(css("{basile} li:last-child .fault")) == ["Never shipped −100"]
+  expect tab.count(css("{basile} .fault", text: "Missed a turn −15")) == 6
+  tab.click(css("{basile} li:nth-child(2) button"))
+  expect caption(tab) == "Day 3 of 12 Morning. No delivery today."
+  expect tab.texts(css(".wheel-name")) == ["Basile"] and tab.count(css(".report")) == 0
 }
