@@ -1,5 +1,5 @@
-import test_tabs { css, open_tab }
-import ./driver { open_season }
+import test_tabs { css, open_tab, wait }
+import ./driver { add, caption, open_season, outline, row }
 
 with test_tabs
 
@@ -21,4 +21,49 @@ test "the season that was open comes back after a reload" {
   expect tab.texts(css(".brief h2")) == ["Season 7 The Grandfather Clock"]
   expect tab.texts(css(".recipe h3")) == ["Bleu", "Parmesan"]
   expect tab.texts(css(".shelf-name")) == ["A1", "A2", "A3", "A4", "B1", "B2"]
+}
+
+test "each season's solution loads, shows all its questions and earns three stars" {
+  set_time_limit(120s)
+  tab = open_season(each(1..=8))
+  tab.click("Hint")
+  tab.click("Load a solution")
+  expect tab.count(css(".routine select:not(:has(option:checked))")) == 0
+  tab.click("Go to the tasting")
+  expect tab.texts(css(".average")) == ["100"] and tab.count(css(".met")) == 3
+}
+
+test "Undo takes back a solution that was loaded" {
+  tab = open_season(3)
+  add(tab, "Wash")
+  tab.click("Hint")
+  tab.click("Load a solution")
+  expect tab.texts(css(".shelf:has(.mark-triangle)")) == ["A2", "A4"]
+  tab.click("Undo")
+  expect outline(tab) == "Wash, Next card" and tab.count(css(".mark")) == 0
+}
+
+test "a running season waits while the rules are read" {
+  tab = open_tab("/")
+  tab.click("Run the season")
+  tab.click("Rules")
+  wait(20s)
+  tab.press("escape")
+  expect caption(tab).starts_with("Day 1 of 8")
+}
+
+test "the shortcuts work while the routine has the focus" {
+  tab = open_season(2)
+  add(tab, "Lift, Turn, Wash")
+  tab.click(row("Lift"))
+  tab.press("ctrl+z")
+  expect outline(tab) == "Lift, Turn, Next card"
+  tab.press("ctrl+shift+z")
+  for _ in 0..4 { tab.press("ctrl+shift+right") }
+  tab.press("ctrl+shift+left")
+  expect caption(tab) == "Day 1 of 12 Washes Agathe."
+  tab.press("ctrl+enter")
+  expect tab.is_visible("Pause")
+  tab.press("ctrl+shift+enter")
+  expect tab.count(css(".report")) == 1
 }

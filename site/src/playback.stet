@@ -76,8 +76,10 @@ pub fn seek(number: Int) {
   @position = number.clamp(0, @reel.last_frame)
 }
 
+pub fn pause() { @is_playing = false }
+
 pub fn step_forward() {
-  @is_playing = false
+  pause()
   advance()
 }
 
