@@ -86,7 +86,7 @@ test "a neglected wheel's map and diary show what happened to it" {
   expect tab.texts(css("{didier} .visited")) == ["A1", "chute", "hatch"]
   expect tab.texts(css("{didier} .last")) == ["chute"]
   expect tab.count(css("{didier} .hop")) == 2
-  expect tab.attribute(css("{didier} .hop:last-child"), "d") == "M40 0 Q160 -30 280 0"
+  expect tab.attribute(css("{didier} .hop:nth-child(2) .trail"), "d") == "M54 0 Q216 -48 378 0"
 
   // The wheel that came on the last day has had nothing go wrong yet.
   expect tab.count(css(".travels")) == 8 and tab.is_visible("Neglected wheels (8)")
