@@ -7,6 +7,11 @@
   --background: light-dark(#f8f0df, #1c1714);
   --paper: light-dark(#fffcf4, #2a231e);
   --rule: light-dark(#e4d5b7, #463a30);
+  --muted: light-dark(#f0e5cd, #372e27);
+  --secondary: var(--muted);
+  --accent: var(--muted);
+  --card: var(--paper);
+  --popover: var(--paper);
   --ink: #3a2a1c;
 
   /* Each job has one color, on its card, in a recipe and in the report. */
@@ -44,3 +49,7 @@ h2, h3 { font-family: var(--font-heading); letter-spacing: 0 }
   cursor: grab;
 }
 .routine .tree-row[aria-selected=true]:not(:hover) { background-color: #0000 }
+
+@media (prefers-reduced-motion: reduce) {
+  svg, svg * { animation: none !important; transition: none !important }
+}

@@ -1,5 +1,5 @@
-import test_tabs { css, open_tab, wait }
-import ./driver { add, caption, open_season, outline, row }
+import test_tabs { css, open_blank_tab, open_tab, wait }
+import ./driver { add, caption, open_season, outline, pick_season, row, step }
 
 with test_tabs
 
@@ -66,4 +66,40 @@ test "the shortcuts work while the routine has the focus" {
   expect tab.is_visible("Pause")
   tab.press("ctrl+shift+enter")
   expect tab.count(css(".report")) == 1
+}
+
+test "the page fits a phone, and stepping doesn't scroll the cave out of sight" {
+  tab = open_blank_tab()
+  tab.resize(390, 700)
+  tab.visit("/")
+  step(tab, 2)
+  expect tab.bounding_box(css("h1")).y > 0.0
+  for number in 1..=8 {
+    pick_season(tab, number)
+    expect not tab.overflows_horizontally(css("html"))
+  }
+
+  tab.click("Go to the tasting")
+  expect not tab.overflows_horizontally(css(".findings"))
+}
+
+test "a finger can remove a card" {
+  tab = open_blank_tab()
+  tab.add_touch_screen()
+  tab.visit("/")
+  tab.tap(row("Lift"))
+  tab.tap("Remove Lift")
+  expect outline(tab) == "Next card, Right, Right, Right, Put"
+}
+
+test "damaged saves give a fresh start" {
+  tab = open_tab("/")
+  tab.store(:local, "cheese-cave", `{"plans": 7}`)
+  tab.reload()
+  expect outline(tab) == "Lift, Right, Right, Right, Put, Next card"
+}
+
+test "nothing panics under random use" {
+  set_time_limit(120s)
+  open_season(each(1, 7)).run_random_steps(80)
 }

@@ -24,3 +24,7 @@ li { display: grid; align-content: start; justify-items: center; gap: 0.15rem; m
 .job-turn { color: var(--turn) }
 .job-wash { color: var(--wash) }
 .job-ship { color: var(--ship) }
+
+@media (width < 46rem) {
+  .recipes, .recipe, ol, li { flex: auto }
+}

@@ -19,7 +19,7 @@ h2 { margin: 0; font-size: 1.2rem }
 .tray .suit-inspect { flex-basis: 28% }
 .tray.one-tier .suit-drive { flex-basis: 45% }
 
-.dawn { display: flex; align-items: center; justify-content: start; gap: 0.4rem; padding: 0.55rem 0.8rem 0.1rem; color: var(--primary-text); font-weight: 700 }
+.dawn { display: flex; align-items: center; justify-content: start; gap: 0.4rem; padding: 0.35rem 0.8rem; border-radius: 0; background: var(--muted); color: var(--primary-text); font-weight: 700 }
 .advice { margin: 0; padding: 0.4rem 0.8rem; border-top: 1px solid var(--rule); color: var(--muted-foreground); font-size: 0.75rem }
 
 @media (width < 58rem) {

@@ -156,3 +156,11 @@ test "the cart reads the chalk" {
   step(tab, 2)
   expect caption(tab) == "Day 1 of 14 If at a chalk ring? Yes."
 }
+
+test "stepping brings the card that's played into view" {
+  tab = open_season(2)
+  for _ in 0..30 { add(tab, "Left") }
+  step(tab, 1)
+  expect caption(tab) == "Day 1 of 12 Can't go any further left."
+  expect tab.bounding_box(css(".playing")).y > tab.bounding_box(css(".dawn")).y
+}

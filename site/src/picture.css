@@ -1,7 +1,7 @@
 .picture { display: block; width: 100%; user-select: none }
 text { font-weight: 700; text-anchor: middle }
 
-.wheel { pointer-events: none; transition: translate var(--beat), opacity var(--beat) var(--beat) }
+.wheel { pointer-events: none; transition: translate var(--beat) linear, opacity var(--beat) var(--beat) }
 .wheel.gone { opacity: 0 }
 .tumbler { transform-origin: 0 -18px; transition: rotate calc(var(--beat) + 120ms) }
 .age-label { fill: #fffaf0; stroke: #3a2a1c66 }
@@ -16,3 +16,8 @@ text { font-weight: 700; text-anchor: middle }
 .answer rect { fill: #f6d3c8 }
 .answer.yes rect { fill: #cdeebb }
 .answer text { fill: var(--ink); font-size: 15px }
+
+/* A phone gives up some of the valley, so that the shelves can be larger. */
+@media (width < 46rem) {
+  .picture { width: 118%; max-width: none; margin-left: -12.5% }
+}

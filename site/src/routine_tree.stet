@@ -37,17 +37,28 @@ fn row_to_show() -> Text? {
 }
 
 pub view RoutineTree() {
+  var is_beside_cave = false
+  var added_earlier = workshop.cards_added
   live blocks = game.orders.routine.lines.filter(line => line.card.is_block())
   live tree = tree_view.tree(
     outline_of(workshop.draft.rows()),
-    selected: row_to_show(),
+    selected: if @is_beside_cave { row_to_show() } else { none },
     open: @blocks.map(line => "{line.id}"),
     selects_branches: true,
     on.select: if value.to_int() is some(id) { workshop.point_under(id) },
   )
 
+  // Where app.css puts the routine under the cave, following a card would scroll the cave away.
+  task watch_width {
+    loop {
+      @is_beside_cave = Window.matches_media("(min-width: 58rem)")
+      await Window.wait_for(["resize"])
+    }
+  }
+
   task show_slot {
-    restart on game.orders.routine.lines.size
+    run while workshop.cards_added > @added_earlier
+    restart on workshop.cards_added
 
     await next_draw()
     @tree.go_to(workshop.draft.cursor.at)
@@ -101,8 +112,9 @@ view QuestionPicker(label: Str, question: Question, on.pick: Question) {
     on.change={on.pick(@choices.first_where(it => it.label() == value) else return)}
     on.pointerdown={event.stop_propagation()}
     on.mousedown={event.stop_propagation()}
+    // allow(a11y): This handler does nothing that a key would need to do.
     on.click={event.stop_propagation()}
-    on.keydown={event.stop_propagation()}
+    on.keydown={if not (event.ctrl or event.meta) { event.stop_propagation() }}
   >
     for index, choice in @choices key index {
       <option value={choice.label()}>{choice.label()}</option>

@@ -7,6 +7,7 @@
 .chalkable:hover .reach { fill: #fff2 }
 .chalkable:focus-visible .reach { stroke: #ffce73; stroke-width: 3 }
 .slate { fill: #1e2426; stroke: #c08d54; stroke-width: 2 }
+.slate:only-child { opacity: 0.7; stroke-dasharray: 4 3 }
 .mark { fill: none; stroke: #fff; stroke-width: 2.6; stroke-linejoin: round }
 .mark-triangle { stroke: #9bd6ff }
 .mark-star { stroke: #ffe07a }

@@ -16,5 +16,6 @@
 .arrivals :global(svg + svg) { margin-left: -0.75rem }
 
 @media (width < 46rem) {
-  .caption { min-height: 4.2rem; font-size: 0.85rem; line-height: 1.25 }
+  .calendar { --wheel-size: 1.15rem }
+  .caption { min-height: 3.6rem; font-size: 0.85rem; line-height: 1.25 }
 }

@@ -3,7 +3,7 @@
 h3 { margin: 0; font-size: 1.1rem }
 q { color: var(--muted-foreground); font-style: italic }
 
-.diary { display: grid; flex: 1 1 18rem; grid-template-columns: repeat(auto-fill, minmax(7.8rem, 1fr)); gap: 0.3rem; margin: 0; padding: 0; list-style: none }
+.diary { display: grid; flex: 1 1 18rem; grid-template-columns: repeat(auto-fill, minmax(7.1rem, 1fr)); gap: 0.3rem; margin: 0; padding: 0; list-style: none }
 .diary li { margin: 0 }
 .diary-day { display: grid; place-content: start; gap: 0.1rem; width: 100%; height: 100%; padding: 0.3rem 0.45rem; border: 1px solid var(--rule); border-radius: 0.4rem; background: var(--paper); font-size: 0.76rem; line-height: 1.35 }
 .diary-day.faulty { border-color: color-mix(in srgb, var(--fault) 50%, var(--paper)) }

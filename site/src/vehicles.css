@@ -1,4 +1,4 @@
-.glides { transition: translate var(--beat), scale var(--beat), rotate var(--beat) }
+.glides { transition: translate var(--beat), scale var(--beat), rotate var(--beat); transition-timing-function: linear }
 
 .cart { pointer-events: none }
 .body { fill: #35a79c; stroke: #17615b; stroke-width: 2 }

@@ -10,6 +10,7 @@ import ./plan { Plan }
 data Version { orders: Plan, cursor: Gap }
 
 var chosen_gap: Gap? = none
+pub var cards_added = 0
 pub var history = History<Version>.new()
 
 live program = game.orders.routine
@@ -69,7 +70,10 @@ pub fn rechalk(shelf: Spot) {
   commit(chalked, @draft.cursor)
 }
 
-pub fn add(card: Card) { revise(it => it.add(card)) }
+pub fn add(card: Card) {
+  revise(it => it.add(card))
+  @cards_added += 1
+}
 
 pub fn remove(id: Int) {
   at = @program.position_of(id) else return
