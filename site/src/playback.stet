@@ -5,6 +5,7 @@ import ./tasting
 
 pub table Pace | label: Str {
   slow         | "Slow"
+  steady       | "Steady"
   brisk        | "Brisk"
   flying       | "Flying"
 }
@@ -22,6 +23,8 @@ pub live reel = film.shoot(game.puzzle, game.orders)
 // A new plan can shorten the film a moment before it's rewound.
 pub live frame_number = min(@position, @reel.last_frame)
 pub live frame = @reel.frame(@frame_number)
+pub live steps_today: Int = @reel.day_at(@frame_number).steps.size
+pub live steps_played = @frame_number - @reel.day_at(@frame_number).first_frame
 pub live is_at_end = @frame_number == @reel.last_frame
 
 pub live results = tasting.taste(@reel.end)
@@ -32,10 +35,11 @@ pub live beat_ms = if @is_playing { max(45.0, 0.85 * frame_ms()) } else { steppi
 
 // The quicker paces fit a day into a fixed time, however many cards it plays.
 fn frame_ms() -> F64 {
-  frames_today = F64(@reel.day_at(@frame_number).steps.size + 1)
+  frames_today = F64(@steps_today + 1)
   match @pace {
     :slow => 450.0
-    :brisk => min(160.0, 2000.0 / frames_today)
+    :steady => 170.0
+    :brisk => min(130.0, 2000.0 / frames_today)
     :flying => 300.0 / frames_today
   }
 }
@@ -103,4 +107,8 @@ pub fn close_report() { @is_report_open = false }
 pub fn follow(wheel: Size, day: Int) {
   @followed_wheel = wheel
   seek(@reel.dawn_of(day))
+}
+
+pub fn seek_today(steps: Int) {
+  seek(@reel.dawn_of(@frame.cave.day) + steps.clamp(0, @steps_today))
 }

@@ -15,6 +15,15 @@ pub view Stage() {
       <strong>"Day {playback.frame.cave.day} of {game.puzzle.days} "</strong>
       <span>{narration.caption(playback.frame, game.orders.routine)}</span>
     </p>
+    <input
+      type="range"
+      class="scrubber"
+      aria-label="Steps into this morning"
+      min="0"
+      max={playback.steps_today}
+      value={playback.steps_played}
+      on.input={playback.seek_today(value)}
+    />
     <Controls/>
     <Calendar/>
   </section>

@@ -60,3 +60,14 @@ test "changing season stops the one that's running" {
   wait(2s)
   expect caption(tab) == "Day 1 of 12 Morning. New at the hatch: Agathe the Tomme."
 }
+
+test "the slider runs through one morning" {
+  tab = open_tab("/")
+  tab.click("Day 4")
+  tab.type("Steps into this morning", "1")
+  expect caption(tab) == "Day 4 of 8 Can't lift: there's no wheel here."
+  tab.press_in("Steps into this morning", "end")
+  expect caption(tab).starts_with("Day 4 of 8 The routine is over.")
+  step(tab, 1)
+  expect tab.value("Steps into this morning") == "0"
+}
