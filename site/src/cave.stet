@@ -72,6 +72,14 @@ spec fn is_recorded(before: Wheel, action: Action, after: Record) -> Bool {
       == (if is_held and action == :wash { was.washes + [was.age] } else { was.washes })
 }
 
+// A wheel changes place only by being lifted or put, and only where the cart is.
+spec fn is_fair_move(from: Place, action: Action, cart: Spot, to: Place) -> Bool {
+  is_here = if cart == hatch { from == :waiting } else { from == :shelf(cart) }
+  from == to
+    or (action == :lift and is_here and to == :cart)
+    or (action == :put and from == :cart and (to == :shelf(cart) or to == :shipped))
+}
+
 pub fn Cave.perform(edit self, action: Action) -> Outcome {
   claim @wheels.size == old @wheels.size and @day == old @day
   claim every i, wheel in old @wheels { is_recorded(wheel, action, @wheels[i].record) }
@@ -79,6 +87,7 @@ pub fn Cave.perform(edit self, action: Action) -> Outcome {
     if wheel.place == :shipped { @wheels[i] == wheel }
   }
 
+  claim every i, wheel in old @wheels { is_fair_move(wheel.place, action, @cart, @wheels[i].place) }
   claim if result is :refused(_) { identical(self, old self) }
 
   match action {

@@ -26,9 +26,8 @@ pub fn Fault.penalty(self) -> Int {
 // On every day of its life, the wheel got just the turns and washes that its kind needs.
 spec fn was_cared_for(record: Record) -> Bool {
   every age in 0..=record.age {
-    every care: Care {
-      record.times_given(care, age) == record.kind.times_needed(care, age)
-    }
+    record.turns.count(at => at == age) == (if record.kind.turn_at.has(age) { 1 } else { 0 })
+      and record.washes.count(at => at == age) == (if record.kind.wash_at.has(age) { 1 } else { 0 })
   }
 }
 

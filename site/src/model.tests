@@ -6,6 +6,7 @@ import ./cave { Action, Place }
 import ./cheese { Record }
 import ./film
 import ./layout { Spot }
+import ./morning
 import ./plan { Plan }
 import ./routine { Routine }
 import ./season { Season }
@@ -153,4 +154,13 @@ test "the frames that are watched end each day as the season did" (
   for day in shot.days {
     expect shot.frame(day.first_frame + day.steps.size).cave == day.dusk
   }
+}
+
+test "older wheels get the same morning" (pick: u8, day: u8, nights: u8, swaps: List<(u8, Card)>) {
+  puzzle = seasons[pick % 8]
+  orders = spoiled(puzzle, swaps)
+  original = film.shoot(puzzle, orders).days[Int(day) % puzzle.days]
+  var later = copy original.dawn
+  for _ in 0..=nights { later.pass_night() }
+  expect morning.work(edit later, orders) == original.steps
 }
