@@ -7,7 +7,7 @@
   --background: light-dark(#f8f0df, #1c1714);
   --paper: light-dark(#fffcf4, #2a231e);
   --rule: light-dark(#e4d5b7, #463a30);
-  --muted: light-dark(#f0e5cd, #372e27);
+  --muted: light-dark(#f3e9d3, #372e27);
   --secondary: var(--muted);
   --accent: var(--muted);
   --card: var(--paper);

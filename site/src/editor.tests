@@ -164,3 +164,11 @@ test "stepping brings the card that's played into view" {
   expect caption(tab) == "Day 1 of 12 Can't go any further left."
   expect tab.bounding_box(css(".playing")).y > tab.bounding_box(css(".dawn")).y
 }
+
+test "the arrow keys change a question, and stay out of the tree" {
+  tab = open_season(2)
+  add(tab, "If, Turn")
+  tab.press_in("Question on card 1", "down")
+  expect tab.value("Question on card 1") == "holding a wheel"
+  expect tab.is_focused("Question on card 1") and outline(tab) == "If, Turn, Next card"
+}

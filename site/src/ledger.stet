@@ -37,10 +37,10 @@ fn entry_of(verdict: Verdict) -> Entry {
 pub view Ledger(verdicts: [Verdict]) {
   live columns = [
     column("name", "Wheel", width: 210),
-    column("arrived", "Day in", width: 80),
+    column("arrived", "Day in", width: 88),
     column("age", "Age", width: 68),
-    column("turns", "Turns", width: 76),
-    column("washes", "Washes", width: 88),
+    column("turns", "Turns", width: 82),
+    column("washes", "Washes", width: 100),
     column("score", "Score", width: 124),
     column("note", "Taster's note", sortable: false, cell_class: "wrap"),
   ]

@@ -106,20 +106,24 @@ view PlacedCard(at: Size) {
 view QuestionPicker(label: Str, question: Question, on.pick: Question) {
   live choices = game.puzzle.questions()
 
-  <select
-    aria-label={label}
-    value={question.label()}
-    on.change={on.pick(@choices.first_where(it => it.label() == value) else return)}
+  <span
+    class="picker"
+    role="presentation"
     on.pointerdown={event.stop_propagation()}
     on.mousedown={event.stop_propagation()}
-    // allow(a11y): This handler does nothing that a key would need to do.
     on.click={event.stop_propagation()}
     on.keydown={if not (event.ctrl or event.meta) { event.stop_propagation() }}
   >
-    for index, choice in @choices key index {
-      <option value={choice.label()}>{choice.label()}</option>
-    }
-  </select>
+    <select
+      aria-label={label}
+      value={question.label()}
+      on.change={on.pick(@choices.first_where(it => it.label() == value) else return)}
+    >
+      for index, choice in @choices key index {
+        <option value={choice.label()}>{choice.label()}</option>
+      }
+    </select>
+  </span>
 }
 
 view Slot() {

@@ -17,6 +17,7 @@
 .arrivals :global(svg + svg) { margin-left: -0.75rem }
 
 @media (width < 46rem) {
+  .run, .taste, .segmented, .segmented button { flex: auto }
   .calendar { --wheel-size: 1.15rem }
   .caption { min-height: 3.6rem; font-size: 0.85rem; line-height: 1.25 }
 }
