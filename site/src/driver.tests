@@ -25,3 +25,10 @@ pub fn add(tab: BrowserTab, titles: Str) {
 pub fn outline(tab: BrowserTab) -> Text { tab.texts(css(".routine .card-title")).join(", ") }
 
 pub fn row(title: Str) -> Text { css(".routine .card-title", text: title) }
+
+pub fn open_solved(number: Int) -> BrowserTab {
+  tab = open_season(number)
+  tab.click("Hint")
+  tab.click("Load a solution")
+  tab
+}

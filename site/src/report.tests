@@ -1,5 +1,5 @@
 import test_tabs { BrowserTab, css, open_tab, wait }
-import ./driver { add, caption, open_season }
+import ./driver { add, caption, open_season, open_solved }
 
 with test_tabs
 
@@ -102,4 +102,17 @@ test "a day in a diary leads back to that morning, with the wheel named" {
   tab.click(css("{basile} li:nth-child(2) button"))
   expect caption(tab) == "Day 3 of 12 Morning. No delivery today."
   expect tab.texts(css(".wheel-name")) == ["Basile"] and tab.count(css(".report")) == 0
+}
+
+test "one wrong mark in the switchback costs every wheel its wash" {
+  tab = open_solved(5)
+  tab.click("Chalk shelf A2, which has a triangle")
+  tab.click("Go to the tasting")
+  expect tab.texts(css(".average")) == ["85"] and tab.count(css(".met")) == 1
+  climb = css("[aria-label='The travels of Agathe'] .hop:nth-child(2) .trail")
+  expect tab.attribute(climb, "d") == "M54 0 Q42 -23 54 -46"
+
+  tab.click("All wheels (11)")
+  expect tab.texts(css(".ledger tbody td:nth-child(3)")).join(" ") == "8 8 8 8 8 8 8 6 5 2 0"
+  expect tab.texts(css(".ledger tbody td:nth-child(4)")).join(" ") == "4 4 4 4 4 4 4 3 2 1 0"
 }

@@ -1,5 +1,5 @@
 import test_tabs { BrowserTab, css, open_tab, wait }
-import ./driver { caption, open_season, pick_season, step }
+import ./driver { caption, open_season, open_solved, pick_season, step }
 
 with test_tabs
 
@@ -70,4 +70,12 @@ test "the slider runs through one morning" {
   expect caption(tab).starts_with("Day 4 of 8 The routine is over.")
   step(tab, 1)
   expect tab.value("Steps into this morning") == "0"
+}
+
+test "the gripper and a shelved wheel are drawn on the upper tier" {
+  tab = open_solved(7)
+  step(tab, 6)
+  expect caption(tab) == "Day 1 of 19 Puts Agathe on shelf B2."
+  expect is_drawn_at(tab, ".arm", "0px -192px")
+  expect is_drawn_at(tab, ".cart + .wheel", "200px -192px")
 }

@@ -52,3 +52,9 @@ test "a poor season, or one with nothing to taste, earns no stars" {
   expect tasting_of([1], [2, 3]).stars(1, 9) == 0
   expect tasting_of([], []).stars(1, 9) == 0
 }
+
+test "the first star begins at an average of 70" {
+  brie = tasting_of([], [1]).verdicts[0]
+  expect Tasting { verdicts: [Verdict { ..brie, score: 70 }] }.stars(9, 9) == 1
+  expect Tasting { verdicts: [Verdict { ..brie, score: 69 }] }.stars(9, 9) == 0
+}
