@@ -4,5 +4,5 @@
 .slot { border: 1.5px dashed var(--primary-text); border-radius: 0.4rem; color: var(--muted-foreground); font-size: 0.82rem }
 .slot button { margin-left: 0.4rem; gap: 0.2rem; font-size: inherit }
 .stray { color: var(--fault); font-weight: 400 }
-.picker { display: flex }
-select { width: auto; height: 1.3rem; min-height: 0; margin-right: -0.35rem; padding-block: 0; padding-left: 0.4rem; border: 0; border-radius: 0.3rem; background-color: var(--paper); color: var(--foreground); font-size: 0.82rem; font-weight: 400; line-height: 1.2; field-sizing: content }
+.picker { display: flex; margin-right: -0.35rem }
+select { width: auto; height: 1.3rem; min-height: 0; padding-block: 0; padding-left: 0.4rem; border: 0; border-radius: 0.3rem; background-color: var(--paper); color: var(--foreground); font-size: 0.82rem; font-weight: 400; line-height: 1.2; field-sizing: content }
