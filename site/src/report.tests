@@ -116,3 +116,25 @@ test "one wrong mark in the switchback costs every wheel its wash" {
   expect tab.texts(css(".ledger tbody td:nth-child(3)")).join(" ") == "8 8 8 8 8 8 8 6 5 2 0"
   expect tab.texts(css(".ledger tbody td:nth-child(4)")).join(" ") == "4 4 4 4 4 4 4 3 2 1 0"
 }
+
+// Agathe the Parmesan comes first and needs nothing, so no neglected wheel has the same position
+// among the neglected as in the cave. Gigi is still ripening, and Hugo is too young to miss a turn.
+test "every neglected wheel is shown with its own travels, even one that's still ripening" {
+  tab = open_solved(7)
+  tab.click("Chalk shelf A1, which has a ring")
+  tab.click("Go to the tasting")
+  expect tab.is_visible("Neglected wheels (6)") and tab.is_visible("All wheels (8)")
+  expect tab.texts(css(".travels h3"))
+    == ["Basile", "Colette", "Didier", "Elodie", "Fabien", "Gigi"].map(name => "{name} the Bleu")
+  expect tab.texts(css(".travels li:first-child .diary-day"))
+    == [1, 3, 5, 7, 11, 17].map(day => "Age 0 · day {day} hatch → A1")
+  expect tab.texts(css(".travels .last")) == ["chute", "chute", "chute", "chute", "chute", "A2"]
+
+  gigi = "[aria-label='The travels of Gigi']"
+  expect tab.texts(css("{gigi} .badge")) == ["Still ripening"]
+  expect tab.texts(css("{gigi} .diary-day")) == [
+    "Age 0 · day 17 hatch → A1",
+    "Age 1 · day 18 Stays at A1 1 wash",
+    "Age 2 · day 19 A1 → A2 Missed a turn −15",
+  ]
+}

@@ -38,6 +38,9 @@ pub fn judge(cave: Cave, number: Size) -> Verdict {
 }
 
 pub fn Tasting.neglected(self) -> List<Verdict> {
+  // Any fault counts, whether or not the wheel was tasted.
+  claim result == @verdicts.filter(verdict => verdict.faults.size > 0)
+
   @verdicts.filter(verdict => not verdict.faults.is_empty())
 }
 
