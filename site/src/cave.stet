@@ -1,5 +1,6 @@
 // The cave, its wheels, and all that the cart can do to them.
 import json { Json }
+import ./arrangement { Arrangement }
 import ./cheese { Care, Kind, Record }
 import ./layout { Layout, Spot, hatch }
 
@@ -39,6 +40,17 @@ pub type Cave {
   claim every wheel in @wheels {
     if wheel.place is :shelf(spot) { @layout.has_shelf(spot) }
   }
+  // The cart never leaves the cave. One that has no tiers has only its hatch.
+  claim @cart == hatch or @layout.contains(@cart)
+
+pub spec fn Cave.arrangement(self) -> Arrangement {
+  Arrangement {
+    shape: @layout,
+    cart: @cart,
+    kinds: @wheels.map(wheel => wheel.record.kind),
+    places: @wheels.map(wheel => wheel.place),
+  }
+}
 
 pub fn Cave.new(take layout: Layout) -> Cave { Cave { layout } }
 
@@ -81,7 +93,28 @@ spec fn is_fair_move(from: Place, action: Action, cart: Spot, to: Place) -> Bool
 }
 
 pub fn Cave.perform(edit self, action: Action) -> Outcome {
+  // A card does just what the rules say, and is refused only when they say so.
+  claim result == (old self).arrangement().outcome(action)
+  claim @arrangement() == (old self).arrangement().after(action)
+
+  // The cart never jumps.
+  claim (@cart.column - old @cart.column).abs() + (@cart.tier - old @cart.tier).abs() <= 1
+
+  // Wheels leave only by the chute, and none jumps the line at the hatch.
+  claim every i, wheel in old @wheels {
+    if wheel.place != :shipped and @wheels[i].place == :shipped {
+      @cart.column == @layout.chute_column()
+    }
+  }
+
+  claim every i, wheel in old @wheels {
+    if wheel.place == :waiting and @wheels[i].place != :waiting {
+      every older in 0..i { @wheels[older].place != :waiting }
+    }
+  }
+
   claim @wheels.size == old @wheels.size and @day == old @day
+  claim every i, wheel in old @wheels { @wheels[i].arrived == wheel.arrived }
   claim every i, wheel in old @wheels { is_recorded(wheel, action, @wheels[i].record) }
   claim every i, wheel in old @wheels {
     if wheel.place == :shipped { @wheels[i] == wheel }

@@ -12,7 +12,17 @@ pub data Layout { rows: List<Size> }
 
 pub fn Layout.tiers(self) -> Int { @rows.size }
 
-pub fn Layout.chute_column(self) -> Int { (@rows.max() else 0) + 1 }
+pub fn Layout.chute_column(self) -> Int {
+  // The chute is just past the longest tier.
+  claim every shelves in @rows { shelves < result }
+  claim if @rows.is_empty() {
+    result == 1
+  } else {
+    any shelves in @rows { result == shelves + 1 }
+  }
+
+  (@rows.max() else 0) + 1
+}
 
 pub fn Layout.contains(self, spot: Spot) -> Bool {
   0 <= spot.tier < @tiers() and 0 <= spot.column <= @chute_column()
