@@ -35,13 +35,36 @@ spec fn is_on_time(record: Record, is_shipped: Bool) -> Bool {
   if is_shipped { record.age == record.kind.ripe_at } else { record.age < record.kind.ripe_at }
 }
 
+// The penalties are written out as README.md gives them, so that a slip in a constant is caught.
+spec fn care_loss(given: [Int], due: [Int], age: Int) -> Int {
+  times = given.count(at => at == age)
+  if not due.has(age) { return 10 * times }
+  if times == 0 { 15 } else { 10 * (times - 1) }
+}
+
+spec fn loss_at(record: Record, age: Int) -> Int {
+  care_loss(record.turns, record.kind.turn_at, age)
+    + care_loss(record.washes, record.kind.wash_at, age)
+}
+
+spec fn loss_if_shipped(record: Record) -> Int {
+  range_list(0, record.age + 1).sum(age => loss_at(record, age))
+    + 25 * (record.age - record.kind.ripe_at).abs()
+}
+
 // All that has gone wrong with a wheel by nightfall, in the order that it happened.
 pub fn faults(record: Record, is_shipped: Bool) -> List<Fault> {
   claim result.is_empty() == (was_cared_for(record) and is_on_time(record, is_shipped))
   claim every fault in result { fault.penalty() > 0 }
+  claim if is_shipped {
+    result.sum(fault => fault.penalty()) == loss_if_shipped(record)
+  }
 
   var found = List<Fault>()
   for age in 0..=record.age {
+    invariant found.sum(fault => fault.penalty())
+      == range_list(0, age).sum(at => loss_at(record, at))
+
     if care_fault(record, :turn, age) is some(fault) { found.push(fault) }
     if care_fault(record, :wash, age) is some(fault) { found.push(fault) }
   }
@@ -73,6 +96,8 @@ pub fn score(record: Record, is_shipped: Bool) -> Score? {
   claim (result is none) == (not is_shipped and record.age < record.kind.ripe_at)
   claim (result == 100)
     == (is_shipped and record.age == record.kind.ripe_at and was_cared_for(record))
+
+  claim if is_shipped { result == max(0, 100 - loss_if_shipped(record)) }
 
   // Hoarding cheese never earns a point.
   claim if not is_shipped { (result else 0) == 0 }
