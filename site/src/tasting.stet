@@ -46,14 +46,26 @@ pub fn Tasting.neglected(self) -> List<Verdict> {
 
 pub fn Tasting.count(self, grade: Grade) -> Int { @verdicts.count(it => it.grade() == grade) }
 
+spec fn Tasting.wheels_tasted(self) -> Int { @verdicts.count(verdict => verdict.score is not none) }
+
+spec fn Tasting.points(self) -> Int { @verdicts.sum(verdict => verdict.score else 0) }
+
 // The mean score of the wheels that were tasted. It's rounded down, so 100 means that all were
 // perfect.
 pub fn Tasting.average(self) -> Int {
+  claim result == if @wheels_tasted() == 0 { 0 } else { @points() / @wheels_tasted() }
+
   scores = @verdicts.filter_map(verdict => verdict.score)
   if scores.is_empty() { 0 } else { scores.sum() / scores.size }
 }
 
 pub fn Tasting.stars(self, cards: Int, par: Int) -> Stars {
+  spec is_passed = @wheels_tasted() > 0 and @points() >= 70 * @wheels_tasted()
+  spec is_flawless = every verdict in @verdicts { verdict.faults.is_empty() }
+  claim (result >= 1) == is_passed
+  claim (result >= 2) == (is_passed and is_flawless)
+  claim (result == 3) == (is_passed and is_flawless and cards <= par)
+
   // However few the cards, one neglected wheel costs the second star.
   claim if result >= 2 {
     every verdict in @verdicts { verdict.faults.is_empty() }
