@@ -68,3 +68,8 @@ pub spec fn Arrangement.after(self, action: Action) -> Arrangement {
     :tended(_, _) | :refused(_) => self
   }
 }
+
+pub spec fn Arrangement.parked(self) -> Arrangement {
+  places = @places.map(place => if place == :cart { Place.waiting } else { place })
+  Arrangement { ..self, cart: hatch, places }
+}

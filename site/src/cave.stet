@@ -177,6 +177,7 @@ fn Cave.tend(edit self, care: Care) -> Outcome {
 // in the same state, and only the wheels can tell one day from another.
 pub fn Cave.park(edit self) {
   claim @cart == hatch and @carried() is none
+  claim @arrangement() == (old self).arrangement().parked() and @day == old @day
   claim @wheels.size == old @wheels.size
   claim every i, wheel in old @wheels {
     @wheels[i] == if wheel.place == :cart { Wheel { ..wheel, place: :waiting } } else { wheel }

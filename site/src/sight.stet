@@ -1,4 +1,5 @@
 // What the cart can inspect from where it stands.
+import ./arrangement { Arrangement }
 import ./cards { Mark, Question }
 import ./cave { Cave, Place }
 import ./cheese { Kind }
@@ -14,7 +15,21 @@ pub data Sight {
   is_at_bottom: Bool,
 }
 
+pub spec fn seen_in(now: Arrangement, chalk: Map<Spot, Mark>) -> Sight {
+  Sight {
+    is_wheel_here: now.at_hand() is not none,
+    held: if now.held() is some(wheel) { now.kinds.get(wheel) } else { none },
+    mark: chalk.get(now.cart),
+    is_at_chute: now.cart.column == now.shape.chute_column(),
+    is_at_left_wall: now.cart.column == 0,
+    is_at_top: now.cart.tier == now.shape.rows.size - 1,
+    is_at_bottom: now.cart.tier == 0,
+  }
+}
+
 pub fn look(cave: Cave, chalk: Map<Spot, Mark>) -> Sight {
+  claim result == seen_in(cave.arrangement(), chalk)
+
   Sight {
     is_wheel_here: cave.within_reach() is not none,
     held: cave.carried().map(wheel => cave.wheels[wheel].record.kind),
