@@ -63,13 +63,23 @@ pub fn Cave.within_reach(self) -> Size? {
 
 fn Cave.first_in(self, place: Place) -> Size? { @wheels.find_where(wheel => wheel.place == place) }
 
+// One wheel has been added, with today's date and a blank record, and nothing else has changed.
+spec fn has_gained(before: Cave, kind: Kind, place: Place, after: Cave) -> Bool {
+  record = Record { kind, age: 0, turns: [], washes: [] }
+  after.wheels == before.wheels + [Wheel { arrived: before.day, place, record }]
+    and (after.layout, after.day, after.cart) == (before.layout, before.day, before.cart)
+}
+
 pub fn Cave.deliver(edit self, kind: Kind) {
+  claim has_gained(old self, kind, :waiting, self)
+
   @wheels.push(Wheel { arrived: @day, place: :waiting, record: Record { kind } })
 }
 
 // Puts a new wheel straight on a shelf, for one that's there when the season opens.
 pub fn Cave.stock(edit self, kind: Kind, spot: Spot) {
   require @layout.has_shelf(spot) and not @wheels.any(wheel => wheel.place == :shelf(spot))
+  claim has_gained(old self, kind, :shelf(spot), self)
 
   @wheels.push(Wheel { arrived: @day, place: :shelf(spot), record: Record { kind } })
 }

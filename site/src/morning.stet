@@ -1,7 +1,8 @@
 // One morning's work, in which the cart plays its routine from the top.
 import ./arrangement { Arrangement }
 import ./branching
-import ./cave { Action, Cave, Outcome }
+import ./cave { Action, Cave, Outcome, Wheel }
+import ./cheese { Care }
 import ./layout { hatch }
 import ./plan { Plan }
 import ./sight { look, seen_in }
@@ -46,6 +47,33 @@ spec fn remainder(now: Arrangement, plan: Plan, line: Size?, charge: Int) -> Mor
   Morning { steps: [parking], dusk: now.parked() }
 }
 
+// An entry of `age` for each of the steps that gives this care to this wheel.
+pub spec fn entries_for(steps: [Step], wheel: Size, care: Care, age: Int) -> [Int] {
+  steps.filter(step => step.outcome() == :tended(wheel, care)).map(_ => age)
+}
+
+pub spec fn ships(steps: [Step], wheel: Size) -> Bool {
+  any step in steps { step.outcome() == :shipped(wheel) }
+}
+
+spec fn Step.outcome(self) -> Outcome? {
+  if @event is :acted(_, outcome) { outcome } else { none }
+}
+
+// The wheel's record gains just the care that the steps gave it, and it leaves only if they ship
+// it.
+pub spec fn is_accounted_for(before: Wheel, steps: [Step], number: Size, after: Wheel) -> Bool {
+  (was, now) = (before.record, after.record)
+  (after.arrived, now.kind, now.age) == (before.arrived, was.kind, was.age)
+    and now.turns == was.turns + entries_for(steps, number, :turn, was.age)
+    and now.washes == was.washes + entries_for(steps, number, :wash, was.age)
+    and if before.place == :shipped {
+      after == before and not ships(steps, number)
+    } else {
+      (after.place == :shipped) == ships(steps, number)
+    }
+}
+
 pub fn work(edit cave: Cave, plan: Plan) -> List<Step> {
   claim terminates
   claim 1 <= result.size <= battery + 1
@@ -54,12 +82,20 @@ pub fn work(edit cave: Cave, plan: Plan) -> List<Step> {
   spec whole = expected((old cave).arrangement(), plan)
   claim result == whole.steps and cave.arrangement() == whole.dusk
 
+  claim cave.day == old cave.day and cave.layout == old cave.layout
+  claim cave.wheels.size == old cave.wheels.size
+  claim every i, wheel in old cave.wheels { is_accounted_for(wheel, result, i, cave.wheels[i]) }
+
   var steps = List<Step>()
   var line: Size? = if plan.routine.lines.is_empty() { none } else { 0 }
   while steps.size < battery {
     spec rest = remainder(cave.arrangement(), plan, line, battery - steps.size)
 
     invariant whole.steps == steps + rest.steps and whole.dusk == rest.dusk
+    invariant cave.wheels.size == old cave.wheels.size
+    invariant every i, wheel in old cave.wheels {
+      is_accounted_for(wheel, steps, i, cave.wheels[i])
+    }
 
     at = line else break
     sight = look(cave, plan.chalk)
