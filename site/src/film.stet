@@ -1,7 +1,8 @@
 // Plays a whole season at once, and keeps it as frames that can be watched in any order. Each day
 // has a frame for its dawn, and one for each step.
-import ./cave { Cave }
-import ./morning { Step }
+import ./cave { Cave, Wheel }
+import ./cheese { Care, Kind, Record }
+import ./morning { Step, entries_for, ships }
 import ./plan { Plan }
 import ./season { Season }
 
@@ -12,14 +13,51 @@ pub data Film { days: List<Day>, last_frame: Int, end: Cave }
 // The cave just after `step`, which is none at dawn.
 pub data Frame { cave: Cave, step: Step? }
 
+// The wheel's age by the calendar, at each step of these days that gave it this care.
+spec fn care_given(days: [Day], number: Size, arrived: Int, care: Care) -> [Int] {
+  days.flat_map(day => entries_for(day.steps, number, care, day.dawn.day - arrived))
+}
+
+// A wheel's record has just the turns and washes that it was given. Its age runs from its arrival
+// to the day that it was shipped, or else to `today`.
+spec fn is_true_record(wheel: Wheel, number: Size, days: [Day], today: Int) -> Bool {
+  wheel.record.turns == care_given(days, number, wheel.arrived, :turn)
+    and wheel.record.washes == care_given(days, number, wheel.arrived, :wash)
+    and days.filter(day => ships(day.steps, number)).map(day => day.dawn.day)
+      == (if wheel.place == :shipped { [wheel.arrived + wheel.record.age] } else { [] })
+    and (wheel.place == :shipped or wheel.arrived + wheel.record.age == today)
+}
+
+spec fn roll_call(cave: Cave) -> [(Kind, Int)] {
+  cave.wheels.map(wheel => (wheel.record.kind, wheel.arrived))
+}
+
 pub fn shoot(season: Season, plan: Plan) -> Film {
+  claim result.days.size == max(0, season.days)
+  claim every i, day in result.days { day.dawn.day == i + 1 }
+
+  // Every wheel that's delivered reaches the tasting with a true record, and no other wheel does.
+  claim roll_call(result.end) == season.due_by(season.days)
+  claim every number, wheel in result.end.wheels {
+    is_true_record(wheel, number, result.days, max(1, season.days))
+  }
+
   var cave = Cave(season.layout), days = List<Day>(), frames = 0
 
   // allow(slow-guard): The cave has no wheels to search yet.
   if season.resident is some((kind, spot)) { cave.stock(kind, spot) }
   for day in 1..=season.days {
+    invariant days.size == day - 1 and cave.day == max(1, days.size)
+    invariant roll_call(cave) == season.due_by(days.size)
+    invariant every number, wheel in cave.wheels { is_true_record(wheel, number, days, cave.day) }
+    invariant every number: Size { number < cave.wheels.size or is_absent(days, number) }
+
     if day > 1 { cave.pass_night() }
-    for kind in season.arrivals(day) { cave.deliver(kind) }
+    take_in(edit cave, season.arrivals(day))
+    prove every number, wheel in cave.wheels { is_true_record(wheel, number, days, day) } by {
+      has_no_past(days, number, wheel.arrived)
+    }
+
     dawn = copy cave
     steps = morning.work(edit cave, plan)
     first_frame = frames
@@ -28,6 +66,28 @@ pub fn shoot(season: Season, plan: Plan) -> Film {
   }
 
   Film { days, last_frame: frames - 1, end: cave }
+}
+
+fn take_in(edit cave: Cave, kinds: [Kind]) {
+  claim (cave.layout, cave.day, cave.cart) == (old cave.layout, old cave.day, old cave.cart)
+  claim cave.wheels
+    == old cave.wheels
+      + kinds.map(kind => Wheel { arrived: cave.day, place: :waiting, record: Record { kind } })
+
+  for kind in kinds { cave.deliver(kind) }
+}
+
+spec fn is_absent(days: [Day], number: Size) -> Bool {
+  every day in days { morning.leaves_out(day.steps, number) }
+}
+
+// A blank record is true of a new wheel, since no earlier day's steps name it.
+proof fn has_no_past(days: [Day], number: Size, arrived: Int) {
+  claim if is_absent(days, number) {
+    care_given(days, number, arrived, :turn) == []
+      and care_given(days, number, arrived, :wash) == []
+      and days.filter(day => ships(day.steps, number)) == []
+  }
 }
 
 // Days are counted from 1.

@@ -74,6 +74,12 @@ pub spec fn is_accounted_for(before: Wheel, steps: [Step], number: Size, after: 
     }
 }
 
+pub spec fn leaves_out(steps: [Step], wheel: Size) -> Bool {
+  every step in steps {
+    if step.outcome() is some(:tended(it, _) | :shipped(it)) { it != wheel }
+  }
+}
+
 pub fn work(edit cave: Cave, plan: Plan) -> List<Step> {
   claim terminates
   claim 1 <= result.size <= battery + 1
@@ -85,6 +91,9 @@ pub fn work(edit cave: Cave, plan: Plan) -> List<Step> {
   claim cave.day == old cave.day and cave.layout == old cave.layout
   claim cave.wheels.size == old cave.wheels.size
   claim every i, wheel in old cave.wheels { is_accounted_for(wheel, result, i, cave.wheels[i]) }
+  claim every wheel: Size {
+    if wheel >= cave.wheels.size { leaves_out(result, wheel) }
+  }
 
   var steps = List<Step>()
   var line: Size? = if plan.routine.lines.is_empty() { none } else { 0 }

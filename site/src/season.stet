@@ -23,7 +23,22 @@ pub data Season {
   solution: Plan,
 }
 
+// The kind and the day of arrival of each wheel that's due by the end of this day, in order.
+pub spec fn Season.due_by(self, last_day: Int) -> [(Kind, Int)] {
+  if last_day <= 0 {
+    return if @resident is some((kind, _)) { [(kind, 1)] } else { [] }
+  }
+
+  @due_by(last_day - 1) + @due_on(last_day).map(kind => (kind, last_day))
+}
+
+pub spec fn Season.due_on(self, day: Int) -> [Kind] {
+  @deliveries.filter(it => any due in it.days { due == day }).map(it => it.kind)
+}
+
 pub fn Season.arrivals(self, day: Int) -> List<Kind> {
+  claim result == @due_on(day)
+
   @deliveries.filter(delivery => delivery.days.has(day)).map(delivery => delivery.kind)
 }
 
