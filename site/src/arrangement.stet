@@ -73,3 +73,12 @@ pub spec fn Arrangement.parked(self) -> Arrangement {
   places = @places.map(place => if place == :cart { Place.waiting } else { place })
   Arrangement { ..self, cart: hatch, places }
 }
+
+// Overnight nothing moves, and the new wheels join the end of the line.
+pub spec fn Arrangement.joined_by(self, arrivals: [Kind]) -> Arrangement {
+  Arrangement {
+    ..self,
+    kinds: @kinds + arrivals,
+    places: @places + arrivals.map(_ => Place.waiting),
+  }
+}

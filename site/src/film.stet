@@ -1,5 +1,6 @@
 // Plays a whole season at once, and keeps it as frames that can be watched in any order. Each day
 // has a frame for its dawn, and one for each step.
+import ./arrangement { Arrangement }
 import ./cave { Cave, Wheel }
 import ./cheese { Care, Kind, Record }
 import ./morning { Step, entries_for, ships }
@@ -32,9 +33,25 @@ spec fn roll_call(cave: Cave) -> [(Kind, Int)] {
   cave.wheels.map(wheel => (wheel.record.kind, wheel.arrived))
 }
 
+spec fn left_after(season: Season, days: [Day], count: Int) -> Arrangement {
+  if days.get(count - 1) is some(day) { day.dusk.arrangement() } else { season.opening() }
+}
+
+spec fn is_played_from(dawn: Arrangement, plan: Plan, day: Day) -> Bool {
+  due = morning.expected(dawn, plan)
+  day.dawn.arrangement() == dawn and day.steps == due.steps and day.dusk.arrangement() == due.dusk
+}
+
 pub fn shoot(season: Season, plan: Plan) -> Film {
   claim result.days.size == max(0, season.days)
   claim every i, day in result.days { day.dawn.day == i + 1 }
+
+  // Each day plays the same plan, on what the day before left and the day's own deliveries.
+  claim every i, day in result.days {
+    is_played_from(left_after(season, result.days, i).joined_by(season.due_on(i + 1)), plan, day)
+  }
+
+  claim result.end.arrangement() == left_after(season, result.days, result.days.size)
 
   // Every wheel that's delivered reaches the tasting with a true record, and no other wheel does.
   claim roll_call(result.end) == season.due_by(season.days)
@@ -48,6 +65,7 @@ pub fn shoot(season: Season, plan: Plan) -> Film {
   if season.resident is some((kind, spot)) { cave.stock(kind, spot) }
   for day in 1..=season.days {
     invariant days.size == day - 1 and cave.day == max(1, days.size)
+    invariant cave.arrangement() == left_after(season, days, days.size)
     invariant roll_call(cave) == season.due_by(days.size)
     invariant every number, wheel in cave.wheels { is_true_record(wheel, number, days, cave.day) }
     invariant every number: Size { number < cave.wheels.size or is_absent(days, number) }

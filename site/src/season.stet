@@ -1,8 +1,9 @@
 // A season is one puzzle: a cave, the wheels that will arrive, and a known solution.
+import ./arrangement { Arrangement }
 import ./cards { Card, Mark, Question }
 import ./cave { Action }
 import ./cheese { Kind }
-import ./layout { Layout, Spot }
+import ./layout { Layout, Spot, hatch }
 import ./plan { Plan }
 
 // One wheel of this kind arrives on each of these days.
@@ -21,6 +22,13 @@ pub data Season {
   marks: List<Mark> = [:ring, :triangle, :star],
   starter: Plan = Plan {},
   solution: Plan,
+}
+
+// The cave before the first delivery.
+pub spec fn Season.opening(self) -> Arrangement {
+  empty = Arrangement { shape: @layout, cart: hatch, kinds: [], places: [] }
+  (kind, spot) = @resident else return empty
+  Arrangement { ..empty, kinds: [kind], places: [:shelf(spot)] }
 }
 
 // The kind and the day of arrival of each wheel that's due by the end of this day, in order.
