@@ -3,13 +3,15 @@
 import ./almanac { seasons }
 import ./cards { Card, Question }
 import ./cave { Action, Place }
-import ./cheese { Record }
+import ./cheese { Kind, Record }
 import ./film
+import ./journey { Journey, Leg }
 import ./layout { Spot }
 import ./morning
 import ./plan { Plan }
-import ./routine { Routine }
+import ./routine { Routine, written }
 import ./season { Season }
+import ./tasting
 
 type Model {
   puzzle: Season,
@@ -22,6 +24,9 @@ type Model {
   x: Int = 0,
   y: Int = 0,
   charge: Int = 0,
+  flat_days: Int = 0,
+  lines_today: List<Int> = [],
+  trips: List<Journey> = [],
 }
 
 fn Model.width(self) -> Int { @puzzle.layout.rows[0] + 1 }
@@ -68,10 +73,18 @@ fn Model.put(edit self, wheel: Int) {
   }
 
   @hand = none
+  @note_stop(wheel, @here())
 }
 
-fn Model.spend(edit self) -> Bool {
+fn Model.note_stop(edit self, wheel: Int, spot: Spot) {
+  edit legs = @trips[wheel].legs
+  edit path = legs[legs.size - 1].path
+  if path.last() != spot { path.push(spot) }
+}
+
+fn Model.spend(edit self, at: Int) -> Bool {
   @charge -= 1
+  if @charge >= 0 { @lines_today.push(at) }
   @charge >= 0
 }
 
@@ -83,16 +96,21 @@ fn Model.play(edit self, from: Int, depth: Int) {
     if line.depth > depth { continue }
     is_owed = replace(edit was_refused, false)
     match line.card {
-      :act(action) => if @spend() { @act(action) }
-      :when(question) => if @spend() and @says_yes(question) {
+      :act(action) => if @spend(at) { @act(action) }
+      :when(question) => if @spend(at) and @says_yes(question) {
         @play(at + 1, depth + 1)
       } else {
         was_refused = true
       }
-      :otherwise => if is_owed { @play(at + 1, depth + 1) } else { _ = @spend() }
-      :until(question) => while @spend() and not @says_yes(question) { @play(at + 1, depth + 1) }
+      :otherwise => if is_owed { @play(at + 1, depth + 1) } else { _ = @spend(at) }
+      :until(question) => while @spend(at) and not @says_yes(question) { @play(at + 1, depth + 1) }
     }
   }
+}
+
+fn Model.admit(edit self, kind: Kind) {
+  @records.push(Record { kind })
+  @trips.push(Journey {})
 }
 
 fn Model.run_day(edit self, day: Int) {
@@ -100,15 +118,24 @@ fn Model.run_day(edit self, day: Int) {
     if day > 1 and not @gone.has(wheel) { @records[wheel].age += 1 }
   }
 
-  for delivery in @puzzle.deliveries {
+  for delivery in copy @puzzle.deliveries {
     if not delivery.days.has(day) { continue }
     @line.push(@records.size)
-    @records.push(Record { kind: delivery.kind })
+    @admit(delivery.kind)
   }
 
+  home = Spot { column: 0, tier: 0 }
+  for wheel in @line { @trips[wheel].legs.push(Leg { day, path: [home] }) }
+  for spot, wheel in @shelves { @trips[wheel].legs.push(Leg { day, path: [spot] }) }
+
   (@x, @y, @charge) = (0, 0, 600)
+  @lines_today = []
   @play(0, 0)
-  if @hand.take() is some(wheel) { @line = (@line + [wheel]).sorted() }
+  if @charge < 0 { @flat_days += 1 }
+  if @hand.take() is some(wheel) {
+    @line = (@line + [wheel]).sorted()
+    @note_stop(wheel, home)
+  }
 }
 
 fn Model.place_of(self, wheel: Int) -> Place {
@@ -117,6 +144,56 @@ fn Model.place_of(self, wheel: Int) -> Place {
   }
 
   if @gone.has(wheel) { :shipped } else { :waiting }
+}
+
+// Each piece of care either crosses a day off the recipe, or is one too many.
+fn care_cost(given: [Int], recipe: [Int], age: Int) -> Int {
+  var owed = recipe.filter(day => day <= age), cost = 0
+  for day in given {
+    if owed.has(day) { owed.retain(other => other != day) } else { cost += 10 }
+  }
+
+  cost + 15 * owed.size
+}
+
+// The wheel's score, and whether it was neglected.
+fn Model.judge(self, wheel: Int) -> (Int?, Bool) {
+  Record { kind, age, turns, washes } = @records[wheel]
+  cost = care_cost(turns, kind.turn_at, age) + care_cost(washes, kind.wash_at, age)
+  if not @gone.has(wheel) {
+    return if age < kind.ripe_at { (none, cost > 0) } else { (0, true) }
+  }
+
+  points = max(0, 100 - cost - 25 * (age - kind.ripe_at).abs())
+  (points, points < 100)
+}
+
+fn expect_same_season(puzzle: Season, orders: Plan) {
+  var model = Model { puzzle, orders }
+  if puzzle.resident is some((kind, spot)) {
+    model.admit(kind)
+    model.shelves[spot] = 0
+  }
+
+  shot = film.shoot(puzzle, orders)
+  for day in 1..=puzzle.days {
+    model.run_day(day)
+    today = shot.days[day - 1]
+    expect today.steps.filter_map(step => step.line).map(at => Int(at)) == model.lines_today
+    expect shot.frame(today.first_frame + today.steps.size).cave == today.dusk
+  }
+
+  expect shot.end.wheels.map(wheel => wheel.record) == model.records
+  expect shot.flat_battery_days() == model.flat_days
+  expect journey.trace_all(shot) == model.trips
+
+  results = tasting.taste(shot.end)
+  neglected = results.neglected().map(verdict => verdict.number)
+  for number, wheel in shot.end.wheels {
+    expect wheel.place == model.place_of(number)
+    score = results.verdicts[number].score.map(points => Int(points))
+    expect (score, neglected.has(number)) == model.judge(number)
+  }
 }
 
 // A routine of random cards seldom moves a wheel, so these tests spoil a solution instead.
@@ -130,20 +207,19 @@ fn spoiled(puzzle: Season, swaps: [(u8, Card)]) -> Plan {
   Plan { ..puzzle.solution, routine: Routine { lines } }
 }
 
-test "every wheel ends up with the model's place and record" (pick: u8, swaps: List<(u8, Card)>) {
+test "a solution with some cards swapped plays as in the model" (
+  pick: u8,
+  swaps: List<(u8, Card)>,
+) {
   puzzle = seasons[pick % 8]
-  orders = spoiled(puzzle, swaps)
-  var model = Model { puzzle, orders }
-  if puzzle.resident is some((kind, spot)) {
-    model.records.push(Record { kind })
-    model.shelves[spot] = 0
-  }
+  expect_same_season(puzzle, spoiled(puzzle, swaps))
+}
 
-  for day in 1..=puzzle.days { model.run_day(day) }
-
-  wheels = film.shoot(puzzle, orders).end.wheels
-  expect wheels.map(wheel => wheel.record) == model.records
-  for number, wheel in wheels { expect wheel.place == model.place_of(number) }
+test "the battery is flat only if a card is left over" {
+  (cards, flat_days) = each((599, 0), (600, 0), (601, 8))
+  orders = Plan { routine: written("Left, ".repeat(cards - 3) + "Lift, Right, Put") }
+  expect film.shoot(seasons[0], orders).flat_battery_days() == flat_days
+  expect_same_season(seasons[0], orders)
 }
 
 test "the frames that are watched end each day as the season did" (
