@@ -6,10 +6,11 @@ import ./cave { Action, Place }
 import ./cheese { Kind, Record }
 import ./film
 import ./journey { Journey, Leg }
-import ./layout { Spot }
+import ./layout { Layout, Spot }
 import ./morning
 import ./plan { Plan }
 import ./routine { Routine, written }
+import ./samples { Tweak }
 import ./season { Season }
 import ./tasting
 
@@ -29,7 +30,7 @@ type Model {
   trips: List<Journey> = [],
 }
 
-fn Model.width(self) -> Int { @puzzle.layout.rows[0] + 1 }
+fn Model.width(self) -> Int { @puzzle.layout.rows.sorted()[@top()] + 1 }
 fn Model.top(self) -> Int { @puzzle.layout.rows.size - 1 }
 fn Model.here(self) -> Spot { Spot { column: @x, tier: @y } }
 
@@ -196,7 +197,7 @@ fn expect_same_season(puzzle: Season, orders: Plan) {
   }
 }
 
-// A routine of random cards seldom moves a wheel, so these tests spoil a solution instead.
+// A routine of random cards seldom ripens a wheel, so some tests spoil a solution instead.
 fn spoiled(puzzle: Season, swaps: [(u8, Card)]) -> Plan {
   var lines = puzzle.solution.routine.lines
   for (at, card) in swaps {
@@ -213,6 +214,27 @@ test "a solution with some cards swapped plays as in the model" (
 ) {
   puzzle = seasons[pick % 8]
   expect_same_season(puzzle, spoiled(puzzle, swaps))
+}
+
+test "a solution with other cards, nesting and chalk plays as in the model" (
+  pick: u8,
+  tweaks: List<Tweak>,
+) {
+  puzzle = seasons[pick % 8]
+  expect_same_season(puzzle, samples.tweaked_solution(puzzle, tweaks))
+}
+
+test "a random routine in a random cave plays as in the model" (seed: Int) {
+  puzzle = samples.random_season(seed)
+  expect_same_season(puzzle, puzzle.solution)
+}
+
+test "every nesting of up to five cards plays as in the model" {
+  set_time_limit(120s)
+  puzzle = Season { ..seasons[0], layout: Layout { rows: [1] }, days: 1 }
+  for nesting in samples.every_nesting(each(0..=5)) {
+    expect_same_season(puzzle, Plan { routine: nesting })
+  }
 }
 
 test "the battery is flat only if a card is left over" {
