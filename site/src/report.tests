@@ -138,3 +138,24 @@ test "every neglected wheel is shown with its own travels, even one that's still
     "Age 2 · day 19 A1 → A2 Missed a turn −15",
   ]
 }
+
+test "a neglected wheel is shown even if every wheel that was tasted is perfect" {
+  tab = open_solved(7)
+  add(tab, "Up, Lift, Turn, Put")
+  tab.click("Go to the tasting")
+  expect tab.texts(css(".average")) == ["100"] and tab.count(css(".met")) == 1
+  expect tab.texts(css(".travels h3")) == ["Agathe the Parmesan"]
+
+  // The cart ends up under the Parmesan on the even days, of nineteen.
+  expect tab.count(css(".diary-day")) == 19 and tab.count(css(".diary-day.faulty")) == 9
+}
+
+test "a long report has all 24 neglected wheels, each under a name of its own" {
+  tab = open_season(8)
+  tab.click("Go to the tasting")
+  names = tab.texts(css(".travels h3")).map(title => Text(title.cut(' ').0))
+  expect names.size == 24 and Set.of(names).size == 24
+
+  // Only Yvette, the Brie that came on the last day, has needed nothing yet.
+  expect names.last() == "Xavier" and tab.is_visible("All wheels (25)")
+}
