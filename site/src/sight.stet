@@ -1,6 +1,6 @@
 // What the cart can inspect from where it stands.
 import ./arrangement { Arrangement }
-import ./cards { Mark, Question }
+import ./cards { Mark, Question, Sense }
 import ./cave { Cave, Place }
 import ./cheese { Kind }
 import ./layout { Spot, hatch }
@@ -80,4 +80,24 @@ pub proof fn sees_only_what_is_here(
   require has_wheel_by_cart(a) == has_wheel_by_cart(b)
   require every kind: Kind { is_holding(a, kind) == is_holding(b, kind) }
   claim look(a, a_chalk) == look(b, b_chalk)
+}
+
+spec fn is_true_of(cave: Cave, chalk: Map<Spot, Mark>, sense: Sense) -> Bool {
+  match sense {
+    :wheel_here => has_wheel_by_cart(cave)
+    :holding => any wheel in cave.wheels { wheel.place == :cart }
+    :holding_kind(kind) => is_holding(cave, kind)
+    :chalked(mark) => chalk.get(cave.cart) == mark
+    :at_hatch => cave.cart == hatch
+    :at_chute => cave.cart.column == cave.layout.chute_column()
+    :at_left_wall => cave.cart.column == 0
+    :at_top => cave.cart.tier + 1 == cave.layout.rows.size
+    :at_bottom => cave.cart.tier == 0
+  }
+}
+
+// A blind cart would also see only what's here. This one gets the true answer to every question.
+pub proof fn answers_truly(cave: Cave, chalk: Map<Spot, Mark>, question: Question) {
+  spec is_so = is_true_of(cave, chalk, question.sense)
+  claim look(cave, chalk).answer(question) == if question.is_negated { not is_so } else { is_so }
 }
