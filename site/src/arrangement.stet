@@ -18,6 +18,10 @@ pub spec fn Arrangement.at_hand(self) -> Size? {
   if @cart == hatch { @oldest_in(:waiting) } else { @oldest_in(:shelf(@cart)) }
 }
 
+spec fn Arrangement.is_at_shelf(self) -> Bool {
+  @shape.rows.get(@cart.tier) is some(shelves) and 0 < @cart.column <= shelves
+}
+
 // One step in the card's direction, unless that's outside the cave.
 spec fn Arrangement.destination(self, action: Action) -> Spot {
   column = @cart.column + match action {
@@ -51,7 +55,7 @@ pub spec fn Arrangement.outcome(self, action: Action) -> Outcome {
     }
     (:put | :turn | :wash, none) => :refused(:hands_empty)
     (:put, some(wheel)) if @cart.column == @shape.chute_column() => :shipped(wheel)
-    (:put, some(_)) if not @shape.has_shelf(@cart) => :refused(:no_shelf)
+    (:put, some(_)) if not @is_at_shelf() => :refused(:no_shelf)
     (:put, some(_)) if @places.has(:shelf(@cart)) => :refused(:shelf_taken)
     (:put, some(wheel)) => :shelved(wheel)
     (:turn, some(wheel)) => :tended(wheel, :turn)
