@@ -22,6 +22,7 @@ pub data Step { line: Size?, event: Event }
 pub spec data Morning { steps: [Step], dusk: Arrangement }
 
 // How a morning should go. It's worked out from an Arrangement, so no date or record can matter.
+// It shares `next_line` with the code, so which card follows which is only tested.
 pub spec fn expected(dawn: Arrangement, plan: Plan) -> Morning {
   remainder(dawn, plan, if plan.routine.lines.is_empty() { none } else { 0 }, 600)
 }
@@ -91,6 +92,8 @@ pub fn work(edit cave: Cave, plan: Plan) -> List<Step> {
   claim cave.day == old cave.day and cave.layout == old cave.layout
   claim cave.wheels.size == old cave.wheels.size
   claim every i, wheel in old cave.wheels { is_accounted_for(wheel, result, i, cave.wheels[i]) }
+
+  // No step tends or ships a wheel that hasn't come yet.
   claim every wheel: Size {
     if wheel >= cave.wheels.size { leaves_out(result, wheel) }
   }
