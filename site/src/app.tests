@@ -103,3 +103,11 @@ test "nothing panics under random use" {
   set_time_limit(120s)
   open_season(each(1, 7)).run_random_steps(80)
 }
+
+test "the shortcut that runs a season leaves the chalk alone" {
+  tab = open_season(3)
+  tab.click("Chalk shelf A1")
+  tab.press("ctrl+enter")
+  expect tab.texts(css(".shelf:has(.mark-ring)")) == ["A1"]
+  expect tab.is_visible("Pause")
+}
