@@ -111,3 +111,30 @@ test "the shortcut that runs a season leaves the chalk alone" {
   expect tab.texts(css(".shelf:has(.mark-ring)")) == ["A1"]
   expect tab.is_visible("Pause")
 }
+
+test "a shortcut for watching does its job and changes no plan, wherever the focus is" {
+  set_time_limit(120s)
+  control = each(
+    "Chalk shelf A1",
+    "Add Lift",
+    "Remove every card",
+    "Question on card 1",
+    "Leave block",
+    "Steps into this morning",
+    css("[role=tree]"),
+    css(".seasons [aria-selected=true]"),
+  )
+  tab = open_season(3)
+  add(tab, "If, Lift")
+  saved = tab.stored(:local, "cheese-cave")
+  for modifier in ["ctrl", "meta"] {
+    tab.press_in(control, "{modifier}+shift+right")
+    expect caption(tab) == "Day 1 of 14 If a wheel is here? Yes."
+    tab.press_in(control, "{modifier}+shift+left")
+    expect caption(tab).starts_with("Day 1 of 14 Morning.")
+    tab.press_in(control, "{modifier}+enter")
+    expect tab.is_visible("Pause")
+    expect tab.stored(:local, "cheese-cave") == saved
+    tab.click("Day 1")
+  }
+}
