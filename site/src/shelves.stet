@@ -16,6 +16,7 @@ pub view Shelves() {
   }
 }
 
+// Enter with Ctrl or ⌘ is left to the shortcut that runs the season.
 view Slate(spot: Spot) {
   live mark = game.orders.chalk.get(spot)
 
@@ -25,7 +26,7 @@ view Slate(spot: Spot) {
     tabindex="0"
     aria-label="Chalk shelf {spot.label()}{@mark.map(it => ", which has a {it.name}") else ""}"
     on.click={workshop.rechalk(spot)}
-    on.keydown.enter={workshop.rechalk(spot)}
+    on.keydown.enter={if not (event.ctrl or event.meta) { workshop.rechalk(spot) }}
     on.keydown.space.prevent={workshop.rechalk(spot)}
   >
     <rect class="reach" x="-48" y="-52" width="96" height="86" rx="8"/>
