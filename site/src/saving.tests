@@ -1,5 +1,6 @@
 // Nothing that the player makes should be lost.
-import test_tabs { css }
+import random
+import test_tabs { BrowserTab }
 import ./driver { add, open_season, outline, pick_season }
 
 with test_tabs
@@ -23,4 +24,63 @@ test "Undo outlasts another tab's visit to a different season" {
   add(open_season(5), "Turn")
   tab.press("ctrl+z")
   expect outline(tab) == "Lift, Wash, Next card"
+}
+
+// One tab's versions of one season's routine, each as `outline` gives it.
+data Versions { earlier: List<Text> = [], latest: Text = "Next card", undone: List<Text> = [] }
+
+test "each tab can undo its changes to a season until the other changes that very routine" {
+  set_time_limit(120s)
+  var rng = random.new(each(0..3))
+  tabs = [open_season(2), open_season(2)]
+  var saved = List.filled(2, Text("Next card"))
+  var remembered = Map<(Int, Int), Versions>()
+  for _ in 0..40 {
+    (who, which) = (rng.below(2), rng.below(2))
+    tab = tabs[who]
+    pick_season(tab, 2 + which)
+    edit own = remembered.get_or_insert((who, which), Versions {})
+    if own.latest != saved[which] {
+      expect tab.is_disabled("Undo") and tab.is_disabled("Redo")
+      add(tab, "Put")
+      own = Versions { latest: saved[which] }
+      own.change_to(saved[which].replace("Next card", "Put, Next card"))
+    }
+
+    own.take_step(tab, rng.below(6))
+    expect outline(tab) == own.latest
+    expect tab.is_disabled("Undo") == own.earlier.is_empty()
+    expect tab.is_disabled("Redo") == own.undone.is_empty()
+    saved[which] = own.latest
+  }
+}
+
+fn Versions.take_step(edit self, tab: BrowserTab, choice: Int) {
+  match choice {
+    0 | 1 => {
+      tab.press("ctrl+z")
+      if @earlier.pop() is some(version) { @undone.push(replace(edit @latest, version)) }
+    }
+    2 => {
+      tab.press("ctrl+shift+z")
+      if @undone.pop() is some(version) { @earlier.push(replace(edit @latest, version)) }
+    }
+    3 => {
+      tab.click("Go to the tasting")
+      tab.click("Back to the cave")
+    }
+    4 if @latest != "Next card" => {
+      tab.click("Remove every card")
+      @change_to("Next card")
+    }
+    else => {
+      add(tab, "Turn")
+      @change_to(@latest.replace("Next card", "Turn, Next card"))
+    }
+  }
+}
+
+fn Versions.change_to(edit self, take version: Text) {
+  @earlier.push(replace(edit @latest, version))
+  @undone = []
 }
