@@ -31,13 +31,6 @@ pub fn gap_past(program: Routine, block: Size) -> Gap {
   Gap { at: program.end_of(block), depth: program.lines[block].depth }
 }
 
-// Whether a card could go here without changing which block any other is in.
-pub fn Gap.fits(self, program: Routine) -> Bool {
-  if @at > program.lines.size { return false }
-  deepest = if @at == 0 { 0 } else { gap_under(program, @at - 1).depth }
-  (program.lines.get(@at)?.depth else 0) <= @depth <= deepest
-}
-
 pub fn Draft.block_around_cursor(self) -> Size? {
   @routine.lines[..@cursor.at].find_last_where(line => line.depth < @cursor.depth)
 }

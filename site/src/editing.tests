@@ -45,6 +45,13 @@ test "a block moves into another with its cards, but not into itself" {
 type RowId = Int where -1 <= it <= 7
 type Change = add(Card) | remove(u8) | move(id: RowId, parent: RowId?, next: RowId?)
 
+// Whether a card could go here without changing which block any other is in.
+fn Gap.fits(self, program: Routine) -> Bool {
+  if @at > program.lines.size { return false }
+  deepest = if @at == 0 { 0 } else { gap_under(program, @at - 1).depth }
+  (program.lines.get(@at)?.depth else 0) <= @depth <= deepest
+}
+
 fn parent_ids(program: Routine) -> Map<Int, Int> {
   var parents = Map<Int, Int>()
   for at, line in program.lines {

@@ -17,13 +17,13 @@ pub view Editor() {
       <IconButton
         icon={icons.undo_2}
         label="Undo"
-        disabled={not workshop.history.can_undo()}
+        disabled={not workshop.can_undo}
         on.click={workshop.undo_change()}
       />
       <IconButton
         icon={icons.redo_2}
         label="Redo"
-        disabled={not workshop.history.can_redo()}
+        disabled={not workshop.can_redo}
         on.click={workshop.redo_change()}
       />
       <IconButton

@@ -14,10 +14,7 @@ data Progress {
 
 Progress is Json
 
-// How many times another tab has saved.
-pub var outside_changes = 0
-
-live progress = storage.slot("cheese-cave", Progress {}, on.outside_change: @outside_changes += 1)
+live progress = storage.slot("cheese-cave", Progress {})
 
 pub var season_index: Int = seasons.find_where(it => it.id == @progress.value.last_opened) else 0
 

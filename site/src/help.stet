@@ -47,7 +47,7 @@ view Hint(on.close) {
       <h2>"A word from the cellar master"</h2>
       <p>{game.puzzle.hint}</p>
       <p class="muted">
-        "Loading a solution replaces your cards and chalk. Undo brings them back, until you leave this season."
+        "Loading a solution replaces your cards and chalk. Undo brings them back, until you close or reload the page."
       </p>
       <div class="row">
         <button class="ghost" on.click={load_solution()}>"Load a solution"</button>

@@ -9,27 +9,32 @@ import ./plan { Plan }
 
 data Version { orders: Plan, cursor: Gap }
 
-var chosen_gap: Gap? = none
+// This tab's work on one season.
+data Session { latest: Version, history: History<Version> }
+
+// Seasons are known by their ids.
+var sessions = Map<Text, Session>()
 pub var cards_added = 0
-pub var history = History<Version>.new()
 
 live program = game.orders.routine
 
-pub live draft = Draft {
-  routine: @program,
-  cursor: if @chosen_gap is some(gap) and gap.fits(@program) {
-    gap
-  } else {
-    editing.last_gap(@program)
-  },
+// A session ends when another tab changes its plan, since Undo mustn't erase that tab's work.
+live session = if @sessions.get(game.puzzle.id) is some(it) and it.latest.orders == game.orders {
+  it
+} else {
+  latest = Version { orders: game.orders, cursor: editing.last_gap(@program) }
+  Session { latest, history: History<Version>.new() }
 }
 
-// Undo mustn't bring in another season's plan, or erase another tab's work.
-task start_afresh {
-  restart on game.season_index, game.outside_changes
+pub live draft = Draft { routine: @program, cursor: @session.latest.cursor }
+pub live can_undo = @session.history.can_undo()
+pub live can_redo = @session.history.can_redo()
 
-  @chosen_gap = none
-  @history.clear()
+fn update(change: fn(edit Session)) {
+  var changed = copy @session
+  change(edit changed)
+  if changed.latest.orders != game.orders { game.save_plan(changed.latest.orders) }
+  @sessions[game.puzzle.id] = changed
 }
 
 fn revise(change: fn(edit Draft)) {
@@ -39,26 +44,15 @@ fn revise(change: fn(edit Draft)) {
 }
 
 fn commit(new_plan: Plan, cursor: Gap) {
-  if new_plan != game.orders { @history.record(current_version()) }
-  show(Version { orders: new_plan, cursor })
+  update(it => {
+    if new_plan != it.latest.orders { it.history.record(it.latest) }
+    it.latest = Version { orders: new_plan, cursor }
+  })
 }
 
-fn current_version() -> Version { Version { orders: game.orders, cursor: @draft.cursor } }
+pub fn undo_change() { update(it => it.history.undo(edit it.latest)) }
 
-fn show(version: Version) {
-  @chosen_gap = version.cursor
-  game.save_plan(version.orders)
-}
-
-pub fn undo_change() {
-  var version = current_version()
-  if @history.undo(edit version) { show(version) }
-}
-
-pub fn redo_change() {
-  var version = current_version()
-  if @history.redo(edit version) { show(version) }
-}
+pub fn redo_change() { update(it => it.history.redo(edit it.latest)) }
 
 pub fn replace_plan(new_plan: Plan) { commit(new_plan, editing.last_gap(new_plan.routine)) }
 
@@ -87,7 +81,7 @@ pub fn ask(id: Int, question: Question) {
   revise(it => it.ask(at, question))
 }
 
-pub fn point_at(gap: Gap) { @chosen_gap = gap }
+pub fn point_at(gap: Gap) { commit(game.orders, gap) }
 
 pub fn point_under(id: Int) {
   point_at(editing.gap_under(@program, @program.position_of(id) else return))
