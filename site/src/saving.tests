@@ -84,3 +84,21 @@ fn Versions.change_to(edit self, take version: Text) {
   @earlier.push(replace(edit @latest, version))
   @undone = []
 }
+
+fn saved_text(tab: BrowserTab) -> Text { tab.stored(:local, "cheese-cave") else "" }
+
+// A tab that's frozen, or in the back/forward cache, doesn't hear what another saves.
+fn behind_the_times() -> BrowserTab {
+  tab = open_season(3)
+  add(tab, "Lift, If, Turn, Left")
+  tab.click("Undo")
+  tab.store(:local, "cheese-cave", saved_text(tab).replace("lift", "wash"), is_heard: false)
+  tab
+}
+
+test "a tab that missed another's save doesn't write over it" {
+  tab = behind_the_times()
+  add(tab, "Put")
+  tab.reload()
+  expect outline(tab).starts_with("Wash, If, Turn")
+}
