@@ -102,3 +102,15 @@ test "a tab that missed another's save doesn't write over it" {
   tab.reload()
   expect outline(tab).starts_with("Wash, If, Turn")
 }
+
+test "no control writes over a missed save, and the tab catches up" {
+  set_time_limit(120s)
+  tab = behind_the_times()
+  control = each("Undo", "Redo", "Remove every card", "Chalk shelf A1", "Go to the tasting")
+  tab.click(control)
+  tab.press("escape")
+  expect outline(tab) == "Wash, If, Turn, Next card" and tab.is_disabled("Undo")
+  add(tab, "Put")
+  tab.reload()
+  expect outline(tab) == "Wash, If, Turn, Put, Next card"
+}
