@@ -28,9 +28,10 @@ pub fn open_season(index: Int) {
   @progress.change(it => it.last_opened = seasons[index].id)
 }
 
+// If another tab has changed this plan unheard, its work is shown and this change is dropped.
 pub fn save_plan(new_plan: Plan) {
-  id = @puzzle.id
-  @progress.change(it => it.plans[id] = new_plan)
+  (id, shown) = (@puzzle.id, @orders)
+  @progress.change(it => if (it.plans.get(id) else shown) == shown { it.plans[id] = new_plan })
 }
 
 pub fn award(stars: Stars) {
