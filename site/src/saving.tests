@@ -1,6 +1,6 @@
 // Nothing that the player makes should be lost.
 import random
-import test_tabs { BrowserTab }
+import test_tabs { BrowserTab, css }
 import ./driver { add, open_season, outline, pick_season }
 
 with test_tabs
@@ -113,4 +113,17 @@ test "no control writes over a missed save, and the tab catches up" {
   add(tab, "Put")
   tab.reload()
   expect outline(tab) == "Wash, If, Turn, Put, Next card"
+}
+
+test "changes that couldn't be saved are reported, kept, and saved once there's room" {
+  tab = open_season(2)
+  add(tab, "Lift")
+  tab.set_storage_full(true)
+  add(tab, "Turn, Wash, Left")
+  tab.click("Undo")
+  expect tab.has_text(css("[role=alert]"), "couldn't be saved")
+  tab.set_storage_full(false)
+  add(tab, "Put")
+  tab.reload()
+  expect outline(tab) == "Lift, Turn, Wash, Put, Next card"
 }
