@@ -127,3 +127,24 @@ test "changes that couldn't be saved are reported, kept, and saved once there's 
   tab.reload()
   expect outline(tab) == "Lift, Turn, Wash, Put, Next card"
 }
+
+test "a card that can't be read costs no other season its routine" {
+  tab = open_season(2)
+  add(tab, "Lift")
+  pick_season(tab, 3)
+  add(tab, "Wash")
+  tab.store(:local, "cheese-cave", saved_text(tab).replace("wash", "brush"))
+  tab.reload()
+  pick_season(tab, 2)
+  expect outline(tab) == "Lift, Next card"
+}
+
+test "a saved routine can be edited whatever its cards' ids" {
+  id = each(-1, Int.max_value())
+  tab = open_season(2)
+  add(tab, "Lift")
+  tab.store(:local, "cheese-cave", saved_text(tab).replace(`"id":1`, "\"id\":{id}"))
+  tab.reload()
+  add(tab, "Put")
+  expect outline(tab) == "Lift, Put, Next card"
+}
