@@ -148,3 +148,27 @@ test "a saved routine can be edited whatever its cards' ids" {
   add(tab, "Put")
   expect outline(tab) == "Lift, Put, Next card"
 }
+
+const two_seasons = `{"last_opened":"long-row","stars":{"first-curds":2,"chalk-marks":3},"plans":{`
+  + `"chalk-marks":{"chalk":[[{"column":4,"tier":0},"ring"]],`
+  + `"routine":{"lines":[{"id":7,"depth":0,"card":{"when":{"sense":"holding"}}}]}},`
+  + `"long-row":{"routine":{"lines":[{"id":1,"depth":0,"card":{"act":"lift"}}]}}}}`
+
+test "whichever value is damaged, the other seasons are kept, and so is a copy of the save" {
+  set_time_limit(120s)
+  tab = open_season(1)
+  for value in [`:"long-row"`, ":3", ":4", ":7", `:"holding"`, `,"ring"`] {
+    for junk in ["-1", `"brush"`, "[]"] {
+      damaged = two_seasons.replace(value, value.first_bytes(1) + junk)
+      tab.store(:local, "cheese-cave", damaged)
+      tab.reload()
+      pick_season(tab, 3)
+      pick_season(tab, 2)
+      expect outline(tab) == "Lift, Next card"
+      expect tab.count(css(".seasons [role=tab]:first-child .earned")) == 2
+      if junk == "[]" {
+        expect tab.stored_keys(:local).any(key => tab.stored(:local, key) == damaged)
+      }
+    }
+  }
+}
