@@ -13,6 +13,13 @@ pub data Drop { id: Int, parent: Int? = none, before: Int? = none }
 
 pub data Draft { routine: Routine, cursor: Gap }
 
+// A saved card's id could be the slot's, or so large that a new card can't have the next.
+pub fn mend_ids(edit program: Routine) {
+  if program.lines.all(line => u32.of(line.id) is not none) { return }
+  lines = List.filled_by(program.lines.size, id => Line { ..program.lines[id], id })
+  program = Routine { lines }
+}
+
 pub fn last_gap(program: Routine) -> Gap { Gap { at: program.lines.size, depth: 0 } }
 
 pub fn gap_before(program: Routine, at: Size) -> Gap { Gap { at, depth: program.lines[at].depth } }

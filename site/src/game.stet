@@ -4,6 +4,7 @@ import storage
 import ./almanac { seasons }
 import ./plan { Plan }
 import ./tasting { Stars }
+import ./editing
 
 // Seasons are known by their ids.
 data Progress {
@@ -14,7 +15,34 @@ data Progress {
 
 Progress is Json
 
-live progress = storage.slot("cheese-cave", Progress {})
+// A save may have been written by hand, or by another version of the page. An entry that can't be
+// read is left out, and the slot keeps a copy of the text before it saves over it.
+fn read_progress(text: Str) -> Progress? {
+  var found = json.try_decode<Progress>(text) else try salvage(text)
+  for _, edit saved in found.plans { editing.mend_ids(edit saved.routine) }
+  found
+}
+
+fn salvage(text: Str) -> Progress? {
+  saved = json.parse(text) catch json.Error(_) { return none }
+  Progress {
+    last_opened: saved.at("last_opened").as_text() else "",
+    plans: readable_entries<Plan>(saved.at("plans")),
+    stars: readable_entries<Stars>(saved.at("stars")),
+  }
+}
+
+fn readable_entries<T: Json + Owned>(object: json.Node) -> Map<Text, T> {
+  var entries = Map<Text, T>()
+  members = object.as_object() else return entries
+  for member in members {
+    if json.try_decode<T>(member.value.json()) is some(entry) { entries[member.name] = entry }
+  }
+
+  entries
+}
+
+live progress = storage.slot("cheese-cave", Progress {}, from_text: read_progress)
 
 pub var season_index: Int = seasons.find_where(it => it.id == @progress.value.last_opened) else 0
 
