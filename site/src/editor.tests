@@ -172,3 +172,9 @@ test "the arrow keys change a question, and stay out of the tree" {
   expect tab.value("Question on card 1") == "holding a wheel"
   expect tab.is_focused("Question on card 1") and outline(tab) == "If, Turn, Next card"
 }
+
+test "the slot isn't offered for removal" {
+  tab = open_season(2)
+  tab.hover(row("Next card"))
+  expect tab.count(css(".routine [aria-label^=Remove]")) == 0
+}
