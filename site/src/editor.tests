@@ -178,3 +178,16 @@ test "the slot isn't offered for removal" {
   tab.hover(row("Next card"))
   expect tab.count(css(".routine [aria-label^=Remove]")) == 0
 }
+
+test "every Remove button removes a card, and leaves the keys in the routine" {
+  tab = open_season(2)
+  add(tab, "Lift, If, Turn")
+  title = each("Lift", "If", "Turn", "Next card")
+  tab.click(row(title))
+  button = css(".tree-row:hover [aria-label^=Remove]")
+  tab.hover(row(title))
+  if title == "Next card" and tab.count(button) == 0 { return }
+  tab.press_in(button, "enter")
+  expect tab.count(css(".routine .command")) == if title == "If" { 1 } else { 2 }
+  expect tab.count(css(".routine:focus-within")) == 1
+}
