@@ -69,7 +69,7 @@ pub view RoutineTree() {
       if position_of(row.id) is some(at) { <PlacedCard at={at}/> } else { <Slot/> }
     }
     view buttons(row) {
-      if row.id.to_int() is some(id) {
+      if row.id.to_int() is some(id) and id != slot_id {
         <button
           class="ghost icon small"
           aria-label="Remove {row.label}"
