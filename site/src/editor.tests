@@ -191,3 +191,11 @@ test "every Remove button removes a card, and leaves the keys in the routine" {
   expect tab.count(css(".routine .command")) == if title == "If" { 1 } else { 2 }
   expect tab.count(css(".routine:focus-within")) == 1
 }
+
+test "the Left key doesn't hide a block's cards" {
+  tab = open_season(2)
+  add(tab, "If, Turn")
+  tab.click(row("If"))
+  tab.press("left")
+  expect outline(tab) == "If, Next card, Turn"
+}
