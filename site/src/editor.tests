@@ -199,3 +199,17 @@ test "the Left key doesn't hide a block's cards" {
   tab.press("left")
   expect outline(tab) == "If, Next card, Turn"
 }
+
+test "no key hides a card, whichever row it's pressed on" {
+  set_time_limit(120s)
+  tab = open_season(2)
+  add(tab, "Repeat until, If, Turn")
+  for key in ["left", "shift+left", "right", "enter", "space", "-", "*"] {
+    tab.press_in(css("[role=tree]"), "home")
+    for _ in 0..4 {
+      tab.press(key)
+      expect tab.count(css(".routine .card-title")) == 4
+      tab.press("down")
+    }
+  }
+}
