@@ -48,6 +48,15 @@ pub view RoutineTree() {
     on.select: if value.to_int() is some(id) { workshop.point_under(id) },
   )
 
+  // The tree's Left key folds a block, which would then look empty.
+  task unfold {
+    run while @tree.shown.rows.size < @tree.shown.nodes.size
+
+    for position in 0..@tree.shown.nodes.size {
+      if @tree.row(position).is_open == false { @tree.toggle(position) }
+    }
+  }
+
   // Where app.css puts the routine under the cave, following a card would scroll the cave away.
   task watch_width {
     loop {
