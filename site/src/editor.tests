@@ -213,3 +213,9 @@ test "no key hides a card, whichever row it's pressed on" {
     }
   }
 }
+
+test "the warning on a nested Otherwise stays on its own line" {
+  tab = open_season(2)
+  add(tab, "If, If, If, If, If, Repeat until, Otherwise")
+  expect tab.bounding_box(css(".stray")).height < tab.bounding_box(css(".slot")).height
+}
