@@ -219,3 +219,22 @@ test "the warning on a nested Otherwise stays on its own line" {
   add(tab, "If, If, If, If, If, Repeat until, Otherwise")
   expect tab.bounding_box(css(".stray")).height < tab.bounding_box(css(".slot")).height
 }
+
+test "at any depth, a card's words stay inside it, and it can be removed" {
+  set_time_limit(120s)
+  tab = open_season(2)
+  for _ in 0..6 { add(tab, "If, Repeat until, Otherwise") }
+  add(tab, "Wash")
+  for width in [1280, 390] {
+    tab.resize(width, 800)
+    expect not tab.overflows_horizontally(css(".routine :is(.command, .slot), html"))
+    height = tab.bounding_box(css(".slot")).height
+    for words in tab.bounding_boxes(css(".routine :is(.command, .slot) > *")) {
+      expect words.height <= height
+    }
+  }
+
+  tab.hover(row("Wash"))
+  tab.click("Remove Wash")
+  expect tab.texts(css(".tally")) == ["18 cards · par 9"]
+}
