@@ -41,6 +41,7 @@ h2, h3 { font-family: var(--font-heading); letter-spacing: 0 }
 /* Blocks are always open, so a bar beside their cards takes the place of the tree's arrows. */
 .routine .tree-arrow { display: none }
 .routine .tree-row {
+  min-width: max-content;
   padding-inline-start: calc(0.5rem + var(--depth) * 1.25rem);
   background-image: repeating-linear-gradient(90deg, #a56cb866 0 0.35rem, #0000 0 1.25rem);
   background-position: 0.6rem 0;
