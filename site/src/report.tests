@@ -159,3 +159,10 @@ test "a long report has all 24 neglected wheels, each under a name of its own" {
   // Only Yvette, the Brie that came on the last day, has needed nothing yet.
   expect names.last() == "Xavier" and tab.is_visible("All wheels (25)")
 }
+
+test "a diary leads to a wheel that's too far down the line to be in the picture" {
+  tab = open_season(8)
+  tab.click("Go to the tasting")
+  tab.click(css("[aria-label='The travels of Jules'] li:nth-child(2) button"))
+  expect tab.texts(css(".stage p")).has("Jules, age 1, is number 10 in line at the hatch.")
+}
