@@ -166,3 +166,24 @@ test "a diary leads to a wheel that's too far down the line to be in the picture
   tab.click(css("[aria-label='The travels of Jules'] li:nth-child(2) button"))
   expect tab.texts(css(".stage p")).has("Jules, age 1, is number 10 in line at the hatch.")
 }
+
+test "the stage says where a followed wheel is, in every kind of place" {
+  tab = open_season(2)
+  add(tab, "Repeat until, Lift, Right, Put")
+  tab.click("Go to the tasting")
+  tab.click(css("[aria-label='The travels of Basile'] button"))
+  var said = List<Text>()
+  for steps in [0, 2, 8, 24] {
+    tab.type("Steps into this morning", "{steps}")
+    said += tab.texts(css(".whereabouts"))
+  }
+
+  tab.click("Day 1")
+  expect said + tab.texts(css(".whereabouts")) == [
+    "Basile, age 0, is number 1 in line at the hatch.",
+    "Basile, age 0, is on the cart.",
+    "Basile, age 0, is on shelf A2.",
+    "Basile, age 0, has been shipped.",
+    "Basile hasn't arrived yet.",
+  ]
+}
