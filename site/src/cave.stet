@@ -61,6 +61,10 @@ pub fn Cave.within_reach(self) -> Size? {
   @first_in(if @cart == hatch { :waiting } else { :shelf(@cart) })
 }
 
+pub fn Cave.waiting_before(self, number: Size) -> Int {
+  @wheels[..number].count(wheel => wheel.place == :waiting)
+}
+
 fn Cave.first_in(self, place: Place) -> Size? { @wheels.find_where(wheel => wheel.place == place) }
 
 // One wheel has been added, with today's date and a blank record, and nothing else has changed.

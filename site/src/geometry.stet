@@ -35,9 +35,6 @@ pub fn wheel_point(scene: Cave, number: Size) -> Point {
     :shelf(spot) => point_of(spot)
     :cart => point_of(scene.cart).plus(0, -44)
     :shipped => Point { x: chute_x(scene.layout) + 158, y: -40 }
-    :waiting => {
-      ahead = scene.wheels[..number].count(wheel => wheel.place == :waiting)
-      point_of(hatch).plus(-line_spacing * ahead, 0)
-    }
+    :waiting => point_of(hatch).plus(-line_spacing * scene.waiting_before(number), 0)
   }
 }

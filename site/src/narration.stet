@@ -29,6 +29,19 @@ pub fn caption(frame: Frame, program: Routine) -> Text {
   }
 }
 
+// A long line at the hatch runs out of the picture, so a wheel's place is also given in words.
+pub fn whereabouts(scene: Cave, number: Size) -> Text {
+  wheel = scene.wheels.get(number) else return "{wheel_name(number)} hasn't arrived yet."
+  place: Text = match wheel.place {
+    :waiting => "is number {scene.waiting_before(number) + 1} in line at the hatch"
+    :shelf(spot) => "is on shelf {spot.label()}"
+    :cart => "is on the cart"
+    :shipped => "has been shipped"
+  }
+
+  "{wheel_name(number)}, age {wheel.record.age}, {place}."
+}
+
 fn morning_news(scene: Cave) -> Text {
   var arrivals = List<Text>()
   for number, wheel in scene.wheels {

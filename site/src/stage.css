@@ -2,6 +2,7 @@
 
 .caption { display: flex; align-items: baseline; gap: 0.8rem; margin: 0; padding: 0.35rem 0.8rem; background: #3b2e2b; color: #f7ead2 }
 .caption strong { flex: none; min-width: 5.6rem; color: #ffce73; font-family: var(--font-heading); font-size: 1.05rem }
+.whereabouts { margin: 0; padding: 0.2rem 0.8rem; background: #ffce73; color: var(--ink); font-size: 0.85rem }
 
 .scrubber { display: block; width: calc(100% - 1.4rem); max-width: none; margin: 0.4rem 0.7rem -0.2rem }
 .controls { display: flex; flex-wrap: wrap; align-items: center; gap: 0.5rem; padding: 0.6rem 0.7rem 0 }

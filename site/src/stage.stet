@@ -15,6 +15,9 @@ pub view Stage() {
       <strong>"Day {playback.frame.cave.day} of {game.puzzle.days} "</strong>
       <span>{narration.caption(playback.frame, game.orders.routine)}</span>
     </p>
+    if playback.followed_wheel is some(wheel) {
+      <p class="whereabouts">{narration.whereabouts(playback.frame.cave, wheel)}</p>
+    }
     <input
       type="range"
       class="scrubber"
