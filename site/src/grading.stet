@@ -52,9 +52,34 @@ spec fn loss_if_shipped(record: Record) -> Int {
     + 25 * (record.age - record.kind.ripe_at).abs()
 }
 
+// How many times too often the wheel had this care at this age, or -1 if it went without.
+spec fn excess(record: Record, care: Care, age: Int) -> Int {
+  given = if care == :turn { record.turns } else { record.washes }
+  due = if care == :turn { record.kind.turn_at } else { record.kind.wash_at }
+  given.count(at => at == age) - (if due.has(age) { 1 } else { 0 })
+}
+
+spec fn has_happened(fault: Fault, record: Record, is_shipped: Bool) -> Bool {
+  match fault {
+    :missed(care, age) => 0 <= age <= record.age and excess(record, care, age) < 0
+    :extra(care, age, times) => 0 <= age <= record.age and 0 < times == excess(record, care, age)
+    :early(days) => is_shipped and days > 0 and record.age + days == record.kind.ripe_at
+    :late(days) => is_shipped and days > 0 and record.age - days == record.kind.ripe_at
+    :never_shipped => not is_shipped and record.age >= record.kind.ripe_at
+  }
+}
+
+spec fn is_care_before(fault: Fault, age: Int) -> Bool {
+  match fault {
+    :missed(_, at) | :extra(_, at, _) => at < age
+    else => false
+  }
+}
+
 // All that has gone wrong with a wheel by nightfall, in the order that it happened.
 pub fn faults(record: Record, is_shipped: Bool) -> List<Fault> {
   claim result.is_empty() == (was_cared_for(record) and is_on_time(record, is_shipped))
+  claim every fault: Fault { result.has(fault) == has_happened(fault, record, is_shipped) }
   claim every fault in result { fault.penalty() > 0 }
   claim if is_shipped {
     result.sum(fault => fault.penalty()) == loss_if_shipped(record)
@@ -64,6 +89,9 @@ pub fn faults(record: Record, is_shipped: Bool) -> List<Fault> {
   for age in 0..=record.age {
     invariant found.sum(fault => fault.penalty())
       == range_list(0, age).sum(at => loss_at(record, at))
+    invariant every fault: Fault {
+      found.has(fault) == (is_care_before(fault, age) and has_happened(fault, record, is_shipped))
+    }
 
     if care_fault(record, :turn, age) is some(fault) { found.push(fault) }
     if care_fault(record, :wash, age) is some(fault) { found.push(fault) }
