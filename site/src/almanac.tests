@@ -1,5 +1,6 @@
 import ./film
 import ./tasting { taste }
+import ./narration
 
 test "every season's solution earns three stars, and its starter earns none" {
   puzzle = seasons[each(0..8)]
@@ -24,4 +25,10 @@ test "no season is solved by the plan from an earlier one" {
 
 test "there are eight seasons, each saved under its own id" {
   expect seasons.size == 8 and Set.of(seasons.map(it => it.id)).size == 8
+}
+
+test "no season has more wheels than there are names" {
+  puzzle = seasons[each(0..8)]
+  count = film.shoot(puzzle, puzzle.starter).end.wheels.size
+  expect Set.of(List.filled_by(count, number => Text(narration.wheel_name(number)))).size == count
 }

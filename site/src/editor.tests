@@ -238,3 +238,11 @@ test "at any depth, a card's words stay inside it, and it can be removed" {
   tab.click("Remove Wash")
   expect tab.texts(css(".tally")) == ["18 cards · par 9"]
 }
+
+test "removing every card leaves the chalk" {
+  tab = open_season(3)
+  tab.click("Chalk shelf A2")
+  add(tab, "Lift")
+  tab.click("Remove every card")
+  expect outline(tab) == "Next card" and tab.texts(css(".shelf:has(.mark-ring)")) == ["A2"]
+}

@@ -187,3 +187,11 @@ test "the stage says where a followed wheel is, in every kind of place" {
     "Basile hasn't arrived yet.",
   ]
 }
+
+test "a block counts against par, as any card does" {
+  tab = open_solved(2)
+  add(tab, "If")
+  tab.click("Go to the tasting")
+  expect tab.texts(css(".met")) == ["Average 70 or more", "Neglect no wheel"]
+  expect tab.has_text(css(".goals"), "9 cards or fewer (you used 10)")
+}
