@@ -4,7 +4,8 @@ import ./cave { Action, Outcome, Place }
 import ./cheese { Kind }
 import ./layout { Layout, Spot, hatch }
 
-// Where everything is in a cave. It has no date, and no wheel's age or care.
+// Where everything is in a cave. It has no date, and no wheel's age or care. But its lists are in
+// order of arrival, so it does say which of two wheels is the older.
 pub spec data Arrangement { shape: Layout, cart: Spot, kinds: [Kind], places: [Place] }
 
 // The first wheel to arrive, of those that are in this place.

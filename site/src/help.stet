@@ -66,7 +66,7 @@ view Rules(on.close) {
           "Each morning the cart starts at the hatch, holding nothing, and plays your routine from the top."
         </li>
         <li>
-          "A shelf holds one wheel, and so does the cart. New wheels wait in line at the hatch, and age while they wait."
+          "A shelf holds one wheel, and so does the cart. New wheels wait in line at the hatch, oldest first, and age while they wait."
         </li>
         <li>
           "Turn and Wash work on the wheel that's being held. Put ships it, if the cart is at the chute."

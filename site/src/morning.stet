@@ -127,7 +127,8 @@ pub fn work(edit cave: Cave, plan: Plan) -> List<Step> {
 }
 
 // The rule that the game rests on. If two caves have the same kinds of wheel in the same places,
-// the cart takes the same steps in both and leaves them alike, whatever their dates, ages and care.
+// and those arrived in the same order, the cart takes the same steps in both and leaves them alike.
+// Nothing else about their dates, ages and care matters.
 // Nothing calls this. It's a function because a lemma can't make a call that edits.
 pub fn ignores_dates_and_records(take a: Cave, take b: Cave, plan: Plan) -> ProofOnly<Bool> {
   claim if (old a).arrangement() == (old b).arrangement() { result }

@@ -73,3 +73,22 @@ test "each question is answered from the cart's own spot" {
   expect seen_after([:lift, :right, :up, :put]) == "a wheel is here, at a chalk ring, at the top"
   expect seen_after([:right, :right, :right]) == "at the chute, at the bottom"
 }
+
+// This is the one way that ages reach the cart. README.md asks the owner whether it should stay.
+test "a wheel that goes back to the hatch joins the line by its age" {
+  shelf = Spot { column: 1, tier: 0 }
+  var older_on_shelf = Cave(Layout { rows: [1] }), older_at_hatch = Cave(Layout { rows: [1] })
+  older_on_shelf.stock(:brie, shelf)
+  older_on_shelf.pass_night()
+  older_on_shelf.deliver(:tomme)
+  older_at_hatch.deliver(:tomme)
+  older_at_hatch.pass_night()
+  older_at_hatch.stock(:brie, shelf)
+  expect first_in_line_after(older_on_shelf, "Right, Lift") == :brie
+  expect first_in_line_after(older_at_hatch, "Right, Lift") == :tomme
+}
+
+fn first_in_line_after(take cave: Cave, text: Str) -> Kind? {
+  _ = work(edit cave, Plan { routine: written(text) })
+  cave.wheels[try cave.within_reach()].record.kind
+}
