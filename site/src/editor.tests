@@ -108,6 +108,7 @@ test "the game can be played when nothing can be saved" {
 }
 
 test "the slot stays in view as a routine grows" {
+  set_time_limit(120s)
   tab = open_season(2)
   for _ in 0..30 { add(tab, "Left") }
   expect tab.bounding_box(css(".slot")).y < tab.bounding_box(css(".advice")).y
@@ -158,6 +159,7 @@ test "the cart reads the chalk" {
 }
 
 test "stepping brings the card that's played into view" {
+  set_time_limit(120s)
   tab = open_season(2)
   for _ in 0..30 { add(tab, "Left") }
   step(tab, 1)

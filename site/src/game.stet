@@ -2,9 +2,9 @@
 import json { Json }
 import storage
 import ./almanac { seasons }
+import ./editing
 import ./plan { Plan }
 import ./tasting { Stars }
-import ./editing
 
 // Seasons are known by their ids.
 data Progress {
