@@ -26,9 +26,13 @@ pub fn outline(tab: BrowserTab) -> Text { tab.texts(css(".routine .card-title"))
 
 pub fn row(title: Str) -> Text { css(".routine .card-title", text: title) }
 
-pub fn open_solved(number: Int) -> BrowserTab {
-  tab = open_season(number)
+pub fn load_solution(tab: BrowserTab) {
   tab.click("Hint")
   tab.click("Load a solution")
+}
+
+pub fn open_solved(number: Int) -> BrowserTab {
+  tab = open_season(number)
+  load_solution(tab)
   tab
 }
