@@ -33,13 +33,13 @@ test "each season's solution loads, shows all its questions and earns three star
   expect tab.texts(css(".average")) == ["100"] and tab.count(css(".met")) == 3
 }
 
-test "Undo takes back a solution that was loaded" {
+test "a solution comes with its chalk, and goes with it" {
   tab = open_season(3)
   add(tab, "Wash")
   tab.click("Hint")
   tab.click("Load a solution")
   expect tab.texts(css(".shelf:has(.mark-triangle)")) == ["A2", "A4"]
-  tab.click("Undo")
+  tab.click("Back to my routine")
   expect outline(tab) == "Wash, Next card" and tab.count(css(".mark")) == 0
 }
 

@@ -8,10 +8,15 @@
   border: 1px solid var(--rule);
   border-radius: 0.9rem;
   background: var(--paper);
+  outline: none;
 }
 header { display: flex; align-items: center; min-height: 2.8rem; padding: 0 0.3rem 0 0.8rem }
 h2 { margin: 0; font-size: 1.2rem }
 .tally { flex: 1; margin: 0 0 0 0.6rem; color: var(--muted-foreground); font-size: 0.85rem }
+
+.practice { display: flex; flex-wrap: wrap; align-items: center; gap: 0.35rem 0.7rem; padding: 0.45rem 0.7rem; background: color-mix(in srgb, var(--gold) 24%, var(--paper)) }
+.practice p { flex: 1 1 16rem; margin: 0; font-size: 0.85rem; line-height: 1.35 }
+.practice button { border: 1px solid var(--gold); background: var(--paper) }
 
 .tray { display: flex; flex-wrap: wrap; gap: 0.35rem; padding: 0 0.7rem 0.7rem; border-bottom: 1px solid var(--rule) }
 .tray button { flex: 1 0 22%; gap: 0.3rem; min-width: fit-content; padding: 0 0.45rem; border-bottom-width: 3px }

@@ -8,7 +8,8 @@ import ./routine_tree { RoutineTree }
 import ./workshop
 
 pub view Editor() {
-  <section class="editor" aria-label="The routine">
+  <section class="editor" aria-label="The routine" tabindex="-1">
+    if game.is_practice { <PracticeNote/> }
     <header>
       <h2>"Routine"</h2>
       <p class="tally">
@@ -60,4 +61,17 @@ pub view Editor() {
     <RoutineTree/>
     <p class="advice">"Click a card in the routine to add after it, or drag to move it."</p>
   </section>
+}
+
+// The heading takes the button's place when the note goes, so a double click edits nothing.
+view PracticeNote() {
+  <div class="practice">
+    <button class="small" on.click={game.end_practice()}>
+      <Icon name={icons.arrow_left}/>"Back to my routine"
+    </button>
+    <p>
+      <strong>"This is the cellar master's solution. "</strong>
+      "Changes to it aren't kept."
+    </p>
+  </div>
 }

@@ -46,19 +46,39 @@ live progress = storage.slot("cheese-cave", Progress {}, from_text: read_progres
 
 pub var season_index: Int = seasons.find_where(it => it.id == @progress.value.last_opened) else 0
 
+// While this copy of the solution is open, it's shown, played and edited in place of the player's
+// own plan. It's never saved.
+var practice_copy: Plan? = none
+
 pub live puzzle = seasons[@season_index]
-pub live orders: Plan = @progress.value.plans.get(@puzzle.id) else @puzzle.starter
+live own_plan: Plan = @progress.value.plans.get(@puzzle.id) else @puzzle.starter
+pub live orders: Plan = @practice_copy else @own_plan
+pub live is_practice = @practice_copy is not none
 
 pub fn best_stars(id: Str) -> Stars { @progress.value.stars.get(id) else 0 }
 
 pub fn open_season(index: Int) {
+  if index != @season_index { end_practice() }
   @season_index = index
   @progress.change(it => it.last_opened = seasons[index].id)
 }
 
+pub fn begin_practice() { @practice_copy = @puzzle.solution }
+
+pub fn end_practice() {
+  @practice_copy = none
+
+  // Another tab may have saved unheard, and edits to the copy never looked.
+  @progress.read_again()
+}
+
+pub fn set_orders(new_plan: Plan) {
+  if @is_practice { @practice_copy = new_plan } else { save_plan(new_plan) }
+}
+
 // If another tab has changed this plan unheard, its work is shown and this change is dropped.
-pub fn save_plan(new_plan: Plan) {
-  (id, shown) = (@puzzle.id, @orders)
+fn save_plan(new_plan: Plan) {
+  (id, shown) = (@puzzle.id, @own_plan)
   @progress.change(it => if (it.plans.get(id) else shown) == shown { it.plans[id] = new_plan })
 }
 

@@ -38,7 +38,10 @@ pub view Help() {
 
 view Hint(on.close) {
   fn load_solution() {
-    workshop.replace_plan(game.puzzle.solution)
+    workshop.open_fresh_copy()
+
+    // A fresh copy may be just like the one that was open, and then nothing else would rewind.
+    playback.start_over()
     on.close()
   }
 
@@ -47,7 +50,7 @@ view Hint(on.close) {
       <h2>"A word from the cellar master"</h2>
       <p>{game.puzzle.hint}</p>
       <p class="muted">
-        "Loading a solution replaces your cards and chalk. Undo brings them back, until you close or reload the page."
+        "Loading a solution opens a practice copy. Your own cards and chalk stay as they are."
       </p>
       <div class="row">
         <button class="ghost" on.click={load_solution()}>"Load a solution"</button>

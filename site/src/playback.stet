@@ -45,8 +45,12 @@ fn frame_ms() -> F64 {
 }
 
 task rewind_after_change {
-  restart on game.season_index, game.orders
+  restart on game.season_index, game.is_practice, game.orders
 
+  start_over()
+}
+
+pub fn start_over() {
   @followed_wheel = none
   seek(0)
 }

@@ -1,8 +1,11 @@
 // A look at a solution should cost the player nothing.
 import json
 import random
-import test_tabs { BrowserTab, css }
-import ./driver { add, load_solution, open_season, outline, pick_season, row }
+import test_tabs { BrowserTab, css, wait }
+import ./almanac { seasons }
+import ./driver {
+  add, caption, load_solution, open_season, open_solved, outline, pick_season, row, step,
+}
 
 with test_tabs
 
@@ -10,8 +13,73 @@ test "the player's routine outlasts a look at the solution and a reload" {
   tab = open_season(2)
   add(tab, "Lift, Wash")
   load_solution(tab)
+  expect tab.texts(css(".practice p"))
+    == ["This is the cellar master's solution. Changes to it aren't kept."]
   tab.reload()
-  expect outline(tab) == "Lift, Wash, Next card"
+  expect outline(tab) == "Lift, Wash, Next card" and tab.count(css(".practice")) == 0
+}
+
+test "the player's cards, chalk and Redo are waiting when they come back" {
+  tab = open_season(3)
+  add(tab, "Lift, Turn")
+  tab.click("Undo")
+  load_solution(tab)
+  expect tab.texts(css(".tally")) == ["12 cards · par 12"] and tab.count(css(".mark")) == 5
+  expect tab.is_disabled("Undo") and tab.is_disabled("Redo")
+  tab.click("Remove every card")
+  tab.click("Chalk shelf A6")
+  expect outline(tab) == "Next card" and tab.count(css(".mark")) == 6
+  tab.click("Back to my routine")
+  expect outline(tab) == "Lift, Next card" and tab.count(css(".mark")) == 0
+  expect tab.is_focused(css(".editor"))
+  tab.click("Redo")
+  expect outline(tab) == "Lift, Turn, Next card"
+}
+
+test "another tab's edit leaves the practice alone, and shows when it ends" {
+  (first, second) = (open_season(2), open_season(2))
+  load_solution(first)
+  step(first, 2)
+  shown = (outline(first), caption(first))
+  expect outline(second) == "Next card"
+  add(second, "Put")
+  expect (outline(first), caption(first)) == shown
+  first.click("Back to my routine")
+  expect outline(first) == "Put, Next card"
+}
+
+test "a double click on the way back doesn't land on the player's own cards" {
+  tab = open_season(2)
+  tab.resize(each(1280, 390), 800)
+  add(tab, "Lift")
+  load_solution(tab)
+  tab.double_click("Back to my routine")
+  expect outline(tab) == "Lift, Next card"
+}
+
+test "a press on the tab of the season that's open doesn't end the practice" {
+  tab = open_solved(2)
+  pick_season(tab, 2)
+  expect tab.is_visible("Back to my routine")
+}
+
+test "opening or leaving a copy starts the season over, even if the plan is the same" {
+  set_time_limit(120s)
+  tab = open_season(1)
+  same = json.encode(seasons[0].solution)
+  tab.store(:local, "cheese-cave", "\{\"plans\":\{\"first-curds\":{same}}}")
+  expect tab.texts(css(".tally")) == ["15 cards · par 15"]
+  for _ in 0..2 {
+    tab.click("Day 4")
+    load_solution(tab)
+    expect caption(tab).starts_with("Day 1 of 8 Morning.")
+  }
+
+  tab.click("Day 4")
+  tab.click("Carry on")
+  tab.click("Back to my routine")
+  wait(2s)
+  expect caption(tab).starts_with("Day 1 of 8 Morning.")
 }
 
 type Change = add | remove | move | ask | chalk | clear | undo | redo | reload_solution

@@ -1,11 +1,11 @@
 // Nothing that the player makes should be lost.
 import random
 import test_tabs { BrowserTab, css }
-import ./driver { add, open_season, outline, pick_season }
+import ./driver { add, load_solution, open_season, outline, pick_season }
 
 with test_tabs
 
-test "Undo brings back a routine after a look at the solution and the next season" {
+test "a routine and its Undo outlast a look at the solution and the next season" {
   tab = open_season(2)
   add(tab, "Lift, Wash")
   tab.click("Hint")
@@ -13,8 +13,9 @@ test "Undo brings back a routine after a look at the solution and the next seaso
   tab.click("Go to the tasting")
   tab.click("Next season")
   pick_season(tab, 2)
-  tab.press("ctrl+z")
   expect outline(tab) == "Lift, Wash, Next card"
+  tab.press("ctrl+z")
+  expect outline(tab) == "Lift, Next card"
 }
 
 test "Undo outlasts another tab's visit to a different season" {
@@ -53,6 +54,44 @@ test "each tab can undo its changes to a season until the other changes that ver
     expect tab.is_disabled("Redo") == own.undone.is_empty()
     saved[which] = own.latest
   }
+}
+
+test "a practice copy and the player's own routine each have their own versions" {
+  set_time_limit(120s)
+  solution = "Repeat until, Right, Repeat until, Left, Lift, Turn, Right, Put, Left, Next card"
+  var rng = random.new(each(0..2))
+  tab = open_season(2)
+  var own = Versions {}
+  for round in 0..4 {
+    for _ in 0..3 {
+      own.take_step(tab, rng.below(6))
+      expect own.is_shown_in(tab)
+    }
+
+    for _ in 0..=rng.below(2) {
+      load_solution(tab)
+      var practice = Versions { latest: solution }
+      expect practice.is_shown_in(tab)
+      for _ in 0..3 {
+        practice.take_step(tab, rng.below(6))
+        expect practice.is_shown_in(tab)
+      }
+    }
+
+    if round % 2 == 0 {
+      tab.click("Back to my routine")
+    } else {
+      for number in [3, 2] { pick_season(tab, number) }
+    }
+
+    expect own.is_shown_in(tab)
+  }
+}
+
+fn Versions.is_shown_in(self, tab: BrowserTab) -> Bool {
+  outline(tab) == @latest
+    and tab.is_disabled("Undo") == @earlier.is_empty()
+    and tab.is_disabled("Redo") == @undone.is_empty()
 }
 
 fn Versions.take_step(edit self, tab: BrowserTab, choice: Int) {
@@ -113,6 +152,22 @@ test "no control writes over a missed save, and the tab catches up" {
   add(tab, "Put")
   tab.reload()
   expect outline(tab) == "Wash, If, Turn, Put, Next card"
+}
+
+test "leaving a practice copy shows a save that the tab had missed" {
+  tab = behind_the_times()
+  load_solution(tab)
+  tab.click("Back to my routine")
+  expect outline(tab) == "Wash, If, Turn, Next card"
+}
+
+test "changes that couldn't be saved outlast a look at the solution" {
+  tab = open_season(2)
+  tab.set_storage_full(true)
+  add(tab, "Lift, Turn")
+  load_solution(tab)
+  tab.click("Back to my routine")
+  expect outline(tab) == "Lift, Turn, Next card"
 }
 
 test "changes that couldn't be saved are reported, kept, and saved once there's room" {

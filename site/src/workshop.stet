@@ -9,17 +9,20 @@ import ./plan { Plan }
 
 data Version { orders: Plan, cursor: Gap }
 
-// This tab's work on one season.
+// This tab's work on one plan.
 data Session { latest: Version, history: History<Version> }
 
-// Seasons are known by their ids.
-var sessions = Map<Text, Session>()
+// A practice copy has a session apart from that of the player's own plan.
+data SessionKey { season_id: Text, is_practice: Bool }
+
+var sessions = Map<SessionKey, Session>()
 pub var cards_added = 0
 
 live program = game.orders.routine
+live session_key = SessionKey { season_id: game.puzzle.id, is_practice: game.is_practice }
 
 // A session ends when another tab changes its plan, since Undo mustn't erase that tab's work.
-live session = if @sessions.get(game.puzzle.id) is some(it) and it.latest.orders == game.orders {
+live session = if @sessions.get(@session_key) is some(it) and it.latest.orders == game.orders {
   it
 } else {
   latest = Version { orders: game.orders, cursor: editing.last_gap(@program) }
@@ -33,8 +36,8 @@ pub live can_redo = @session.history.can_redo()
 fn update(change: fn(edit Session)) {
   var changed = copy @session
   change(edit changed)
-  if changed.latest.orders != game.orders { game.save_plan(changed.latest.orders) }
-  @sessions[game.puzzle.id] = changed
+  if changed.latest.orders != game.orders { game.set_orders(changed.latest.orders) }
+  @sessions[@session_key] = changed
 }
 
 fn revise(change: fn(edit Draft)) {
@@ -54,9 +57,12 @@ pub fn undo_change() { update(it => it.history.undo(edit it.latest)) }
 
 pub fn redo_change() { update(it => it.history.redo(edit it.latest)) }
 
-pub fn replace_plan(new_plan: Plan) { commit(new_plan, editing.last_gap(new_plan.routine)) }
+pub fn open_fresh_copy() {
+  game.begin_practice()
+  _ = @sessions.swap_remove(@session_key)
+}
 
-pub fn clear_cards() { replace_plan(Plan { chalk: game.orders.chalk }) }
+pub fn clear_cards() { commit(Plan { chalk: game.orders.chalk }, Gap { at: 0, depth: 0 }) }
 
 pub fn rechalk(shelf: Spot) {
   var chalked = copy game.orders
