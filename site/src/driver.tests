@@ -11,6 +11,10 @@ pub fn pick_season(tab: BrowserTab, number: Int) {
   tab.click(css(".seasons [role=tab]:nth-child({number})"))
 }
 
+pub fn stars_on_tab(tab: BrowserTab, season: Int) -> Text? {
+  tab.attribute(css(".seasons [role=tab]:nth-child({season}) .stars"), "aria-label")
+}
+
 pub fn step(tab: BrowserTab, times: Int) {
   for _ in 0..times { tab.click("Step forward") }
 }

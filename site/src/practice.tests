@@ -4,7 +4,8 @@ import random
 import test_tabs { BrowserTab, css, wait }
 import ./almanac { seasons }
 import ./driver {
-  add, caption, load_solution, open_season, open_solved, outline, pick_season, row, step,
+  add, caption, load_solution, open_season, open_solved, outline, pick_season, row, stars_on_tab,
+  step,
 }
 
 with test_tabs
@@ -146,4 +147,13 @@ test "whatever is done with a solution, the player's own plan stays as it was, i
   }
 
   expect saved_plans(tab) == saved and cards_and_chalk(tab) == own
+}
+
+test "a loaded solution puts no stars on its season's tab" {
+  tab = open_solved(8)
+  tab.click("Go to the tasting")
+  expect tab.texts(css(".average")) == ["100"]
+  expect stars_on_tab(tab, 8) == "0 of 3 stars"
+  tab.reload()
+  expect stars_on_tab(tab, 8) == "0 of 3 stars"
 }

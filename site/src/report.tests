@@ -1,11 +1,7 @@
 import test_tabs { BrowserTab, css, open_tab, wait }
-import ./driver { add, caption, open_season, open_solved }
+import ./driver { add, caption, open_season, open_solved, stars_on_tab }
 
 with test_tabs
-
-fn stars_on_tab(tab: BrowserTab, season: Int) -> Text? {
-  tab.attribute(css(".seasons [role=tab]:nth-child({season}) .stars"), "aria-label")
-}
 
 fn solve_first_season() -> BrowserTab {
   tab = open_tab("/")
