@@ -11,6 +11,11 @@ import ./playback
 import ./report { Report }
 import ./stage { Stage }
 
+// No plan and no stars are saved while a practice copy is open, whichever control is used.
+claim before game.save_plan(_) { not game.is_practice }
+claim before game.award(_) { not game.is_practice }
+claim never uses Storage.set except [game.save_plan, game.award, game.open_season]
+
 view Page() {
   var listener = shortcuts.Listener()
 
