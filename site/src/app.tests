@@ -23,7 +23,7 @@ test "the season that was open comes back after a reload" {
   expect tab.texts(css(".shelf-name")) == ["A1", "A2", "A3", "A4", "B1", "B2"]
 }
 
-test "each season's solution loads, shows all its questions and earns three stars" {
+test "each season's solution loads, shows all its questions and meets all three goals" {
   set_time_limit(120s)
   tab = open_season(each(1..=8))
   tab.click("Hint")

@@ -71,7 +71,7 @@ view PracticeNote() {
     </button>
     <p>
       <strong>"This is the cellar master's solution. "</strong>
-      "Changes to it aren't kept."
+      "Changes to it aren't kept, and it earns no stars."
     </p>
   </div>
 }

@@ -50,7 +50,7 @@ view Hint(on.close) {
       <h2>"A word from the cellar master"</h2>
       <p>{game.puzzle.hint}</p>
       <p class="muted">
-        "Loading a solution opens a practice copy. Your own cards and chalk stay as they are."
+        "Loading a solution opens a practice copy, which earns no stars. Your own cards and chalk stay as they are."
       </p>
       <div class="row">
         <button class="ghost" on.click={load_solution()}>"Load a solution"</button>

@@ -102,7 +102,7 @@ pub fn set_pace(chosen: Pace) { @pace = chosen }
 
 pub fn finish() {
   seek(@reel.last_frame)
-  game.award(@stars)
+  if not game.is_practice { game.award(@stars) }
   @is_report_open = true
 }
 

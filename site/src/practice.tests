@@ -1,4 +1,4 @@
-// A look at a solution should cost the player nothing.
+// A look at a solution should cost the player nothing, and earn them nothing.
 import json
 import random
 import test_tabs { BrowserTab, css, wait }
@@ -15,7 +15,7 @@ test "the player's routine outlasts a look at the solution and a reload" {
   add(tab, "Lift, Wash")
   load_solution(tab)
   expect tab.texts(css(".practice p"))
-    == ["This is the cellar master's solution. Changes to it aren't kept."]
+    == ["This is the cellar master's solution. Changes to it aren't kept, and it earns no stars."]
   tab.reload()
   expect outline(tab) == "Lift, Wash, Next card" and tab.count(css(".practice")) == 0
 }
@@ -149,11 +149,47 @@ test "whatever is done with a solution, the player's own plan stays as it was, i
   expect saved_plans(tab) == saved and cards_and_chalk(tab) == own
 }
 
+const no_stars = "This was a practice copy of the solution, so no stars were recorded."
+
 test "a loaded solution puts no stars on its season's tab" {
   tab = open_solved(8)
   tab.click("Go to the tasting")
-  expect tab.texts(css(".average")) == ["100"]
+  expect tab.texts(css(".average")) == ["100"] and tab.is_visible(no_stars)
   expect stars_on_tab(tab, 8) == "0 of 3 stars"
   tab.reload()
   expect stars_on_tab(tab, 8) == "0 of 3 stars"
+}
+
+test "an edited copy that's run to its end saves nothing" {
+  tab = open_solved(2)
+  saved = tab.stored(:local, "cheese-cave")
+  add(tab, "Left")
+  tab.click("Day 12")
+  tab.click("Carry on")
+  wait(3s)
+  expect tab.count(css(".met")) == 2 and tab.is_visible(no_stars)
+  expect tab.stored(:local, "cheese-cave") == saved
+}
+
+test "the solution's very cards earn stars when built by hand, and practice takes none away" {
+  set_time_limit(120s)
+  tab = open_solved(2)
+  tab.click("Go to the tasting")
+  tab.click("Next season")
+  expect tab.count(css(".practice")) == 0 and outline(tab) == "Next card"
+  pick_season(tab, 2)
+  expect outline(tab) == "Next card" and stars_on_tab(tab, 2) == "0 of 3 stars"
+
+  add(tab, "Repeat until, Right")
+  tab.click("Leave block")
+  add(tab, "Repeat until, Left, Lift, Turn, Right, Put, Left")
+  tab.type("Question on card 3", "at the hatch")
+  tab.click("Go to the tasting")
+  expect stars_on_tab(tab, 2) == "3 of 3 stars" and not tab.is_visible(no_stars)
+  tab.click("Back to the cave")
+
+  load_solution(tab)
+  tab.click("Remove every card")
+  tab.click("Go to the tasting")
+  expect tab.texts(css(".average")) == ["0"] and stars_on_tab(tab, 2) == "3 of 3 stars"
 }

@@ -21,6 +21,9 @@ pub view Report() {
   <dialog.Dialog class="report" aria-label="Tasting report" on.close={playback.close_report()}>
     <div class="findings" tabindex="-1" autofocus>
       <Summary results={playback.results}/>
+      if game.is_practice {
+        <p class="alert">"This was a practice copy of the solution, so no stars were recorded."</p>
+      }
       <BatteryWarning days={playback.reel.flat_battery_days()}/>
       if playback.results.neglected().is_empty() {
         <Ledger verdicts={playback.results.verdicts}/>
