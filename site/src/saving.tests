@@ -194,6 +194,23 @@ test "a card that can't be read costs no other season its routine" {
   expect outline(tab) == "Lift, Next card"
 }
 
+const damage_notice = "Some of your saved work couldn't be read, and has been left out."
+
+test "the player is told of a card that can't be read" {
+  tab = open_season(2)
+  add(tab, "Lift")
+  pick_season(tab, 3)
+  add(tab, "Wash")
+  tab.store(:local, "cheese-cave", saved_text(tab).replace("wash", "brush"))
+  tab.reload()
+  expect tab.is_visible(damage_notice) and outline(tab) == "Next card"
+  pick_season(tab, 2)
+  expect outline(tab) == "Lift, Next card"
+  tab.click("Dismiss")
+  tab.reload()
+  expect not tab.is_visible(damage_notice) and outline(tab) == "Lift, Next card"
+}
+
 test "a saved routine can be edited whatever its cards' ids" {
   id = each(-1, Int.max_value())
   tab = open_season(2)
