@@ -1,6 +1,6 @@
 // Nothing that the player makes should be lost.
 import random
-import test_tabs { BrowserTab, css }
+import test_tabs { BrowserTab, css, open_tab, wait }
 import ./driver { add, load_solution, open_season, outline, pick_season }
 
 with test_tabs
@@ -243,4 +243,61 @@ test "whichever value is damaged, the other seasons are kept, and so is a copy o
       }
     }
   }
+}
+
+fn damaged_saves() -> List<Text> {
+  var saves: List<Text> = ["not json", "", "null", "[]", `{"plans":7}`, `{"plans":null}`]
+  saves.push(two_seasons.first_bytes(two_seasons.size - 1))
+  for value in [":3", ":4", `:"holding"`] { saves.push(two_seasons.replace(value, ":[]")) }
+
+  // A misspelled field would otherwise pass for one that's missing, and so for an empty one.
+  for field in ["stars", "plans", "chalk", "routine", "lines"] {
+    saves.push(two_seasons.replace("\"{field}\"", "\"{field}x\""))
+  }
+
+  saves
+}
+
+test "any damage is told of until the notice is dismissed, and a copy of the save is kept" {
+  set_time_limit(120s)
+  tab = open_season(1)
+  for damaged in damaged_saves() {
+    tab.store(:local, "cheese-cave", damaged, is_heard: false)
+    tab.reload()
+    expect tab.is_visible(damage_notice)
+    tab.click("Dismiss")
+    tab.reload()
+    expect not tab.is_visible(damage_notice)
+    expect tab.stored_keys(:local).any(key => tab.stored(:local, key) == damaged)
+  }
+}
+
+test "the notice outlasts time, new saves and reloads, until it's dismissed in any tab" {
+  tab = open_season(1)
+  tab.store(:local, "cheese-cave", each(Text("not json"), two_seasons.replace(":4", ":[]")))
+  tab.reload()
+  wait(10m)
+  expect tab.is_visible(damage_notice)
+  pick_season(tab, 4)
+  add(tab, "Lift")
+  tab.reload()
+  expect tab.is_visible(damage_notice)
+  open_tab("/").click("Dismiss")
+  wait(1s)
+  expect not tab.is_visible(damage_notice) and outline(tab) == "Lift, Next card"
+}
+
+test "a first visit and a sound save give no notice" {
+  tab = open_tab("/")
+  expect not tab.is_visible(damage_notice)
+  for sound in [Text("\{}"), two_seasons, two_seasons.replace(":7", ":-1")] {
+    tab.store(:local, "cheese-cave", sound)
+    tab.reload()
+    expect not tab.is_visible(damage_notice)
+  }
+
+  add(tab, "If")
+  tab.click("Go to the tasting")
+  tab.reload()
+  expect not tab.is_visible(damage_notice)
 }
