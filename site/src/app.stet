@@ -1,5 +1,6 @@
 import widgets/shortcuts
 import widgets/tabs
+import widgets/toasts
 import widgets/tooltips
 import ./brief { Brief }
 import ./commands
@@ -14,10 +15,19 @@ import ./stage { Stage }
 // No plan and no stars are saved while a practice copy is open, whichever control is used.
 claim before game.save_plan(_) { not game.is_practice }
 claim before game.award(_) { not game.is_practice }
-claim never uses Storage.set except [game.save_plan, game.award, game.open_season]
+claim never uses Storage.set except [game.save_plan, game.award, game.open_season, game.accept_loss]
 
 view Page() {
   var listener = shortcuts.Listener()
+
+  task tell_of_lost_work {
+    run while game.has_lost_work
+
+    // Only a toast that has a button can be waited for. Its × counts as an answer too.
+    notice = "Some of your saved work couldn't be read, and has been left out."
+    _ = await toasts.show_with_button(notice, "OK", kind: :warning, duration: 0s)
+    game.accept_loss()
+  }
 
   <main
     on.keydown={if @listener.press(event, commands.all) is some(order) { commands.obey(order) }}
@@ -32,6 +42,7 @@ view Page() {
       <Editor key={game.season_index}/>
     </tabs.Panel>
     if playback.is_report_open { <Report/> }
+    <toasts.ToastList/>
     <tooltips.Tooltips/>
   </main>
 }

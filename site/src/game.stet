@@ -11,6 +11,8 @@ data Progress {
   last_opened: Text = "",
   plans: Map<Text, Plan> = Map(),
   stars: Map<Text, Stars> = Map(),
+  // This is saved, so that the notice outlasts the damaged text until it's dismissed.
+  has_lost_work: Bool = false,
 }
 
 Progress is Json
@@ -18,7 +20,11 @@ Progress is Json
 // A save may have been written by hand, or by another version of the page. An entry that can't be
 // read is left out, and the slot keeps a copy of the text before it saves over it.
 fn read_progress(text: Str) -> Progress? {
-  var found = json.try_decode<Progress>(text) else try salvage(text)
+  var found = json.decode_strict<Progress>(text) catch json.Error(_) {
+    readable = json.try_decode<Progress>(text) else try salvage(text)
+    Progress { ..readable, has_lost_work: true }
+  }
+
   for _, edit saved in found.plans { editing.mend_ids(edit saved.routine) }
   found
 }
@@ -44,6 +50,19 @@ fn readable_entries<T: Json + Owned>(object: json.Node) -> Map<Text, T> {
 
 live progress = storage.slot("cheese-cave", Progress {}, from_text: read_progress)
 
+// `read_progress` can't note the loss of a text that isn't JSON, so `save` does, before it writes
+// over that text. If it then fails to write, the note is in the slot's value all the same.
+live has_unnoted_loss = @progress.is_unreadable and not @progress.has_failed
+pub live has_lost_work = @has_unnoted_loss or @progress.value.has_lost_work
+
+fn save(change: pure fn(edit Progress)) {
+  @progress.read_again()
+  if @has_unnoted_loss { @progress.change(it => it.has_lost_work = true) }
+  @progress.change(change)
+}
+
+pub fn accept_loss() { save(it => it.has_lost_work = false) }
+
 pub var season_index: Int = seasons.find_where(it => it.id == @progress.value.last_opened) else 0
 
 // While this copy of the solution is open, it's shown, played and edited in place of the player's
@@ -60,7 +79,7 @@ pub fn best_stars(id: Str) -> Stars { @progress.value.stars.get(id) else 0 }
 pub fn open_season(index: Int) {
   if index != @season_index { end_practice() }
   @season_index = index
-  @progress.change(it => it.last_opened = seasons[index].id)
+  save(it => it.last_opened = seasons[index].id)
 }
 
 pub fn begin_practice() { @practice_copy = @puzzle.solution }
@@ -79,10 +98,10 @@ pub fn set_orders(new_plan: Plan) {
 // If another tab has changed this plan unheard, its work is shown and this change is dropped.
 fn save_plan(new_plan: Plan) {
   (id, shown) = (@puzzle.id, @own_plan)
-  @progress.change(it => if (it.plans.get(id) else shown) == shown { it.plans[id] = new_plan })
+  save(it => if (it.plans.get(id) else shown) == shown { it.plans[id] = new_plan })
 }
 
 pub fn award(stars: Stars) {
   id = @puzzle.id
-  @progress.change(it => it.stars[id] = max(stars, it.stars.get(id) else 0))
+  save(it => it.stars[id] = max(stars, it.stars.get(id) else 0))
 }

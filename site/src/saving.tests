@@ -287,6 +287,30 @@ test "the notice outlasts time, new saves and reloads, until it's dismissed in a
   expect not tab.is_visible(damage_notice) and outline(tab) == "Lift, Next card"
 }
 
+test "a tab that saves over damage which it hadn't heard of tells of it" {
+  tab = open_season(2)
+  tab.store(:local, "cheese-cave", "not json", is_heard: false)
+  add(tab, "Lift")
+  expect tab.is_visible(damage_notice)
+  tab.click("OK")
+  tab.reload()
+  expect not tab.is_visible(damage_notice) and outline(tab) == "Lift, Next card"
+}
+
+test "a notice that's dismissed while the storage is full stays away once there's room" {
+  tab = open_season(1)
+  tab.store(:local, "cheese-cave", each(Text("not json"), two_seasons.replace(":4", ":[]")))
+  tab.set_storage_full(true)
+  tab.click("OK")
+  pick_season(tab, 4)
+  add(tab, "Lift")
+  expect not tab.is_visible(damage_notice)
+  tab.set_storage_full(false)
+  add(tab, "Put")
+  tab.reload()
+  expect not tab.is_visible(damage_notice) and outline(tab) == "Lift, Put, Next card"
+}
+
 test "a first visit and a sound save give no notice" {
   tab = open_tab("/")
   expect not tab.is_visible(damage_notice)
