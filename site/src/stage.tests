@@ -79,3 +79,14 @@ test "the gripper and a shelved wheel are drawn on the upper tier" {
   expect is_drawn_at(tab, ".arm", "0px -192px")
   expect is_drawn_at(tab, ".cart + .wheel", "200px -192px")
 }
+
+fn waiting(tab: BrowserTab) -> List<Text> { tab.texts(css(".picture .waiting")) }
+
+test "the picture says how long the line at the hatch is" {
+  tab = open_season(8)
+  tab.resize(each(1280, 390), 800)
+  for (day, count) in [(1, 3), (3, 7), (14, 25)] {
+    tab.click("Day {day}")
+    expect waiting(tab) == ["{count} waiting"]
+  }
+}
