@@ -1,5 +1,5 @@
 import test_tabs { BrowserTab, css, open_tab, wait }
-import ./driver { caption, open_season, open_solved, pick_season, step }
+import ./driver { add, caption, open_season, open_solved, pick_season, step }
 
 with test_tabs
 
@@ -88,5 +88,48 @@ test "the picture says how long the line at the hatch is" {
   for (day, count) in [(1, 3), (3, 7), (14, 25)] {
     tab.click("Day {day}")
     expect waiting(tab) == ["{count} waiting"]
+  }
+}
+
+test "a wheel on the cart isn't waiting, until the cart brings it home" {
+  tab = open_season(8)
+  add(tab, "Lift")
+  for count in [3, 2, 3] {
+    expect waiting(tab) == ["{count} waiting"]
+    step(tab, 1)
+  }
+}
+
+const on_the_belt = ".wheel:is([style*='translate: 0px -84px'], [style*='translate: -'])"
+
+test "after every step, two or more wheels on the belt are counted, and fewer aren't" {
+  set_time_limit(120s)
+  tab = open_season(6)
+  add(tab, "Lift, Right, Put")
+  var counts = Set<Int>()
+  for _ in 0..25 {
+    count = tab.count(css(on_the_belt))
+    expect waiting(tab) == if count >= 2 { ["{count} waiting"] } else { [] }
+    counts.add(count)
+    step(tab, 1)
+  }
+
+  expect counts == Set.of([0, 1, 2, 3, 4])
+}
+
+test "in every cave and at every width, the count is large enough to read, and isn't cut off" {
+  set_time_limit(120s)
+  tab = open_season(1)
+  tab.click("Remove every card")
+  for number in 1..=8 {
+    pick_season(tab, number)
+    tab.click(css(".calendar .day:last-child"))
+    for width in [320, 390, 740, 930, 1280] {
+      tab.resize(width, 800)
+      expect waiting(tab).size == 1
+      (words, stage) = (tab.bounding_box(css(".waiting")), tab.bounding_box(css(".stage")))
+      expect words.height >= 13.0 and words.x >= stage.x
+      expect words.y + words.height <= tab.bounding_box(css(".caption")).y
+    }
   }
 }
