@@ -7,6 +7,7 @@ pub const tier_height = 108
 
 const lowest_shelf = 84
 const outdoors = 270
+const underground = 56
 const line_spacing = 76
 
 pub data Point { x: Int, y: Int }
@@ -25,8 +26,8 @@ pub fn ceiling_y(shape: Layout) -> Int { -lowest_shelf - shape.tiers() * tier_he
 // The whole hill, with the dairy's ramp on one side and the van on the other.
 pub fn view_box(shape: Layout) -> Text {
   width = chute_x(shape) + 2 * outdoors
-  height = max(width * 38 / 100, 160 - ceiling_y(shape))
-  "{-outdoors} {32 - height} {width} {height}"
+  height = max(width * 38 / 100, 128 - ceiling_y(shape) + underground)
+  "{-outdoors} {underground - height} {width} {height}"
 }
 
 // The middle of a wheel's underside.

@@ -10,6 +10,7 @@ text { font-weight: 700; text-anchor: middle }
 .ripe .age-label { fill: #2f7d3b; stroke: #fff }
 .overripe .age-label { fill: #b3261e; stroke: #fff }
 .ripe .age, .overripe .age { fill: #fff }
+.waiting { fill: #fffaf0; stroke: var(--ink); stroke-width: 0.22em; stroke-linejoin: round; paint-order: stroke; font-size: 30px; text-anchor: start }
 
 .suds, .answer { pointer-events: none }
 .suds { fill: #d6f1ffb0; stroke: #fff; stroke-width: 1.5 }
@@ -20,4 +21,5 @@ text { font-weight: 700; text-anchor: middle }
 /* A phone gives up some of the valley, so that the shelves can be larger. */
 @media (width < 46rem) {
   .picture { width: 118%; max-width: none; margin-left: -12.5% }
+  .waiting { font-size: 42px }
 }

@@ -29,6 +29,7 @@ pub view Picture(frame: Frame, followed: Size?, children: view()) {
     for number in 0..@scene.wheels.size {
       <PlacedWheel scene={@scene} number={number} is_followed={followed == number}/>
     }
+    <LineLength count={@scene.wheels.count(wheel => wheel.place == :waiting)}/>
     <Van
       x={chute_x(@scene.layout) + 110}
       load={@scene.wheels.count(wheel => wheel.place == :shipped)}
@@ -73,6 +74,12 @@ view PlacedWheel(scene: Cave, number: Size, is_followed: Bool) {
       <text class="wheel-name" y="-50">{wheel_name(number)}</text>
     }
   </g>
+}
+
+// A long line runs out of the picture. Its length is written under the hatch, where no wheel can
+// cover it and a phone doesn't crop it.
+view LineLength(count: Int) {
+  if count >= 2 { <text class="waiting" x="-122" y="42">"{count} waiting"</text> }
 }
 
 // What shows for a moment by the gripper: suds, or the answer to a question.
