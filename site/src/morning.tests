@@ -74,7 +74,7 @@ test "each question is answered from the cart's own spot" {
   expect seen_after([:right, :right, :right]) == "at the chute, at the bottom"
 }
 
-// This is the one way that ages reach the cart. README.md asks the owner whether it should stay.
+// This is the one way that ages reach the cart. It's allowed, since the dairy keeps the line.
 test "a wheel that goes back to the hatch joins the line by its age" {
   shelf = Spot { column: 1, tier: 0 }
   var older_on_shelf = Cave(Layout { rows: [1] }), older_at_hatch = Cave(Layout { rows: [1] })
