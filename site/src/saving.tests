@@ -1,7 +1,7 @@
 // Nothing that the player makes should be lost.
 import random
 import test_tabs { BrowserTab, css, open_tab, wait }
-import ./driver { add, load_solution, open_season, outline, pick_season }
+import ./driver { add, load_solution, open_season, outline, pick_season, stars_on_tab }
 
 with test_tabs
 
@@ -309,6 +309,22 @@ test "a notice that's dismissed while the storage is full stays away once there'
   add(tab, "Put")
   tab.reload()
   expect not tab.is_visible(damage_notice) and outline(tab) == "Lift, Put, Next card"
+}
+
+test "the two saves that can come during practice leave the player's plans and stars alone" {
+  tab = open_season(1)
+  tab.store(:local, "cheese-cave", two_seasons.replace(":4", ":[]"))
+  tab.reload()
+  load_solution(tab)
+  tab.click("Go to the tasting")
+  tab.click("Back to the cave")
+  tab.click("Dismiss")
+  pick_season(tab, 3)
+  tab.reload()
+  pick_season(tab, 2)
+  expect outline(tab) == "Lift, Next card"
+  expect [1, 2, 3].map(number => stars_on_tab(tab, number) else "")
+    == [2, 0, 3].map(stars => "{stars} of 3 stars")
 }
 
 test "a first visit and a sound save give no notice" {
