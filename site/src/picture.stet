@@ -79,7 +79,9 @@ view PlacedWheel(scene: Cave, number: Size, is_followed: Bool) {
 // A long line runs out of the picture. Its length is written under the hatch, where no wheel can
 // cover it and a phone doesn't crop it.
 view LineLength(count: Int) {
-  if count >= 2 { <text class="waiting" x="-122" y="42">"{count} waiting"</text> }
+  if count >= 2 {
+    <text class="waiting" x="-122" y="42">"{count} waiting"</text>
+  }
 }
 
 // What shows for a moment by the gripper: suds, or the answer to a question.

@@ -62,7 +62,9 @@ pub fn open_fresh_copy() {
   _ = @sessions.swap_remove(@session_key)
 }
 
-pub fn clear_cards() { commit(Plan { chalk: game.orders.chalk }, Gap { at: 0, depth: 0 }) }
+pub fn clear_cards() {
+  commit(Plan { chalk: game.orders.chalk }, Gap { at: 0, depth: 0 })
+}
 
 pub fn rechalk(shelf: Spot) {
   var chalked = copy game.orders
