@@ -6,7 +6,7 @@ import ./brief { Brief }
 import ./commands
 import ./editor { Editor }
 import ./game
-import ./help { Help }
+import ./help { Help, Reminder }
 import ./masthead { Masthead }
 import ./playback
 import ./report { Report }
@@ -35,9 +35,9 @@ view Page() {
     <Masthead/>
     <tabs.Panel id="seasons" class="season">
       <div class="cave-side" key={game.season_index}>
-        <Brief/>
+        <Brief><Help/></Brief>
         <Stage/>
-        <Help/>
+        <Reminder/>
       </div>
       <Editor key={game.season_index}/>
     </tabs.Panel>

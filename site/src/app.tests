@@ -1,5 +1,5 @@
 import test_tabs { css, open_blank_tab, open_tab, wait }
-import ./driver { add, caption, open_season, outline, pick_season, row, step }
+import ./driver { add, caption, is_above_fold, open_season, outline, pick_season, row, step }
 
 with test_tabs
 
@@ -81,6 +81,15 @@ test "the page fits a phone, and stepping doesn't scroll the cave out of sight" 
 
   tab.click("Go to the tasting")
   expect not tab.overflows_horizontally(css(".findings"))
+}
+
+test "in every season, Hint, Rules and Run are in view on a laptop" {
+  tab = open_tab("/")
+  tab.resize(1280, 800)
+  for number in 1..=8 {
+    pick_season(tab, number)
+    for control in ["Hint", "Rules", "Run the season"] { expect is_above_fold(tab, control) }
+  }
 }
 
 test "a finger can remove a card" {

@@ -1,8 +1,10 @@
-.brief { display: flex; flex-wrap: wrap; align-items: center; gap: 0.5rem 1.25rem }
+.brief { display: flex; flex-wrap: wrap; align-items: center; gap: 0.3rem 1.25rem }
+header { display: flex; flex-wrap: wrap; align-items: center; gap: 0.3rem 1rem; width: 100% }
+.tools { display: flex; flex-wrap: wrap; gap: 0.35rem }
 .story { flex: 1 1 21rem }
-h2 { margin: 0; font-size: 1.4rem }
+h2 { flex: auto; margin: 0; font-size: 1.4rem }
 h2 small { margin-right: 0.3rem; color: var(--primary-text); font-size: inherit; font-weight: 400 }
-p { margin: 0.15rem 0 0; line-height: 1.4 }
+p { margin: 0; line-height: 1.4 }
 
 .recipes { display: flex; flex-wrap: wrap; gap: 0.4rem; max-width: 100% }
 .recipe {

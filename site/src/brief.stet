@@ -4,12 +4,14 @@ import ./cheese { Care, Kind }
 import ./game
 import ./wheel_art { WheelIcon }
 
-pub view Brief() {
+// Its children are the buttons beside the title.
+pub view Brief(children: view()) {
   <section class="brief">
-    <div class="story">
+    <header>
       <h2><small>"Season {game.season_index + 1} "</small>{game.puzzle.title}</h2>
-      <p>{game.puzzle.story}</p>
-    </div>
+      <div class="tools">children()</div>
+    </header>
+    <p class="story">{game.puzzle.story}</p>
     <div class="recipes">
       for kind in game.puzzle.kinds() { <Recipe kind={kind}/> }
     </div>

@@ -40,3 +40,9 @@ pub fn open_solved(number: Int) -> BrowserTab {
   load_solution(tab)
   tab
 }
+
+// The window has to be 800 high.
+pub fn is_above_fold(tab: BrowserTab, target: Str) -> Bool {
+  box = tab.bounding_box(target)
+  box.y >= 0.0 and box.y + box.height <= 800.0
+}

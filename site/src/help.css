@@ -1,6 +1,5 @@
-.help { display: flex; flex-wrap: wrap; align-items: center; gap: 0.5rem }
-.help p { flex: 1 1 20rem; margin: 0 0.5rem 0 0.2rem; color: var(--muted-foreground); line-height: 1.4 }
-.help strong { color: var(--foreground) }
+.reminder { margin: 0 0.2rem; color: var(--muted-foreground); line-height: 1.4 }
+.reminder strong { color: var(--foreground) }
 
 .rules { width: min(42rem, 96vw); max-width: none }
 .stack { --gap: 0.7rem }

@@ -11,6 +11,14 @@ import ./workshop
 
 type Topic = hint | rules
 
+pub view Reminder() {
+  <p class="reminder">
+    <strong>"The cart has no clock and no memory. "</strong>
+    "It plays the same cards every morning, and can't read the ages that you see on the wheels. "
+    "Make each wheel's place tell its age."
+  </p>
+}
+
 pub view Help() {
   var topic: Topic? = none
 
@@ -20,15 +28,8 @@ pub view Help() {
     @topic = chosen
   }
 
-  <aside class="help">
-    <p>
-      <strong>"The cart has no clock and no memory. "</strong>
-      "It plays the same cards every morning, and can't read the ages that you see on the wheels. "
-      "Make each wheel's place tell its age."
-    </p>
-    <button on.click={open(:hint)}><Icon name={icons.lightbulb}/>"Hint"</button>
-    <button on.click={open(:rules)}><Icon name={icons.book_open}/>"Rules"</button>
-  </aside>
+  <button class="small" on.click={open(:hint)}><Icon name={icons.lightbulb}/>"Hint"</button>
+  <button class="small" on.click={open(:rules)}><Icon name={icons.book_open}/>"Rules"</button>
   match @topic {
     some(:hint) => <Hint on.close={@topic = none}/>
     some(:rules) => <Rules on.close={@topic = none}/>
