@@ -9,6 +9,7 @@ pub const hatch = Spot { column: 0, tier: 0 }
 
 // `rows` has the number of shelves in each tier, from the floor up.
 pub data Layout { rows: List<Size> }
+pub Layout is Json
 
 pub fn Layout.tiers(self) -> Int { @rows.size }
 

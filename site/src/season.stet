@@ -1,4 +1,5 @@
 // A season is one puzzle: a cave, the wheels that will arrive, and a known solution.
+import json { Json }
 import ./arrangement { Arrangement }
 import ./cards { Card, Mark, Question }
 import ./cave { Action }
@@ -8,6 +9,7 @@ import ./plan { Plan }
 
 // One wheel of this kind arrives on each of these days.
 pub data Delivery { key kind: Kind, days: List<Int> }
+pub Delivery is Json
 
 pub data Season {
   key id: Text,
