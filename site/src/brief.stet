@@ -8,7 +8,10 @@ import ./wheel_art { WheelIcon }
 pub view Brief(children: view()) {
   <section class="brief">
     <header>
-      <h2><small>"Season {game.season_index + 1} "</small>{game.puzzle.title}</h2>
+      <h2>
+        if game.maker == :cellar_master { <small>"Season {game.season_index + 1} "</small> }
+        {game.puzzle.title}
+      </h2>
       <div class="tools">children()</div>
     </header>
     <p class="story">{game.puzzle.story}</p>

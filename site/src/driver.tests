@@ -46,3 +46,10 @@ pub fn is_above_fold(tab: BrowserTab, target: Str) -> Bool {
   box = tab.bounding_box(target)
   box.y >= 0.0 and box.y + box.height <= 800.0
 }
+
+// The positions of the tabs that follow the seasons.
+pub const my_cave = 9
+
+pub fn tally(tab: BrowserTab) -> Text { tab.texts(css(".tally"))[0] }
+
+pub fn shelves(tab: BrowserTab) -> Text { tab.texts(css(".stage .shelf-name")).join(" ") }

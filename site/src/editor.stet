@@ -8,13 +8,13 @@ import ./routine_tree { RoutineTree }
 import ./workshop
 
 pub view Editor() {
+  live par: Text = game.puzzle.par().map(cards => "par {cards}") else "no par"
+
   <section class="editor" aria-label="The routine" tabindex="-1">
     if game.is_practice { <PracticeNote/> }
     <header>
       <h2>"Routine"</h2>
-      <p class="tally">
-        "{game.orders.routine.lines.size.with_noun("card", "cards")} · par {game.puzzle.par()}"
-      </p>
+      <p class="tally">"{game.orders.routine.lines.size.with_noun("card", "cards")} · {@par}"</p>
       <IconButton
         icon={icons.undo_2}
         label="Undo"

@@ -1,8 +1,11 @@
 // Which season is open, and what the player has done in each.
 import storage
 import ./almanac { seasons }
+import ./design { first_design }
+import ./homemade
 import ./plan { Plan }
 import ./progress { Progress, read_progress }
+import ./season { Season }
 import ./tasting { Stars }
 
 live progress = storage.slot("cheese-cave", Progress {}, from_text: read_progress)
@@ -20,13 +23,26 @@ fn save(change: pure fn(edit Progress)) {
 
 pub fn accept_loss() { save(it => it.has_lost_work = false) }
 
-pub var season_index: Int = seasons.find_where(it => it.id == @progress.value.last_opened) else 0
+live my_cave = homemade.my_cave(first_design)
+
+// There's a tab for each of these.
+pub live caves: List<Season> = seasons + [@my_cave]
+
+// Who made a cave.
+pub type Maker = cellar_master | player
+
+pub fn maker_of(index: Int) -> Maker {
+  if index < seasons.size { :cellar_master } else { :player }
+}
+
+pub var season_index: Int = @caves.find_where(it => it.id == @progress.value.last_opened) else 0
 
 // While this copy of the solution is open, it's shown, played and edited in place of the player's
 // own plan. It's never saved.
 var practice_copy: Plan? = none
 
-pub live puzzle = seasons[@season_index]
+pub live puzzle = @caves[@season_index]
+pub live maker = maker_of(@season_index)
 live own_plan: Plan = @progress.value.plans.get(@puzzle.id) else @puzzle.starter
 pub live orders: Plan = @practice_copy else @own_plan
 pub live is_practice = @practice_copy is not none
@@ -36,7 +52,8 @@ pub fn best_stars(id: Str) -> Stars { @progress.value.stars.get(id) else 0 }
 pub fn open_season(index: Int) {
   if index != @season_index { end_practice() }
   @season_index = index
-  save(it => it.last_opened = seasons[index].id)
+  id = @puzzle.id
+  save(it => it.last_opened = id)
 }
 
 pub fn begin_practice() { @practice_copy = @puzzle.solution }

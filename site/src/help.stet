@@ -49,12 +49,18 @@ view Hint(on.close) {
   <dialog.Dialog aria-label="Hint" on.close={on.close()}>
     <div class="stack">
       <h2>"A word from the cellar master"</h2>
-      <p>{game.puzzle.hint}</p>
-      <p class="muted">
-        "Loading a solution opens a practice copy, which earns no stars. Your own cards and chalk stay as they are."
-      </p>
+      if game.puzzle.hint is some(hint) { <p>{hint}</p> }
+      if game.puzzle.solution is none {
+        <p>"This cave has no solution yet. Your first routine to neglect no wheel will be it."</p>
+      } else {
+        <p class="muted">
+          "Loading a solution opens a practice copy, which earns no stars. Your own cards and chalk stay as they are."
+        </p>
+      }
       <div class="row">
-        <button class="ghost" on.click={load_solution()}>"Load a solution"</button>
+        if game.puzzle.solution is not none {
+          <button class="ghost" on.click={load_solution()}>"Load a solution"</button>
+        }
         <button class="primary end" autofocus on.click={on.close()}>"Let me try"</button>
       </div>
     </div>

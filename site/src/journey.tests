@@ -1,6 +1,7 @@
 import ./almanac { seasons }
 import ./plan { Plan }
 import ./routine { written }
+import ./samples
 
 fn routes(season: Int, orders: Plan, wheel: Int) -> List<Text> {
   trip = trace_all(film.shoot(seasons[season], orders))[wheel]
@@ -8,7 +9,8 @@ fn routes(season: Int, orders: Plan, wheel: Int) -> List<Text> {
 }
 
 test "a journey runs from a wheel's arrival to its shipping" {
-  expect routes(0, seasons[0].solution, 3) == ["5: hatch → A1", "6: A1 → A2", "7: A2 → chute"]
+  expect routes(0, samples.solution_of(seasons[0]), 3)
+    == ["5: hatch → A1", "6: A1 → A2", "7: A2 → chute"]
 }
 
 test "a wheel that's left behind has a leg for every day to the end" {
@@ -27,5 +29,5 @@ test "a long day's route is cut short" {
 }
 
 test "the resident wheel starts from its shelf" {
-  expect routes(6, seasons[6].solution, 0)[..2] == ["1: B1 → B2", "2: B2 → B1"]
+  expect routes(6, samples.solution_of(seasons[6]), 0)[..2] == ["1: B1 → B2", "2: B2 → B1"]
 }

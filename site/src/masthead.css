@@ -16,7 +16,8 @@ h1 { display: flex; flex: 1; align-items: center; gap: 0.5rem; margin: 0; font-s
   box-shadow: none;
 }
 .seasons :global([aria-selected=true]) { border: 2px solid var(--primary); background: var(--paper) }
-.season-number { font: 700 1.05rem/1 var(--font-heading) }
+.seasons :global([role=tab]):has(.cave-name) { width: 4.8rem }
+.season-number, .cave-name { font: 700 1.05rem/1 var(--font-heading); white-space: nowrap }
 
 .stars { display: inline-flex; color: color-mix(in srgb, var(--foreground) 18%, var(--background)) }
 .stars :global(svg) { display: block; width: var(--star-size, 0.7rem); height: auto; fill: currentColor }
@@ -24,6 +25,10 @@ h1 { display: flex; flex: 1; align-items: center; gap: 0.5rem; margin: 0; font-s
 
 @media (width < 46rem) {
   h1 { font-size: 1.2rem }
-  .seasons { order: 1; width: 100% }
+  .seasons { order: 1; flex-wrap: wrap; width: 100% }
   .seasons :global([role=tab]) { flex: 1; width: auto; min-width: 0 }
+
+  /* The eight seasons fill one row, and the other caves share the next. */
+  .seasons :global([role=tab]):has(.season-number) { flex-basis: calc(12.5% - 0.25rem) }
+  .seasons :global([role=tab]):has(.cave-name) { display: flex; flex-basis: 40%; align-items: center; gap: 0.5rem; height: 2.2rem }
 }

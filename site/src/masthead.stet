@@ -1,7 +1,6 @@
 // The title, and a tab for each season.
 import icons { Icon }
 import widgets/tabs
-import ./almanac { seasons }
 import ./game
 import ./wheel_art { WheelIcon }
 
@@ -12,13 +11,18 @@ pub view Masthead() {
       id="seasons"
       class="seasons"
       aria-label="Seasons"
-      items={List.filled_by(seasons.size, index => Int(index))}
+      items={List.filled_by(game.caves.size, index => Int(index))}
       selected={game.season_index}
       on.select={game.open_season(value)}
     >
       view label(index) {
-        <span class="season-number"><span class="sr-only">"Season "</span>{index + 1}</span>
-        <StarRow stars={game.best_stars(seasons[index].id)}/>
+        match game.maker_of(index) {
+          :cellar_master => <span class="season-number">
+            <span class="sr-only">"Season "</span>{index + 1}
+          </span>
+          :player => <span class="cave-name">"My cave"</span>
+        }
+        <StarRow stars={game.best_stars(game.caves[index].id)}/>
       }
     </tabs.Tabs>
   </header>

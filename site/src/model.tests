@@ -199,13 +199,13 @@ fn expect_same_season(puzzle: Season, orders: Plan) {
 
 // A routine of random cards seldom ripens a wheel, so some tests spoil a solution instead.
 fn spoiled(puzzle: Season, swaps: [(u8, Card)]) -> Plan {
-  var lines = puzzle.solution.routine.lines
+  var lines = samples.solution_of(puzzle).routine.lines
   for (at, card) in swaps {
     edit line = lines[Int(at) % lines.size]
     if card.is_block() or not line.card.is_block() { line.card = card }
   }
 
-  Plan { ..puzzle.solution, routine: Routine { lines } }
+  Plan { ..samples.solution_of(puzzle), routine: Routine { lines } }
 }
 
 test "a solution with some cards swapped plays as in the model" (
@@ -226,7 +226,7 @@ test "a solution with other cards, nesting and chalk plays as in the model" (
 
 test "a random routine in a random cave plays as in the model" (seed: Int) {
   puzzle = samples.random_season(seed)
-  expect_same_season(puzzle, puzzle.solution)
+  expect_same_season(puzzle, samples.solution_of(puzzle))
 }
 
 test "every nesting of up to five cards plays as in the model" {

@@ -28,7 +28,10 @@ pub live steps_played = @frame_number - @reel.day_at(@frame_number).first_frame
 pub live is_at_end = @frame_number == @reel.last_frame
 
 pub live results = tasting.taste(@reel.end)
-pub live stars = @results.stars(game.orders.routine.lines.size, game.puzzle.par())
+live cards_used: Int = game.orders.routine.lines.size
+
+// Where there's no par, a flawless routine sets it.
+pub live stars = @results.stars(@cards_used, game.puzzle.par() else @cards_used)
 
 // How long a thing in the picture takes to slide to its next place.
 pub live beat_ms = if @is_playing { max(45.0, 0.85 * frame_ms()) } else { stepping_ms }

@@ -7,6 +7,7 @@ import ./driver {
   add, caption, load_solution, open_season, open_solved, outline, pick_season, row, stars_on_tab,
   step,
 }
+import ./samples
 
 with test_tabs
 
@@ -67,7 +68,7 @@ test "a press on the tab of the season that's open doesn't end the practice" {
 test "opening or leaving a copy starts the season over, even if the plan is the same" {
   set_time_limit(120s)
   tab = open_season(1)
-  same = json.encode(seasons[0].solution)
+  same = json.encode(samples.solution_of(seasons[0]))
   tab.store(:local, "cheese-cave", "\{\"plans\":\{\"first-curds\":{same}}}")
   expect tab.texts(css(".tally")) == ["15 cards · par 15"]
   for _ in 0..2 {

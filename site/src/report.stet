@@ -76,10 +76,12 @@ view Inquest(results: Tasting) {
 }
 
 view Summary(results: Tasting) {
+  live challenge: Text =
+    game.puzzle.par().map(par => "in {par} cards or fewer") else "to set the par"
   live goals: List<Text> = [
     "Average {passing_score} or more",
     "Neglect no wheel",
-    "Do that in {game.puzzle.par()} cards or fewer (you used {game.orders.routine.lines.size})",
+    "Do that {@challenge} (you used {game.orders.routine.lines.size})",
   ]
 
   <div class="summary">

@@ -24,6 +24,8 @@ fn outline_of(rows: [Row]) -> Routine {
   Routine { lines }
 }
 
+pub fn solution_of(puzzle: Season) -> Plan { puzzle.solution else panic("it has no solution") }
+
 pub type Tweak =
   | insert(at: u8, card: Card)
   | remove(at: u8)
@@ -32,8 +34,9 @@ pub type Tweak =
   | chalk(shelf: u8, mark: Mark?)
 
 pub fn tweaked_solution(puzzle: Season, tweaks: [Tweak]) -> Plan {
-  var rows = puzzle.solution.routine.lines.map(line => Row { depth: line.depth, card: line.card })
-  var chalk = puzzle.solution.chalk
+  var rows =
+    solution_of(puzzle).routine.lines.map(line => Row { depth: line.depth, card: line.card })
+  var chalk = solution_of(puzzle).chalk
   shelves = puzzle.layout.shelves()
   for tweak in tweaks {
     count = rows.size
@@ -137,7 +140,8 @@ fn pick<T: Copy>(edit rng: Rng, items: [T]) -> T { items[rng.below(items.size)] 
 
 // Two carts that both did nothing would agree, so the samples mustn't become dull unnoticed.
 test "a tenth of the random seasons, or more, reach each case that the model should judge" {
-  shots = List.filled_by(200, seed => film.shoot(random_season(seed), random_season(seed).solution))
+  shots =
+    List.filled_by(200, seed => film.shoot(random_season(seed), solution_of(random_season(seed))))
   verdicts = shots.map(shot => tasting.taste(shot.end).verdicts)
   expect 20 <= shots.count(shot => shot.flat_battery_days() > 0) <= 180
   expect verdicts.count(all => all.any(it => 0 < (it.score else 0) < 100)) >= 20

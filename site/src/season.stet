@@ -1,4 +1,4 @@
-// A season is one puzzle: a cave, the wheels that will arrive, and a known solution.
+// A season is one puzzle: a cave, the wheels that will arrive, and a solution if one is known.
 import json { Json }
 import ./arrangement { Arrangement }
 import ./cards { Card, Mark, Question }
@@ -15,7 +15,7 @@ pub data Season {
   key id: Text,
   title: Text,
   story: Text,
-  hint: Text,
+  hint: Text? = none,
   layout: Layout,
   days: Int,
   deliveries: List<Delivery>,
@@ -23,7 +23,7 @@ pub data Season {
   resident: (Kind, Spot)? = none,
   marks: List<Mark> = [:ring, :triangle, :star],
   starter: Plan = Plan {},
-  solution: Plan,
+  solution: Plan?,
 }
 
 // The cave before the first delivery.
@@ -59,7 +59,7 @@ pub fn Season.kinds(self) -> List<Kind> {
 }
 
 // The number of cards to match for the third star.
-pub fn Season.par(self) -> Int { @solution.routine.lines.size }
+pub fn Season.par(self) -> Int? { (try @solution).routine.lines.size }
 
 // The cards on offer. A cave with one tier has no use for Up and Down.
 pub fn Season.deck(self) -> List<Card> {

@@ -1,0 +1,35 @@
+// The ninth tab plays like a season, and gets its par from the player.
+import test_tabs { css }
+import ./driver { add, my_cave, open_season, outline, pick_season, shelves, tally }
+
+with test_tabs
+
+test "at first My cave has three shelves, four Bries, no cards and no par" {
+  tab = open_season(my_cave)
+  expect tab.count(css(".seasons [role=tab]")) == 9 and tab.texts(css(".cave-name")) == ["My cave"]
+  expect tab.texts(css(".brief h2")) == ["My Cave"] and shelves(tab) == "A1 A2 A3"
+  expect tally(tab) == "0 cards · no par"
+  expect tab.texts(css(".tray button")).join(", ")
+    == "Left, Right, Lift, Put, Turn, Wash, Repeat until, If, Otherwise"
+  expect tab.texts(css(".day:has(.wheel-icon)")) == ["1", "2", "4", "7"]
+  tab.click("Go to the tasting")
+  expect tab.texts(css(".average")) == ["0"] and tab.is_visible("Neglected wheels (4)")
+  expect tab.has_text(css(".goals"), "Do that to set the par (you used 0)")
+}
+
+test "My cave keeps its own cards and chalk, and is still open after a reload" {
+  tab = open_season(my_cave)
+  add(tab, "Lift")
+  tab.click("Chalk shelf A2")
+  pick_season(tab, 3)
+  expect outline(tab) == "Next card" and tab.count(css(".mark")) == 0
+  pick_season(tab, my_cave)
+  tab.reload()
+  expect outline(tab) == "Lift, Next card" and tab.texts(css(".shelf:has(.mark-ring)")) == ["A2"]
+}
+
+test "Hint has no solution to load until there is one" {
+  tab = open_season(my_cave)
+  tab.click("Hint")
+  expect tab.texts(css("dialog button")) == ["Let me try"]
+}
