@@ -53,3 +53,23 @@ pub const my_cave = 9
 pub fn tally(tab: BrowserTab) -> Text { tab.texts(css(".tally"))[0] }
 
 pub fn shelves(tab: BrowserTab) -> Text { tab.texts(css(".stage .shelf-name")).join(" ") }
+
+// These ten cards solve the first design. The slot is left after them, outside every block.
+pub fn build_sweep(tab: BrowserTab) {
+  add(tab, "Repeat until, Right")
+  tab.click("Leave block")
+  add(tab, "Repeat until, Left, Lift, If, Turn")
+  tab.click("Leave block")
+  add(tab, "Right, Put, Left")
+  tab.click("Leave block")
+  tab.type("Question on card 3", "at the hatch")
+  tab.type("Question on card 6", "not at the hatch")
+}
+
+// Returns the average and the stars that the report gave.
+pub fn taste(tab: BrowserTab) -> (Text, Int) {
+  tab.click("Go to the tasting")
+  verdict = (tab.texts(css(".average"))[0], tab.count(css(".met")))
+  tab.click("Back to the cave")
+  verdict
+}

@@ -70,8 +70,13 @@ view PracticeNote() {
       <Icon name={icons.arrow_left}/>"Back to my routine"
     </button>
     <p>
-      <strong>"This is the cellar master's solution. "</strong>
+      <strong>"This is {whose(game.maker)} solution. "</strong>
       "Changes to it aren't kept, and it earns no stars."
     </p>
   </div>
+}
+
+table whose(maker: game.Maker) -> Str {
+  :cellar_master => "the cellar master's"
+  :player        => "your best"
 }

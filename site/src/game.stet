@@ -1,7 +1,6 @@
 // Which season is open, and what the player has done in each.
 import storage
 import ./almanac { seasons }
-import ./design { first_design }
 import ./homemade
 import ./plan { Plan }
 import ./progress { Progress, read_progress }
@@ -23,7 +22,10 @@ fn save(change: pure fn(edit Progress)) {
 
 pub fn accept_loss() { save(it => it.has_lost_work = false) }
 
-live my_cave = homemade.my_cave(first_design)
+// These are apart, so that the solution is played again only when one of them changes.
+pub live my_design = @progress.value.design
+live my_solution = @progress.value.solution
+pub live my_cave = homemade.my_cave(@my_design, @my_solution)
 
 // There's a tab for each of these.
 pub live caves: List<Season> = seasons + [@my_cave]
@@ -76,6 +78,6 @@ fn save_plan(new_plan: Plan) {
 }
 
 pub fn award(stars: Stars) {
-  id = @puzzle.id
-  save(it => it.stars[id] = max(stars, it.stars.get(id) else 0))
+  (id, tasted) = (@puzzle.id, @own_plan)
+  save(it => it.record_tasting(id, tasted, stars))
 }

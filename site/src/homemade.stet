@@ -1,19 +1,43 @@
-// Makes a season of a design.
+// Makes a season of a design. Its solution may come from anywhere, so it's played before it's
+// trusted.
 import ./cheese { Kind }
 import ./design { Design }
+import ./film
+import ./plan { Plan }
 import ./season { Season }
+import ./tasting
 
 pub const my_cave_id = "my-cave"
 
-pub fn my_cave(plot: Design) -> Season {
-  Season {
-    id: my_cave_id,
+pub fn my_cave(plot: Design, take solution: Plan?) -> Season {
+  story = "This cave is yours to design. Neglect no wheel to set its par, and then share it."
+  season_of(my_cave_id, story, plot, solution)
+}
+
+// The season has no solution unless this one works.
+fn season_of(id: Str, story: Str, plot: Design, take solution: Plan?) -> Season {
+  puzzle = Season {
+    id,
     title: plot.title,
-    story: "This cave is yours to design. Neglect no wheel to set its par, and then share it.",
+    story,
     layout: plot.layout,
     days: plot.days,
     deliveries: plot.deliveries,
     resident: plot.parmesan.map(spot => (Kind.parmesan, spot)),
-    solution: none,
+    solution,
   }
+
+  if puzzle.solution is some(plan) and not solves(plan, puzzle) {
+    return Season { ..puzzle, solution: none }
+  }
+
+  puzzle
+}
+
+// The cart can read chalk anywhere, but a player can only put it on a shelf. A design always has a
+// wheel to taste, so neglecting none is worth three stars.
+fn solves(plan: Plan, puzzle: Season) -> Bool {
+  cards = plan.routine.lines.size
+  plan.chalk.all((spot, _) => puzzle.layout.has_shelf(spot))
+    and tasting.taste(film.shoot(puzzle, plan).end).stars(cards, cards) == 3
 }

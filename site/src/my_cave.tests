@@ -1,6 +1,9 @@
 // The ninth tab plays like a season, and gets its par from the player.
 import test_tabs { css }
-import ./driver { add, my_cave, open_season, outline, pick_season, shelves, tally }
+import ./driver {
+  add, build_sweep, load_solution, my_cave, open_season, outline, pick_season, shelves,
+  stars_on_tab, tally, taste,
+}
 
 with test_tabs
 
@@ -32,4 +35,35 @@ test "Hint has no solution to load until there is one" {
   tab = open_season(my_cave)
   tab.click("Hint")
   expect tab.texts(css("dialog button")) == ["Let me try"]
+}
+
+test "the shortest flawless routine so far sets the par" {
+  set_time_limit(120s)
+  tab = open_season(my_cave)
+  build_sweep(tab)
+  add(tab, "Left")
+  expect taste(tab) == ("100", 3) and tally(tab) == "11 cards · par 11"
+  expect stars_on_tab(tab, my_cave) == "3 of 3 stars"
+  tab.click("Undo")
+  expect tally(tab) == "10 cards · par 11"
+  expect taste(tab) == ("100", 3) and tally(tab) == "10 cards · par 10"
+  add(tab, "Left")
+  expect taste(tab) == ("100", 2) and tally(tab) == "11 cards · par 10"
+  expect stars_on_tab(tab, my_cave) == "3 of 3 stars"
+  tab.reload()
+  load_solution(tab)
+  expect tally(tab) == "10 cards · par 10"
+  expect tab.texts(css(".practice strong")) == ["This is your best solution."]
+}
+
+test "a practice copy never sets the solution, even if it's shorter" {
+  set_time_limit(120s)
+  tab = open_season(my_cave)
+  build_sweep(tab)
+  add(tab, "Wash")
+  _ = taste(tab)
+  load_solution(tab)
+  tab.hover(driver.row("Wash"))
+  tab.click("Remove Wash")
+  expect taste(tab) == ("100", 3) and tally(tab) == "10 cards · par 11"
 }

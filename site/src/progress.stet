@@ -1,6 +1,8 @@
 // All that's saved, and how it's read back.
 import json { Json }
+import ./design { Design, first_design }
 import ./editing
+import ./homemade { my_cave_id }
 import ./plan { Plan }
 import ./tasting { Stars }
 
@@ -11,9 +13,22 @@ pub data Progress {
   stars: Map<Text, Stars> = Map(),
   // This is saved, so that the notice outlasts the damaged text until it's dismissed.
   has_lost_work: Bool = false,
+  // These two are My cave's.
+  design: Design = first_design,
+  solution: Plan? = none,
 }
 
 pub Progress is Json
+
+pub fn Progress.record_tasting(edit self, id: Str, plan: Plan, stars: Stars) {
+  @stars[id] = max(stars, @stars.get(id) else 0)
+  if id == my_cave_id and @is_new_best(plan) { @solution = plan }
+}
+
+fn Progress.is_new_best(self, plan: Plan) -> Bool {
+  if @solution is some(best) and best.routine.lines.size <= plan.routine.lines.size { return false }
+  homemade.my_cave(@design, plan).solution is not none
+}
 
 // A save may have been written by hand, or by another version of the page. An entry that can't be
 // read is left out, and the slot keeps a copy of the text before it saves over it.

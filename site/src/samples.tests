@@ -6,7 +6,7 @@ import ./cheese { Kind }
 import ./film
 import ./layout { Layout }
 import ./plan { Plan }
-import ./routine { Line, Routine }
+import ./routine { Line, Routine, written }
 import ./season { Delivery, Season }
 import ./tasting
 
@@ -25,6 +25,27 @@ fn outline_of(rows: [Row]) -> Routine {
 }
 
 pub fn solution_of(puzzle: Season) -> Plan { puzzle.solution else panic("it has no solution") }
+
+// This solves the first design.
+pub const sweep = Plan {
+  routine: written("""
+    Repeat until at the chute
+      Right
+    Repeat until at the hatch
+      Left, Lift
+      If not at the hatch
+        Turn
+      Right, Put, Left
+    """),
+}
+
+pub fn followed_by(plan: Plan, cards: Str) -> Plan {
+  lines = plan.routine.lines + written(cards).lines
+  Plan {
+    ..plan,
+    routine: outline_of(lines.map(line => Row { depth: line.depth, card: line.card })),
+  }
+}
 
 pub type Tweak =
   | insert(at: u8, card: Card)
