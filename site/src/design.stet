@@ -81,3 +81,6 @@ pub fn Sketch.flaw(self) -> Flaw? {
   has_ripe_wheel = @deliveries.any(it => it.days.any(day => day <= @days - it.kind.ripe_at))
   if has_ripe_wheel { none } else { :nothing_ripens }
 }
+
+// All of a design that matters to how it plays.
+pub fn Sketch.untitled(self) -> Sketch { Sketch { ..self, title: "" } }

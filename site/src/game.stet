@@ -44,6 +44,7 @@ pub var season_index: Int = @caves.find_where(it => it.id == @progress.value.las
 var practice_copy: Plan? = none
 
 pub live puzzle = @caves[@season_index]
+pub live edition = @progress.value.edition_of(@puzzle.id)
 pub live maker = maker_of(@season_index)
 live own_plan: Plan = @progress.value.plans.get(@puzzle.id) else @puzzle.starter
 pub live orders: Plan = @practice_copy else @own_plan
@@ -67,17 +68,24 @@ pub fn end_practice() {
   @progress.read_again()
 }
 
+// A copy of the old solution is no use in a redesigned cave, whichever tab changed it.
+task end_outdated_practice {
+  restart on @edition
+
+  @practice_copy = none
+}
+
 pub fn set_orders(new_plan: Plan) {
   if @is_practice { @practice_copy = new_plan } else { save_plan(new_plan) }
 }
 
 // If another tab has changed this plan unheard, its work is shown and this change is dropped.
 fn save_plan(new_plan: Plan) {
-  (id, shown) = (@puzzle.id, @own_plan)
-  save(it => if (it.plans.get(id) else shown) == shown { it.plans[id] = new_plan })
+  (played_in, shown) = (@edition, @own_plan)
+  save(it => it.replace_plan(played_in, shown, new_plan))
 }
 
 pub fn award(stars: Stars) {
-  (id, tasted) = (@puzzle.id, @own_plan)
-  save(it => it.record_tasting(id, tasted, stars))
+  (played_in, tasted) = (@edition, @own_plan)
+  save(it => it.record_tasting(played_in, tasted, stars))
 }

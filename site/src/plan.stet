@@ -1,7 +1,7 @@
 // All that the player decides before a season starts. The cart can change none of it.
 import json { Json }
 import ./cards { Mark }
-import ./layout { Spot }
+import ./layout { Layout, Spot }
 import ./routine { Routine }
 
 pub data Plan { routine: Routine = Routine {}, chalk: Map<Spot, Mark> = Map() }
@@ -15,4 +15,8 @@ pub fn Plan.rechalk(edit self, shelf: Spot) {
   } else {
     _ = @chalk.swap_remove(shelf)
   }
+}
+
+pub fn Plan.wipe_chalk_outside(edit self, shape: Layout) {
+  @chalk.retain((spot, _) => shape.has_shelf(spot))
 }

@@ -48,7 +48,7 @@ fn frame_ms() -> F64 {
 }
 
 task rewind_after_change {
-  restart on game.season_index, game.is_practice, game.orders
+  restart on game.edition, game.is_practice, game.orders
 
   start_over()
 }

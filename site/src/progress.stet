@@ -1,6 +1,6 @@
 // All that's saved, and how it's read back.
 import json { Json }
-import ./design { Design, first_design }
+import ./design { Design, Sketch, first_design }
 import ./editing
 import ./homemade { my_cave_id }
 import ./plan { Plan }
@@ -13,14 +13,33 @@ pub data Progress {
   stars: Map<Text, Stars> = Map(),
   // This is saved, so that the notice outlasts the damaged text until it's dismissed.
   has_lost_work: Bool = false,
-  // These two are My cave's.
+  // These three are My cave's.
   design: Design = first_design,
   solution: Plan? = none,
+  redesigns: u32 = 0,
 }
 
 pub Progress is Json
 
-pub fn Progress.record_tasting(edit self, id: Str, plan: Plan, stars: Stars) {
+// A cave as it is between two redesigns. An edit, a tasting, a practice and Undo each belong to one
+// edition. The count tells of a design that was changed and then changed back.
+pub data Edition { id: Text, redesigns: u32 = 0, plot: Sketch? = none }
+
+pub fn Progress.edition_of(self, id: Str) -> Edition {
+  if id != my_cave_id { return Edition { id } }
+  Edition { id, redesigns: @redesigns, plot: @design.untitled() }
+}
+
+// A tab may not have heard what another saved. If the cave or its plan is no longer the one that
+// was shown, the change is dropped.
+pub fn Progress.replace_plan(edit self, edition: Edition, shown: Plan, new_plan: Plan) {
+  id = edition.id
+  if @edition_of(id) == edition and (@plans.get(id) else shown) == shown { @plans[id] = new_plan }
+}
+
+pub fn Progress.record_tasting(edit self, edition: Edition, plan: Plan, stars: Stars) {
+  id = edition.id
+  if @edition_of(id) != edition { return }
   @stars[id] = max(stars, @stars.get(id) else 0)
   if id == my_cave_id and @is_new_best(plan) { @solution = plan }
 }
@@ -28,6 +47,19 @@ pub fn Progress.record_tasting(edit self, id: Str, plan: Plan, stars: Stars) {
 fn Progress.is_new_best(self, plan: Plan) -> Bool {
   if @solution is some(best) and best.routine.lines.size <= plan.routine.lines.size { return false }
   homemade.my_cave(@design, plan).solution is not none
+}
+
+pub fn Progress.redesign(edit self, plot: Design) {
+  is_new_cave = plot.untitled() != @design.untitled()
+  @design = plot
+  if not is_new_cave { return }
+
+  @solution = none
+  _ = @stars.swap_remove(my_cave_id)
+  if edit @plans.get(my_cave_id) is some(plan) { plan.wipe_chalk_outside(plot.layout) }
+
+  // Counts are only ever compared for equality, so this one may wrap.
+  @redesigns = @redesigns +% 1
 }
 
 // A save may have been written by hand, or by another version of the page. An entry that can't be

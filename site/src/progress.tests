@@ -1,10 +1,11 @@
-import ./layout { Spot, hatch }
+import ./layout { Layout, Spot, hatch }
 import ./routine { written }
 import ./samples { followed_by, sweep }
+import ./season { Delivery }
 
 fn after_tasting(plans: [Plan]) -> Progress {
   var saved = Progress {}
-  for plan in plans { saved.record_tasting(my_cave_id, plan, 0) }
+  for plan in plans { saved.record_tasting(saved.edition_of(my_cave_id), plan, 3) }
   saved
 }
 
@@ -27,6 +28,51 @@ test "a plan with chalk where no player could put it is no solution" {
 
 test "a tasting in another cave sets no solution" {
   var saved = Progress {}
-  saved.record_tasting("long-row", sweep, 3)
+  saved.record_tasting(saved.edition_of("long-row"), sweep, 3)
   expect saved.solution is none and saved.stars.get(my_cave_id) is none
+}
+
+const two_shelves: Design = Sketch { ..first_design, layout: Layout { rows: [2] } }
+
+test "a new title, or no change at all, keeps everything else" {
+  var saved = after_tasting([sweep])
+  before = copy saved
+  saved.redesign(Sketch { ..first_design, title: each(Text("My Cave"), "Mine") })
+  expect Progress { ..saved, design: first_design } == before
+  expect saved.edition_of(my_cave_id) == before.edition_of(my_cave_id)
+}
+
+test "any other change clears the solution and stars, even one that the solution would survive" {
+  var saved = after_tasting([sweep])
+  saved.redesign(
+    each(
+      Sketch { ..first_design, layout: Layout { rows: [3, 1] } },
+      Sketch { ..first_design, days: 9 },
+      Sketch { ..first_design, deliveries: [Delivery { kind: :brie, days: [1] }] },
+      Sketch { ..first_design, parmesan: Spot { column: 1, tier: 0 } },
+    )
+  )
+  expect saved.solution is none and saved.stars.get(my_cave_id) is none
+}
+
+test "chalk on a removed shelf goes for good, and only in My cave" {
+  var saved = Progress {}, plan = chalked_at(Spot { column: 3, tier: 0 })
+  plan.rechalk(Spot { column: 2, tier: 0 })
+  for id in [my_cave_id, "chalk-marks"] { saved.plans[id] = plan }
+  saved.redesign(two_shelves)
+  saved.redesign(first_design)
+  expect saved.plans.get(my_cave_id) == chalked_at(Spot { column: 2, tier: 0 })
+  expect saved.plans.get("chalk-marks") == plan
+}
+
+test "an edit or a tasting from before a redesign is dropped, even if the design came back" {
+  var saved = Progress {}
+  earlier = saved.edition_of(my_cave_id)
+  for plot in [two_shelves, first_design] {
+    saved.redesign(plot)
+    before = copy saved
+    saved.replace_plan(earlier, Plan {}, sweep)
+    saved.record_tasting(earlier, sweep, 3)
+    expect saved == before
+  }
 }

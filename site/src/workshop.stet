@@ -6,6 +6,7 @@ import ./editing { Draft, Drop, Gap }
 import ./game
 import ./layout { Spot }
 import ./plan { Plan }
+import ./progress { Edition }
 
 data Version { orders: Plan, cursor: Gap }
 
@@ -13,13 +14,13 @@ data Version { orders: Plan, cursor: Gap }
 data Session { latest: Version, history: History<Version> }
 
 // A practice copy has a session apart from that of the player's own plan.
-data SessionKey { season_id: Text, is_practice: Bool }
+data SessionKey { edition: Edition, is_practice: Bool }
 
 var sessions = Map<SessionKey, Session>()
 pub var cards_added = 0
 
 live program = game.orders.routine
-live session_key = SessionKey { season_id: game.puzzle.id, is_practice: game.is_practice }
+live session_key = SessionKey { edition: game.edition, is_practice: game.is_practice }
 
 // A session ends when another tab changes its plan, since Undo mustn't erase that tab's work.
 live session = if @sessions.get(@session_key) is some(it) and it.latest.orders == game.orders {
@@ -36,8 +37,11 @@ pub live can_redo = @session.history.can_redo()
 fn update(change: fn(edit Session)) {
   var changed = copy @session
   change(edit changed)
-  if changed.latest.orders != game.orders { game.set_orders(changed.latest.orders) }
+
+  // The session is kept first, since saving may bring news of another edition.
+  new_plan = copy changed.latest.orders
   @sessions[@session_key] = changed
+  if new_plan != game.orders { game.set_orders(new_plan) }
 }
 
 fn revise(change: fn(edit Draft)) {
