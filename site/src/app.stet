@@ -8,6 +8,7 @@ import ./editor { Editor }
 import ./game
 import ./help { Help, Reminder }
 import ./masthead { Masthead }
+import ./owner_tools { OwnerTools }
 import ./playback
 import ./report { Report }
 import ./stage { Stage }
@@ -15,7 +16,14 @@ import ./stage { Stage }
 // No plan and no stars are saved while a practice copy is open, whichever control is used.
 claim before game.save_plan(_) { not game.is_practice }
 claim before game.award(_) { not game.is_practice }
-claim never uses Storage.set except [game.save_plan, game.award, game.open_season, game.accept_loss]
+
+claim never uses Storage.set except [
+  game.save_plan,
+  game.award,
+  game.open_season,
+  game.accept_loss,
+  game.redesign,
+]
 
 view Page() {
   var listener = shortcuts.Listener()
@@ -35,7 +43,10 @@ view Page() {
     <Masthead/>
     <tabs.Panel id="seasons" class="season">
       <div class="cave-side" key={game.season_index}>
-        <Brief><Help/></Brief>
+        <Brief>
+          if game.maker == :player { <OwnerTools/> }
+          <Help/>
+        </Brief>
         <Stage/>
         <Reminder/>
       </div>

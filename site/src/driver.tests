@@ -73,3 +73,18 @@ pub fn taste(tab: BrowserTab) -> (Text, Int) {
   tab.click("Back to the cave")
   verdict
 }
+
+// Makes the changes in the design form, and presses Apply.
+pub fn redesign(tab: BrowserTab, fill_in: fn()) {
+  tab.click("Design")
+  fill_in()
+  tab.click("Apply")
+}
+
+// The first design has Brie on days 1, 2, 4 and 7.
+pub fn open_swept_cave() -> BrowserTab {
+  tab = open_season(my_cave)
+  build_sweep(tab)
+  _ = taste(tab)
+  tab
+}

@@ -1,6 +1,7 @@
 // Which season is open, and what the player has done in each.
 import storage
 import ./almanac { seasons }
+import ./design { Design }
 import ./homemade
 import ./plan { Plan }
 import ./progress { Progress, read_progress }
@@ -88,4 +89,12 @@ fn save_plan(new_plan: Plan) {
 pub fn award(stars: Stars) {
   (played_in, tasted) = (@edition, @own_plan)
   save(it => it.record_tasting(played_in, tasted, stars))
+}
+
+// If another tab has changed the design or solved it unheard, the form may not have warned of what
+// would be lost. Then nothing changes, and this returns false.
+pub fn redesign(plot: Design) -> Bool {
+  shown = (@my_design, @my_solution is none)
+  save(it => if (it.design, it.solution is none) == shown { it.redesign(plot) })
+  @my_design == plot
 }

@@ -42,8 +42,10 @@ pub fn Layout.shelves(self) -> List<Spot> {
   spots
 }
 
+pub fn tier_name(tier: Int) -> Char { Char(u8(Int('A') + tier)) }
+
 // Shelves are named like seats, so B3 is the third in the second tier.
-pub fn Spot.label(self) -> Text { "{Char(u8(Int('A') + @tier))}{@column}" }
+pub fn Spot.label(self) -> Text { "{tier_name(@tier)}{@column}" }
 
 pub fn Layout.name_of(self, spot: Spot) -> Text {
   if spot == hatch { return "hatch" }

@@ -6,7 +6,6 @@ pub view Scenery(shape: Layout) {
   live right = chute_x(shape)
   live top = ceiling_y(shape)
 
-  <Paints/>
   <Valley right={@right}/>
   <Hill right={@right} top={@top}/>
   <Vault right={@right} top={@top}/>
@@ -14,7 +13,8 @@ pub view Scenery(shape: Layout) {
   <Chute shape={shape}/>
 }
 
-view Paints() {
+// These have ids, so they're drawn once, and serve every picture on the page.
+pub view Paints() {
   <defs>
     <linearGradient id="sky" gradientUnits="userSpaceOnUse" x1="0" y1="-420" x2="0" y2="-40">
       <stop class="sky-high" offset="0"/>

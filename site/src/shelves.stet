@@ -7,13 +7,19 @@ import ./workshop
 
 pub view Shelves() {
   for spot in game.puzzle.layout.shelves() key spot {
-    <g class="shelf" transform={point_of(spot).translation()}>
-      <path class="bracket" d="M-36 14 v12 l12 -12 M36 14 v12 l-12 -12"/>
-      <rect class="plank" x="-45" width="90" height="16" rx="3"/>
-      <text class="shelf-name" x="-39" y="13">{spot.label()}</text>
+    <Shelf spot={spot}>
       if not game.puzzle.marks.is_empty() { <Slate spot={spot}/> }
-    </g>
+    </Shelf>
   }
+}
+
+pub view Shelf(spot: Spot, children: view()) {
+  <g class="shelf" transform={point_of(spot).translation()}>
+    <path class="bracket" d="M-36 14 v12 l12 -12 M36 14 v12 l-12 -12"/>
+    <rect class="plank" x="-45" width="90" height="16" rx="3"/>
+    <text class="shelf-name" x="-39" y="13">{spot.label()}</text>
+    children()
+  </g>
 }
 
 // Enter with Ctrl or ⌘ is left to the shortcut that runs the season.

@@ -5,12 +5,13 @@ import ./icon_button { IconButton }
 import ./narration
 import ./picture { Picture }
 import ./playback { Pace }
+import ./scenery { Paints }
 import ./shelves { Shelves }
 import ./wheel_art { WheelIcon }
 
 pub view Stage() {
   <section class="stage" aria-label="The season" style.--beat="{playback.beat_ms}ms">
-    <Picture frame={playback.frame} followed={playback.followed_wheel}><Shelves/></Picture>
+    <Picture frame={playback.frame} followed={playback.followed_wheel}><Paints/><Shelves/></Picture>
     <p class="caption" aria-live={if playback.is_playing { "off" } else { "polite" }}>
       <strong>"Day {playback.frame.cave.day} of {game.puzzle.days} "</strong>
       <span>{narration.caption(playback.frame, game.orders.routine)}</span>
