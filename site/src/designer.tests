@@ -1,8 +1,9 @@
 import test_tabs { BrowserTab, css }
 import ./driver {
-  add, caption, my_cave, open_season, open_swept_cave, outline, pick_season, redesign, shelves,
+  add, caption, my_cave, open_season, open_with, outline, pick_season, redesign, shelves,
   stars_on_tab, tally,
 }
+import ./samples
 
 with test_tabs
 
@@ -29,7 +30,7 @@ test "the form opens with the design, and its picture follows each change" {
 
 test "a new title keeps the par and stars, and a longer tier keeps only the cards" {
   set_time_limit(120s)
-  tab = open_swept_cave()
+  tab = open_with(samples.swept())
   add(tab, "Left")
   redesign(tab, () => {
     tab.type("Title", "Chez <b>Zoé</b> & co")

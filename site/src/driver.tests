@@ -1,5 +1,7 @@
 // Steps that the page tests share.
+import json
 import test_tabs { BrowserTab, css, open_tab }
+import ./progress { Progress }
 
 pub fn open_season(number: Int) -> BrowserTab {
   tab = open_tab("/")
@@ -81,10 +83,10 @@ pub fn redesign(tab: BrowserTab, fill_in: fn()) {
   tab.click("Apply")
 }
 
-// The first design has Brie on days 1, 2, 4 and 7.
-pub fn open_swept_cave() -> BrowserTab {
-  tab = open_season(my_cave)
-  build_sweep(tab)
-  _ = taste(tab)
+// A fresh browser that has this save.
+pub fn open_with(saved: Progress) -> BrowserTab {
+  tab = open_tab("/")
+  tab.store(:local, "cheese-cave", json.encode(saved))
+  tab.reload()
   tab
 }

@@ -4,8 +4,10 @@ import ./cards { Card, Mark, Question }
 import ./cave { Action }
 import ./cheese { Kind }
 import ./film
+import ./homemade { my_cave_id }
 import ./layout { Layout }
 import ./plan { Plan }
+import ./progress { Progress }
 import ./routine { Line, Routine, written }
 import ./season { Delivery, Season }
 import ./tasting
@@ -37,6 +39,14 @@ pub const sweep = Plan {
         Turn
       Right, Put, Left
     """),
+}
+
+// My cave is open, and the sweep has just solved it.
+pub fn swept() -> Progress {
+  var saved = Progress { last_opened: my_cave_id }
+  saved.plans[my_cave_id] = sweep
+  saved.record_tasting(saved.edition_of(my_cave_id), sweep, 3)
+  saved
 }
 
 pub fn followed_by(plan: Plan, cards: Str) -> Plan {
