@@ -1,7 +1,7 @@
 import test_tabs { BrowserTab, css }
 import ./driver {
   add, caption, my_cave, open_season, open_with, outline, pick_season, redesign, shelves,
-  stars_on_tab, tally,
+  stars_on_tab, step, tally,
 }
 import ./samples
 
@@ -128,4 +128,35 @@ test "a redesign costs no season its cards, chalk or Undo" {
   pick_season(tab, 3)
   expect outline(tab) == "Lift, Next card" and tab.texts(css(".shelf:has(.mark)")) == ["A6"]
   expect not tab.is_disabled("Undo")
+}
+
+test "cards outlast the tier and the cheese that they're about, but chalk doesn't" {
+  set_time_limit(120s)
+  tab = open_season(my_cave)
+  redesign(tab, () => {
+    tab.click("Add a tier")
+    for day in [2, 4, 7] { tab.click("Brie on day {day}") }
+    for box in ["Tomme", "Tomme on day 1"] { tab.click(box) }
+  })
+
+  for shelf in ["A1", "B2"] { tab.click("Chalk shelf {shelf}") }
+  add(tab, "Up, If")
+  tab.type("Question on card 2", "holding Tomme")
+
+  redesign(tab, () => for control in ["Remove tier B", "Tomme"] { tab.click(control) })
+  expect outline(tab) == "Up, If, Next card" and not tab.is_visible("Add Up")
+  expect tab.texts(css(".routine option:checked")) == ["holding Tomme"]
+  expect tab.texts(css(".shelf:has(.mark)")) == ["A1"]
+  step(tab, 1)
+  expect caption(tab) == "Day 1 of 8 Can't go any further up."
+  step(tab, 1)
+  expect caption(tab) == "Day 1 of 8 If holding Tomme? No."
+
+  // A new card can't ask it.
+  add(tab, "If")
+  expect tab.count(css(".routine option[value='holding Tomme']")) == 1
+
+  redesign(tab, () => tab.click("Add a tier"))
+  expect tab.texts(css(".shelf:has(.mark)")) == ["A1"] and tab.is_visible("Add Up")
+  expect tab.texts(css(".routine option:checked")) == ["holding Tomme", "a wheel is here"]
 }

@@ -113,7 +113,10 @@ view PlacedCard(at: Size) {
 
 // Its events are kept from the tree, which would take them for a drag or for its own keys.
 view QuestionPicker(label: Str, question: Question, on.pick: Question) {
-  live choices = game.puzzle.questions()
+  live offered = game.puzzle.questions()
+
+  // A card keeps its question through a redesign that takes it off offer.
+  live choices = if @offered.has(question) { @offered } else { @offered + [question] }
 
   <span
     class="picker"
@@ -128,7 +131,7 @@ view QuestionPicker(label: Str, question: Question, on.pick: Question) {
       value={question.label()}
       on.change={on.pick(@choices.first_where(it => it.label() == value) else return)}
     >
-      for index, choice in @choices key index {
+      for choice in @choices key choice {
         <option value={choice.label()}>{choice.label()}</option>
       }
     </select>

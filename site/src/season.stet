@@ -72,7 +72,16 @@ pub fn Season.deck(self) -> List<Card> {
   actions.map(it => Card.act(it)) + blocks
 }
 
+// The questions on offer. A solution may have cards that are left from an earlier design. The cards
+// on offer can stand in for all of those but a Repeat, so its question is offered too, or par might
+// be out of reach.
 pub fn Season.questions(self) -> List<Question> {
   kinds_to_tell_apart = if @kinds().size > 1 { @kinds() } else { [] }
-  cards.questions(kinds_to_tell_apart, @marks, has_tiers: @layout.tiers() > 1)
+  var offered = cards.questions(kinds_to_tell_apart, @marks, has_tiers: @layout.tiers() > 1)
+  solution = @solution else return offered
+  for line in solution.routine.lines {
+    if line.card is :until(question) and not offered.has(question) { offered.push(question) }
+  }
+
+  offered
 }
