@@ -24,7 +24,7 @@ pub view Brief(children: view()) {
 view Recipe(kind: Kind) {
   <section class="recipe" aria-label="Recipe for {kind.label}">
     <h3><WheelIcon kind={kind}/>{kind.label}</h3>
-    if kind.ripe_at > game.puzzle.days {
+    if kind == :parmesan {
       <p>"Needs no care."<br/>"Don't ship it."</p>
     } else {
       <ol>

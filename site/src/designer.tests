@@ -160,3 +160,13 @@ test "cards outlast the tier and the cheese that they're about, but chalk doesn'
   expect tab.texts(css(".shelf:has(.mark)")) == ["A1"] and tab.is_visible("Add Up")
   expect tab.texts(css(".routine option:checked")) == ["holding Tomme", "a wheel is here"]
 }
+
+test "a cheese that can't ripen in time still shows the care that it needs" {
+  tab = open_season(my_cave)
+  redesign(tab, () => {
+    for box in ["Bleu", "Bleu on day 1"] { tab.click(box) }
+    tab.type("Days", "4")
+  })
+
+  expect tab.texts(css("[aria-label='Recipe for Bleu'] li"))[..3] == ["Age 0", "1 wash", "2 turn"]
+}
