@@ -1,4 +1,4 @@
-import test_tabs { BrowserTab, css }
+import test_tabs { BrowserTab, css, wait }
 import ./driver {
   add, caption, my_cave, open_season, open_with, outline, pick_season, redesign, shelves,
   stars_on_tab, step, tally,
@@ -169,4 +169,34 @@ test "a cheese that can't ripen in time still shows the care that it needs" {
   })
 
   expect tab.texts(css("[aria-label='Recipe for Bleu'] li"))[..3] == ["Age 0", "1 wash", "2 turn"]
+}
+
+test "the largest cave has 91 wheels, each with a name of its own" {
+  set_time_limit(120s)
+  tab = open_season(my_cave)
+  redesign(tab, () => {
+    tab.type("Tier A", "8 shelves")
+    for _ in 0..2 { tab.click("Add a tier") }
+    tab.type("Parmesan", "On C8")
+    tab.type("Days", "30")
+    for cheese in ["Tomme", "Chèvre"] { tab.click(cheese) }
+    for cheese in ["Chèvre", "Tomme", "Brie"] { tab.click("Every day for {cheese}") }
+  })
+
+  expect caption(tab).ends_with("Basile the Chèvre, Colette the Tomme, Didier the Brie.")
+  tab.click("Day 30")
+  expect tab.texts(css(".waiting")) == ["90 waiting"]
+  tab.click("Go to the tasting")
+  expect tab.is_visible("Neglected wheels (87)") and tab.count(css(".travels")) == 87
+  tab.click("All wheels (91)")
+
+  // The table draws only the rows that are in view.
+  var names = Set<Text>()
+  for _ in 0..10 {
+    for title in tab.texts(css(".ledger tbody td:first-child")) { names.add(title.cut(' ').0) }
+    tab.scroll_by(css(".findings"), 0.0, 450.0)
+    wait(200ms)
+  }
+
+  expect names.size == 91
 }

@@ -3,10 +3,16 @@ import ./cave { Action, Cave, Outcome, Refusal }
 import ./film { Frame }
 import ./routine { Routine }
 
-// Wheels are named in alphabetical order as they arrive.
+// Wheels are named in alphabetical order as they arrive. There are enough for the 91 wheels of the
+// largest design.
 const names: List<Text> = (
   "Agathe Basile Colette Didier Elodie Fabien Gigi Hugo Inès Jules Kiki Léon Margot "
-    + "Nestor Odile Pascal Quentin Rosalie Serge Thérèse Ulysse Violette Willy Xavier Yvette Zoé"
+    + "Nestor Odile Pascal Quentin Rosalie Serge Thérèse Ulysse Violette Willy Xavier Yvette Zoé "
+    + "Armand Blanche César Delphine Émile Flore Gaston Hélène Isidore Jeanne Kilian Louise Marcel "
+    + "Ninon Oscar Perrine Quitterie Raoul Suzanne Thibaut Ursule Victor Wanda Xénia Yann Zélie "
+    + "Amélie Bruno Céleste Denis Estelle Félix Gisèle Henri Irène Joseph Karine Lucien Manon "
+    + "Noël Olympe Pierre Quirin Renée Simon Tatiana Urbain Valérie Walter Xavière Yves Zacharie "
+    + "Anatole Berthe Claude Denise Eugène Fanny Gilles Hortense Ivan Josette Kléber Lisette Maurice"
 ).split(' ')
   .list()
   .map(name => Text(name))

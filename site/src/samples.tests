@@ -3,9 +3,10 @@ import random { Rng }
 import ./cards { Card, Mark, Question }
 import ./cave { Action }
 import ./cheese { Kind }
+import ./design { Design, Sketch }
 import ./film
 import ./homemade { my_cave_id }
-import ./layout { Layout }
+import ./layout { Layout, Spot }
 import ./plan { Plan }
 import ./progress { Progress }
 import ./routine { Line, Routine, written }
@@ -47,6 +48,14 @@ pub fn swept() -> Progress {
   saved.plans[my_cave_id] = sweep
   saved.record_tasting(saved.edition_of(my_cave_id), sweep, 3)
   saved
+}
+
+pub const largest_design: Design = Sketch {
+  title: "W".repeat(40),
+  layout: Layout { rows: [8, 8, 8] },
+  days: 30,
+  deliveries: [Kind.chevre, :tomme, :brie].map(kind => Delivery { kind, days: List.filled_by(30, it => it + 1) }),
+  parmesan: Spot { column: 8, tier: 2 },
 }
 
 pub fn followed_by(plan: Plan, cards: Str) -> Plan {
