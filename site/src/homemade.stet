@@ -14,6 +14,11 @@ pub fn my_cave(plot: Design, take solution: Plan?) -> Season {
   season_of(my_cave_id, story, plot, solution)
 }
 
+pub fn guest_cave(id: Str, plot: Design, take solution: Plan) -> Season {
+  story = "Someone designed this cave, solved it and sent it to you. Can you match their par?"
+  season_of(id, story, plot, solution)
+}
+
 // The season has no solution unless this one works.
 fn season_of(id: Str, story: Str, plot: Design, take solution: Plan?) -> Season {
   puzzle = Season {

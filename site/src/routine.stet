@@ -13,7 +13,7 @@ pub data Routine { lines: List<Line> = [] } where is_outline(lines)
 pub Line is Json
 pub Routine is Json
 
-fn is_outline(lines: [Line]) -> Bool {
+pub fn is_outline(lines: [Line]) -> Bool {
   var deepest = 0
   for at, line in lines {
     if line.depth > deepest or lines[..at].any(other => other.id == line.id) { return false }
