@@ -1,3 +1,4 @@
+import router
 import widgets/shortcuts
 import widgets/tabs
 import widgets/toasts
@@ -23,6 +24,7 @@ claim never uses Storage.set except [
   game.open_season,
   game.accept_loss,
   game.redesign,
+  game.open_link,
 ]
 
 view Page() {
@@ -37,12 +39,30 @@ view Page() {
     game.accept_loss()
   }
 
+  action tell_of_bad_link(notice: Text) {
+    restart if running
+
+    _ = await toasts.show_with_button(notice, "OK", kind: :error, duration: 0s)
+  }
+
+  task follow_link {
+    restart on router.fragment()
+
+    code = router.fragment()
+    if code.is_empty() { return }
+    tell_of_bad_link.stop()
+    game.open_link(code) catch bad { tell_of_bad_link(bad.notice()) }
+
+    // The link leaves the address, or a reload would follow it again.
+    router.replace(Href.on_this_site(router.url.cut('#').0) else "/")
+  }
+
   <main
     on.keydown={if @listener.press(event, commands.all) is some(order) { commands.obey(order) }}
   >
     <Masthead/>
     <tabs.Panel id="seasons" class="season">
-      <div class="cave-side" key={game.season_index}>
+      <div class="cave-side" key={game.puzzle.id}>
         <Brief>
           if game.maker == :player { <OwnerTools/> }
           <Help/>
@@ -50,7 +70,7 @@ view Page() {
         <Stage/>
         <Reminder/>
       </div>
-      <Editor key={game.season_index}/>
+      <Editor key={game.puzzle.id}/>
     </tabs.Panel>
     if playback.is_report_open { <Report/> }
     <toasts.ToastList/>

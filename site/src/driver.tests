@@ -51,6 +51,7 @@ pub fn is_above_fold(tab: BrowserTab, target: Str) -> Bool {
 
 // The positions of the tabs that follow the seasons.
 pub const my_cave = 9
+pub const guest = 10
 
 pub fn tally(tab: BrowserTab) -> Text { tab.texts(css(".tally"))[0] }
 

@@ -79,4 +79,5 @@ view PracticeNote() {
 table whose(maker: game.Maker) -> Str {
   :cellar_master => "the cellar master's"
   :player        => "your best"
+  :friend        => "the sender's"
 }

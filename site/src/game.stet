@@ -3,8 +3,9 @@ import storage
 import ./almanac { seasons }
 import ./design { Design }
 import ./homemade
+import ./link { BadLink }
 import ./plan { Plan }
-import ./progress { Progress, read_progress }
+import ./progress { Progress, guest_tab, read_progress }
 import ./season { Season }
 import ./tasting { Stars }
 
@@ -28,17 +29,32 @@ pub live my_design = @progress.value.design
 live my_solution = @progress.value.solution
 pub live my_cave = homemade.my_cave(@my_design, @my_solution)
 
+live last_link = @progress.value.last_link
+live guest_cave = if @last_link is some(code) { link.try_read(code) } else { none }
+
 // There's a tab for each of these.
-pub live caves: List<Season> = seasons + [@my_cave]
+pub live caves: List<Season> = seasons
+  + [@my_cave]
+  + if @guest_cave is some(guest) { [guest] } else { [] }
+
+const guest_index = seasons.size + 1
 
 // Who made a cave.
-pub type Maker = cellar_master | player
+pub type Maker = cellar_master | player | friend
 
 pub fn maker_of(index: Int) -> Maker {
-  if index < seasons.size { :cellar_master } else { :player }
+  if index < seasons.size { return :cellar_master }
+  if index == guest_index { :friend } else { :player }
 }
 
-pub var season_index: Int = @caves.find_where(it => it.id == @progress.value.last_opened) else 0
+var chosen_index: Int = if @progress.value.last_opened == guest_tab {
+  guest_index
+} else {
+  @caves.find_where(it => it.id == @progress.value.last_opened) else 0
+}
+
+// Guest goes away if its link is lost from the save.
+pub live season_index: Int = if @chosen_index < @caves.size { @chosen_index } else { 0 }
 
 // While this copy of the solution is open, it's shown, played and edited in place of the player's
 // own plan. It's never saved.
@@ -55,9 +71,16 @@ pub fn best_stars(id: Str) -> Stars { @progress.value.stars.get(id) else 0 }
 
 pub fn open_season(index: Int) {
   if index != @season_index { end_practice() }
-  @season_index = index
-  id = @puzzle.id
-  save(it => it.last_opened = id)
+  @chosen_index = index
+  name: Text = if @maker == :friend { guest_tab } else { @puzzle.id }
+  save(it => it.last_opened = name)
+}
+
+pub fn open_link(code: Str) fails BadLink {
+  _ = link.read(code)
+  @practice_copy = none
+  save(it => it.open_link(code))
+  @chosen_index = guest_index
 }
 
 pub fn begin_practice() { @practice_copy = @puzzle.solution }
@@ -69,7 +92,7 @@ pub fn end_practice() {
   @progress.read_again()
 }
 
-// A copy of the old solution is no use in a redesigned cave, whichever tab changed it.
+// A copy of the old solution is no use after a redesign or another link, whichever tab it was in.
 task end_outdated_practice {
   restart on @edition
 

@@ -52,6 +52,10 @@ pub fn read(code: Str) -> Season fails BadLink {
   puzzle
 }
 
+pub fn try_read(code: Str) -> Season? {
+  read(code) catch _ { return none }
+}
+
 // The player's work on a link is saved under this. The hash is one that nobody can make two links
 // share.
 fn id_of(code: Str) -> Text { "guest-{codec.base64_url(sha256.sha256(code))}" }

@@ -21,6 +21,7 @@ pub view Masthead() {
             <span class="sr-only">"Season "</span>{index + 1}
           </span>
           :player => <span class="cave-name">"My cave"</span>
+          :friend => <span class="cave-name">"Guest"</span>
         }
         <StarRow stars={game.best_stars(game.caves[index].id)}/>
       }

@@ -17,9 +17,19 @@ pub data Progress {
   design: Design = first_design,
   solution: Plan? = none,
   redesigns: u32 = 0,
+  // The code of the link that Guest shows.
+  last_link: Text? = none,
 }
 
 pub Progress is Json
+
+// This stands for Guest in `last_opened`, since its cave's id changes with each link.
+pub const guest_tab = "guest"
+
+pub fn Progress.open_link(edit self, code: Str) {
+  @last_link = code
+  @last_opened = guest_tab
+}
 
 // A cave as it is between two redesigns. An edit, a tasting, a practice and Undo each belong to one
 // edition. The count tells of a design that was changed and then changed back.

@@ -54,7 +54,10 @@ pub const largest_design: Design = Sketch {
   title: "W".repeat(40),
   layout: Layout { rows: [8, 8, 8] },
   days: 30,
-  deliveries: [Kind.chevre, :tomme, :brie].map(kind => Delivery { kind, days: List.filled_by(30, it => it + 1) }),
+  deliveries: [Kind.chevre, :tomme, :brie].map(kind => Delivery {
+    kind,
+    days: List.filled_by(30, it => it + 1),
+  }),
   parmesan: Spot { column: 8, tier: 2 },
 }
 
