@@ -1,9 +1,11 @@
 // The buttons that only My cave has.
 import icons { Icon }
 import ./designer { Designer }
+import ./game
 import ./playback
+import ./sharing { Sharing }
 
-type Tool = design
+type Tool = design | share
 
 pub view OwnerTools() {
   var tool: Tool? = none
@@ -15,8 +17,12 @@ pub view OwnerTools() {
   }
 
   <button class="small" on.click={open(:design)}><Icon name={icons.pencil_ruler}/>"Design"</button>
+  <button class="small" disabled={game.my_cave.solution is none} on.click={open(:share)}>
+    <Icon name={icons.share_2}/>"Share"
+  </button>
   match @tool {
     some(:design) => <Designer on.close={@tool = none}/>
+    some(:share) => <Sharing on.close={@tool = none}/>
     none => {}
   }
 }
