@@ -4,6 +4,9 @@ import ./driver {
   add, build_sweep, load_solution, my_cave, open_season, outline, pick_season, shelves,
   stars_on_tab, tally, taste,
 }
+import ./plan { Plan }
+import ./progress { Progress }
+import ./samples
 
 with test_tabs
 
@@ -66,4 +69,10 @@ test "a practice copy never sets the solution, even if it's shorter" {
   tab.hover(driver.row("Wash"))
   tab.click("Remove Wash")
   expect taste(tab) == ("100", 3) and tally(tab) == "10 cards · par 11"
+}
+
+test "a save whose solution doesn't work shows no par, and says so" {
+  tab = driver.open_with(Progress { ..samples.swept(), solution: Plan {} })
+  expect tally(tab) == "10 cards · no par" and tab.is_disabled("Share")
+  expect tab.is_visible("Some of your saved work couldn't be read, and has been left out.")
 }

@@ -3,6 +3,7 @@ import json { Json }
 import ./design { Design, Sketch, first_design }
 import ./editing
 import ./homemade { my_cave_id }
+import ./link
 import ./plan { Plan }
 import ./tasting { Stars }
 
@@ -81,16 +82,44 @@ pub fn read_progress(text: Str) -> Progress? {
   }
 
   for _, edit saved in found.plans { editing.mend_ids(edit saved.routine) }
+  found.mend_homemade_caves()
   found
+}
+
+// A solution or a link that can be read, but doesn't work, is as good as lost.
+fn Progress.mend_homemade_caves(edit self) {
+  if edit @plans.get(my_cave_id) is some(plan) { plan.wipe_chalk_outside(@design.layout) }
+  if edit @solution is some(plan) { editing.mend_ids(edit plan.routine) }
+  if @solution is not none and homemade.my_cave(@design, copy @solution).solution is none {
+    @solution = none
+    @has_lost_work = true
+  }
+
+  if @last_link is some(code) and link.try_read(code) is none {
+    @last_link = none
+    @has_lost_work = true
+  }
 }
 
 fn salvage(text: Str) -> Progress? {
   saved = json.parse(text) catch json.Error(_) { return none }
-  Progress {
+  var found = Progress {
     last_opened: saved.at("last_opened").as_text() else "",
     plans: readable_entries<Plan>(saved.at("plans")),
     stars: readable_entries<Stars>(saved.at("stars")),
+    redesigns: json.try_decode<u32>(saved.at("redesigns").json()) else 0,
+    last_link: saved.at("last_link").as_text(),
   }
+
+  // My cave's solution and stars mean nothing without the design that they were for.
+  if json.try_decode<Design>(saved.at("design").json()) is some(plot) {
+    found.design = plot
+    found.solution = json.try_decode<Plan>(saved.at("solution").json())
+  } else {
+    _ = found.stars.swap_remove(my_cave_id)
+  }
+
+  found
 }
 
 fn readable_entries<T: Json + Owned>(object: json.Node) -> Map<Text, T> {
