@@ -1,8 +1,8 @@
 .brief { display: flex; flex-wrap: wrap; align-items: center; gap: 0.3rem 1.25rem }
 header { display: flex; flex-wrap: wrap; align-items: center; gap: 0.3rem 1rem; width: 100% }
 .tools { display: flex; flex-wrap: wrap; gap: 0.35rem }
-.story { flex: 1 1 21rem }
-h2 { flex: auto; margin: 0; font-size: 1.4rem }
+.story { flex: 1 1 21rem; align-self: start }
+h2 { flex: 1 1 12rem; min-width: 0; margin: 0; font-size: 1.4rem; white-space: pre-wrap; overflow-wrap: anywhere }
 h2 small { margin-right: 0.3rem; color: var(--primary-text); font-size: inherit; font-weight: 400 }
 p { margin: 0; line-height: 1.4 }
 

@@ -8,7 +8,9 @@ h2 { grid-column: 1 / -1; margin: 0; font-size: 1.35rem }
 footer { display: flex; flex-wrap: wrap; align-items: center; justify-content: end; gap: 0.5rem; margin: 0; padding: 0.7rem 1.2rem; border-top: 1px solid var(--rule) }
 footer p { flex: 1 1 20rem; margin: 0; padding-block: 0.35rem }
 
+/* Its size is fixed, so that the buttons under it stay put as the cave grows. */
 .preview { overflow: hidden; border-radius: 0.7rem }
+.preview :global(.picture) { width: 100%; aspect-ratio: 2.1; max-height: none; margin: 0 }
 .length { width: 6rem }
 .tiers { display: grid; grid-template-columns: repeat(3, minmax(0, 1fr)); gap: 0.5rem; outline: none }
 .tiers .row { grid-column: 1 / -1 }

@@ -1,4 +1,5 @@
-.picture { display: block; width: 100%; user-select: none }
+/* A tall, narrow cave shows more of the valley, so that it doesn't push the controls away. */
+.picture { display: block; width: 100%; max-height: 48cqw; user-select: none }
 text { font-weight: 700; text-anchor: middle }
 
 .wheel { pointer-events: none; transition: translate var(--beat) linear, opacity var(--beat) var(--beat) }
@@ -20,6 +21,11 @@ text { font-weight: 700; text-anchor: middle }
 
 /* A phone gives up some of the valley, so that the shelves can be larger. */
 @media (width < 46rem) {
-  .picture { width: 118%; max-width: none; margin-left: -12.5% }
+  .picture { width: 118%; max-width: none; max-height: none; margin-left: -12.5% }
   .waiting { font-size: 42px }
+
+  /* A long cave has less valley to spare, and is drawn so small that its labels have to grow. */
+  .picture.long { width: 116%; margin-left: -11% }
+  .long .waiting { font-size: 48px }
+  .long .age-label, .long .age { scale: 1.7 }
 }

@@ -15,6 +15,7 @@ pub view Picture(frame: Frame, followed: Size?, children: view()) {
 
   <svg
     class="picture"
+    class.long={@scene.layout.rows.any(shelves => shelves > 6)}
     viewBox={geometry.view_box(@scene.layout)}
     role="group"
     aria-label="The cave"

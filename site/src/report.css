@@ -8,7 +8,7 @@
 .summary { display: flex; flex-wrap: wrap; align-items: center; gap: 0.8rem 1.2rem }
 .verdict { display: grid; flex: 1 1 12rem; gap: 0.35rem }
 .verdict > * { margin: 0 }
-.occasion { color: var(--primary-text); font-weight: 700 }
+.occasion { color: var(--primary-text); font-weight: 700; overflow-wrap: anywhere }
 h2 { font-size: 1.6rem; line-height: 1.15 }
 .grades { display: flex; flex-wrap: wrap; gap: 0.3rem }
 

@@ -11,3 +11,8 @@
 .mark { fill: none; stroke: #fff; stroke-width: 2.6; stroke-linejoin: round }
 .mark-triangle { stroke: #9bd6ff }
 .mark-star { stroke: #ffe07a }
+
+@media (width < 46rem) {
+  :global(.long) .shelf-name { translate: -6px 28px; fill: #f7ead2; font-size: 28px }
+  :global(.long) .slate, :global(.long) .mark { scale: 1.35 }
+}

@@ -1,4 +1,4 @@
-.stage { overflow: hidden; border: 1px solid var(--rule); border-radius: 0.9rem; background: var(--paper) }
+.stage { container-type: inline-size; overflow: hidden; border: 1px solid var(--rule); border-radius: 0.9rem; background: var(--paper) }
 
 .caption { display: flex; align-items: baseline; gap: 0.8rem; margin: 0; padding: 0.35rem 0.8rem; background: #3b2e2b; color: #f7ead2 }
 .caption strong { flex: none; min-width: 5.6rem; color: #ffce73; font-family: var(--font-heading); font-size: 1.05rem }
@@ -16,6 +16,7 @@
 .day[aria-current] { border-color: var(--primary); background: color-mix(in srgb, var(--gold) 28%, var(--paper)) }
 .arrivals { display: flex; height: 0.85rem }
 .arrivals :global(svg + svg) { margin-left: -0.75rem }
+.arrivals:has(> :global(:nth-child(3))) { --wheel-size: 1.15rem }
 
 @media (width < 46rem) {
   .run, .taste, .segmented, .segmented button { flex: auto }
