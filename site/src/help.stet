@@ -94,6 +94,16 @@ view Rules(on.close) {
         "A ripe wheel that's never shipped gets nothing. One that's still ripening at the end isn't tasted, "
         "but its care so far must be right for the second star."
       </p>
+      <h3>"Your own cave"</h3>
+      <p>
+        "In My cave, Design lets you choose the shelves, the days and the deliveries. It has no par until your own "
+        "routine neglects no wheel. That routine becomes its solution, and any shorter one replaces it. "
+        "Changing anything but the title clears the solution, the par and the stars. Your cards stay."
+      </p>
+      <p>
+        "Once it's solved, Share gives you a link to send. A link opens its cave in the Guest tab, with the "
+        "sender's par. Guest shows the last link that you opened, and each link keeps its own routine, chalk and stars."
+      </p>
       <h3>"Keys"</h3>
       <shortcuts.Sheet commands={commands.all}/>
       <p>"In the routine, Alt, Shift and an arrow move a card."</p>

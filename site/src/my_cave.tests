@@ -76,3 +76,11 @@ test "a save whose solution doesn't work shows no par, and says so" {
   expect tally(tab) == "10 cards · no par" and tab.is_disabled("Share")
   expect tab.is_visible("Some of your saved work couldn't be read, and has been left out.")
 }
+
+test "the rules explain My cave and Guest" {
+  tab = open_season(1)
+  tab.click("Rules")
+  for words in ["In My cave, Design", "Share gives you a link", "Guest shows the last link"] {
+    expect tab.has_text(css(".rules"), words)
+  }
+}
