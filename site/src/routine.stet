@@ -14,9 +14,10 @@ pub Line is Json
 pub Routine is Json
 
 pub fn is_outline(lines: [Line]) -> Bool {
-  var deepest = 0
-  for at, line in lines {
-    if line.depth > deepest or lines[..at].any(other => other.id == line.id) { return false }
+  var deepest = 0, ids = Set<Int>()
+  for line in lines {
+    if line.depth > deepest or ids.has(line.id) { return false }
+    ids.add(line.id)
     deepest = if line.card.is_block() { line.depth + 1 } else { line.depth }
   }
 
