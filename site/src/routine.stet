@@ -14,10 +14,12 @@ pub Line is Json
 pub Routine is Json
 
 pub fn is_outline(lines: [Line]) -> Bool {
-  var deepest = 0, ids = Set<Int>()
-  for line in lines {
-    if line.depth > deepest or ids.has(line.id) { return false }
-    ids.add(line.id)
+  var deepest = 0, highest_id = 0
+  for at, line in lines {
+    // A link's cards are numbered in order, so however many it has, none needs a search.
+    is_repeat = line.id <= highest_id and lines[..at].any(other => other.id == line.id)
+    if line.depth > deepest or is_repeat { return false }
+    highest_id = max(highest_id, line.id)
     deepest = if line.card.is_block() { line.depth + 1 } else { line.depth }
   }
 

@@ -28,3 +28,10 @@ test "a saved routine is refused unless it's an outline" {
   expect json.try_decode<Routine>(json.encode(nested).replace(`"depth":2`, `"depth":3`)) is none
   expect json.try_decode<Routine>(json.encode(nested).replace(`"id":2`, `"id":3`)) is none
 }
+
+test "cards are an outline only if their ids all differ, in whatever order they come" (
+  ids: List<i8>,
+) {
+  lines = ids.map(id => Line { id: Int(id), depth: 0, card: :act(:left) })
+  expect is_outline(lines) == (Set.of(ids).size == ids.size)
+}
