@@ -46,8 +46,26 @@ pub fn Flaw.reason(self) -> Text {
   }
 }
 
+// The limits are written out as README.md gives them, so that a slip in a constant is caught.
+spec fn Sketch.is_allowed(self) -> Bool {
+  not @title.is_blank()
+    and @title.char_count() <= 40
+    and 1 <= @layout.rows.size <= 3
+    and (every shelves in @layout.rows { 1 <= shelves <= 8 })
+    and 3 <= @days <= 30
+    and @deliveries.size <= 3
+    and (every it in @deliveries { it.kind != :parmesan })
+    and (if @parmesan is some(spot) { @layout.has_shelf(spot) })
+    and (any it in @deliveries {
+      any day in it.days { day + it.kind.ripe_at <= @days }
+    })
+}
+
 // What Apply makes of a sketch.
 pub fn Sketch.settle(self) -> Design fails Flaw {
+  claim succeeds == @tidied().is_allowed()
+  claim if succeeds { result == @tidied() }
+
   tidy = @tidied()
   if tidy.flaw() is some(flaw) { fail flaw }
   tidy
@@ -56,10 +74,33 @@ pub fn Sketch.settle(self) -> Design fails Flaw {
 // Drops the days that the season doesn't have, and any cheese that's left with none. The rest are
 // put in the order that they arrive.
 pub fn Sketch.tidied(self) -> Sketch {
+  claim result == Sketch { ..self, deliveries: result.deliveries }
+  claim every it in result.deliveries { not it.days.is_empty() }
+  claim every it in result.deliveries {
+    every day in it.days { 1 <= day <= @days and @brings(it.kind, day) }
+  }
+
+  claim every kind: Kind {
+    every day in 1..=30 {
+      if day <= @days and @brings(kind, day) { result.brings(kind, day) }
+    }
+  }
+
   season_days = List.filled_by(most_days, index => index + 1).filter(day => day <= @days)
+  spec calendar = List.filled_by(most_days, index => index + 1)
+  prove every day in 1..=30 { calendar[day - 1] == day and calendar.has(day) }
+  prove every day in 1..=30 {
+    if day <= @days { season_days.has(day) }
+  }
+
   deliveries = Kind.all
     .map(kind => Delivery { kind, days: season_days.filter(day => @brings(kind, day)) })
     .filter(delivery => not delivery.days.is_empty())
+  prove every kind in Kind.all {
+    days = season_days.filter(day => @brings(kind, day))
+    days.is_empty() or any it in deliveries { it.kind == kind and it.days == days }
+  }
+
   Sketch { ..self, deliveries }
 }
 
@@ -69,6 +110,8 @@ pub fn Sketch.brings(self, kind: Kind, day: Int) -> Bool {
 
 // The first limit that a tidy sketch breaks.
 pub fn Sketch.flaw(self) -> Flaw? {
+  claim (result is none) == @is_allowed()
+
   if @title.is_blank() or @title.char_count() > longest_title { return :title }
   if not 1 <= @layout.tiers() <= most_tiers { return :tiers }
   if not @layout.rows.all(shelves => 1 <= shelves <= most_shelves) { return :shelves }

@@ -32,10 +32,10 @@ pub live my_cave = homemade.my_cave(@my_design, @my_solution)
 live last_link = @progress.value.last_link
 live guest_cave = if @last_link is some(code) { link.try_read(code) } else { none }
 
-// There's a tab for each of these.
-pub live caves: List<Season> = seasons
-  + [@my_cave]
-  + if @guest_cave is some(guest) { [guest] } else { [] }
+// The id of each tab's cave.
+pub live cave_ids: List<Text> = seasons.map(it => it.id)
+  + [@my_cave.id]
+  + if @guest_cave is some(guest) { [guest.id] } else { [] }
 
 const guest_index = seasons.size + 1
 
@@ -50,19 +50,25 @@ pub fn maker_of(index: Int) -> Maker {
 var chosen_index: Int = if @progress.value.last_opened == guest_tab {
   guest_index
 } else {
-  @caves.find_where(it => it.id == @progress.value.last_opened) else 0
+  @cave_ids.find(@progress.value.last_opened) else 0
 }
 
 // Guest goes away if its link is lost from the save.
-pub live season_index: Int = if @chosen_index < @caves.size { @chosen_index } else { 0 }
+pub live season_index: Int = if @chosen_index < @cave_ids.size { @chosen_index } else { 0 }
 
 // While this copy of the solution is open, it's shown, played and edited in place of the player's
 // own plan. It's never saved.
 var practice_copy: Plan? = none
 
-pub live puzzle = @caves[@season_index]
-pub live edition = @progress.value.edition_of(@puzzle.id)
 pub live maker = maker_of(@season_index)
+
+pub live puzzle: Season = match @maker {
+  :cellar_master => seasons[@season_index]
+  :player => @my_cave
+  :friend => @guest_cave else panic("Guest has a tab only while it has a cave")
+}
+
+pub live edition = @progress.value.edition_of(@puzzle.id)
 live own_plan: Plan = @progress.value.plans.get(@puzzle.id) else @puzzle.starter
 pub live orders: Plan = @practice_copy else @own_plan
 pub live is_practice = @practice_copy is not none

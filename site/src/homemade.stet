@@ -9,7 +9,17 @@ import ./tasting
 
 pub const my_cave_id = "my-cave"
 
+// If the season shows a par, it has a plan that a player could chalk, and that earns three stars.
+pub spec fn has_fair_par(puzzle: Season) -> Bool {
+  par = puzzle.par() else return true
+  plan = puzzle.solution else return false
+  (every spot, _ in plan.chalk { puzzle.layout.has_shelf(spot) })
+    and tasting.taste(film.shoot(puzzle, plan).end).stars(plan.routine.lines.size, par) == 3
+}
+
 pub fn my_cave(plot: Design, take solution: Plan?) -> Season {
+  claim has_fair_par(result)
+
   story = "This cave is yours to design. Neglect no wheel to set its par, and then share it."
   season_of(my_cave_id, story, plot, solution)
 }

@@ -37,6 +37,8 @@ pub fn write(plot: Design, solution: Plan) -> Text {
 }
 
 pub fn read(code: Str) -> Season fails BadLink {
+  claim if succeeds { result.par() is not none and homemade.has_fair_par(result) }
+
   bytes = codec.from_base64_exact(code, codec.base64_url_safe) else fail BadLink.unreadable
   letter = json.decode_strict<Letter>(bytes) catch json.Error(_) { fail BadLink.unreadable }
   plot = letter.design.settle() catch flaw { fail BadLink.refused(flaw) }

@@ -11,7 +11,7 @@ pub view Masthead() {
       id="seasons"
       class="seasons"
       aria-label="Seasons"
-      items={List.filled_by(game.caves.size, index => Int(index))}
+      items={List.filled_by(game.cave_ids.size, index => Int(index))}
       selected={game.season_index}
       on.select={game.open_season(value)}
     >
@@ -23,7 +23,7 @@ pub view Masthead() {
           :player => <span class="cave-name">"My cave"</span>
           :friend => <span class="cave-name">"Guest"</span>
         }
-        <StarRow stars={game.best_stars(game.caves[index].id)}/>
+        <StarRow stars={game.best_stars(game.cave_ids[index])}/>
       }
     </tabs.Tabs>
   </header>

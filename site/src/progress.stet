@@ -3,6 +3,7 @@ import json { Json }
 import ./design { Design, Sketch, first_design }
 import ./editing
 import ./homemade { my_cave_id }
+import ./layout { Spot }
 import ./link
 import ./plan { Plan }
 import ./tasting { Stars }
@@ -27,7 +28,18 @@ pub Progress is Json
 // This stands for Guest in `last_opened`, since its cave's id changes with each link.
 pub const guest_tab = "guest"
 
+// No cave's plan or stars have changed, unless it's this one.
+spec fn spares_all_but(id: Str, before: Progress, after: Progress) -> Bool {
+  every other: Text {
+    other == id
+      or (after.plans.get(other) == before.plans.get(other)
+        and after.stars.get(other) == before.stars.get(other))
+  }
+}
+
 pub fn Progress.open_link(edit self, code: Str) {
+  claim identical(self, Progress { ..old self, last_link: @last_link, last_opened: @last_opened })
+
   @last_link = code
   @last_opened = guest_tab
 }
@@ -44,11 +56,23 @@ pub fn Progress.edition_of(self, id: Str) -> Edition {
 // A tab may not have heard what another saved. If the cave or its plan is no longer the one that
 // was shown, the change is dropped.
 pub fn Progress.replace_plan(edit self, edition: Edition, shown: Plan, new_plan: Plan) {
+  claim spares_all_but(edition.id, old self, self)
+  claim if (old self).edition_of(edition.id) != edition { identical(self, old self) }
+
   id = edition.id
   if @edition_of(id) == edition and (@plans.get(id) else shown) == shown { @plans[id] = new_plan }
 }
 
 pub fn Progress.record_tasting(edit self, edition: Edition, plan: Plan, stars: Stars) {
+  claim spares_all_but(edition.id, old self, self)
+  claim if (old self).edition_of(edition.id) != edition { identical(self, old self) }
+
+  // Only a tasting in My cave changes its solution, and par never goes up.
+  claim @solution == old @solution or (edition.id == my_cave_id and @solution == plan)
+  claim if old @solution is some(best) and best.routine.lines.size <= plan.routine.lines.size {
+    @solution == best
+  }
+
   id = edition.id
   if @edition_of(id) != edition { return }
   @stars[id] = max(stars, @stars.get(id) else 0)
@@ -61,6 +85,23 @@ fn Progress.is_new_best(self, plan: Plan) -> Bool {
 }
 
 pub fn Progress.redesign(edit self, plot: Design) {
+  claim spares_all_but(my_cave_id, old self, self) and @last_link == old @last_link
+  claim @design == plot
+
+  spec is_only_renamed = plot == Sketch { ..old @design, title: plot.title }
+  claim if is_only_renamed {
+    identical(self, Progress { ..old self, design: plot })
+  } else {
+    @solution is none and not @stars.has(my_cave_id) and @redesigns != old @redesigns
+  }
+
+  // All cards stay, and so does the chalk on every shelf that does.
+  claim if not is_only_renamed and (old @plans).get(my_cave_id) is some(was) {
+    @plans.get(my_cave_id) is some(now) and now.routine == was.routine and every spot: Spot {
+      now.chalk.get(spot) == if plot.layout.has_shelf(spot) { was.chalk.get(spot) } else { none }
+    }
+  }
+
   is_new_cave = plot.untitled() != @design.untitled()
   @design = plot
   if not is_new_cave { return }

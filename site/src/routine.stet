@@ -14,6 +14,8 @@ pub Line is Json
 pub Routine is Json
 
 pub fn is_outline(lines: [Line]) -> Bool {
+  claim if lines.is_empty() { result }
+
   var deepest = 0, highest_id = 0
   for at, line in lines {
     // A link's cards are numbered in order, so however many it has, none needs a search.
