@@ -30,6 +30,7 @@ pub view Designer(on.close) {
   var parmesan = game.my_design.parmesan
   var was_refused = false
   var was_outrun = false
+  var opened_with = game.my_design
 
   live sketch = Sketch {
     title: @title,
@@ -74,9 +75,9 @@ pub view Designer(on.close) {
         </div>
       </div>
       <footer>
-        if @was_outrun {
+        if @was_outrun or game.my_design != @opened_with {
           <p class="alert" role="alert">
-            "Another tab has just changed this cave. Apply again to use this design."
+            "Another tab has just changed this cave. Apply will replace it with this design."
           </p>
         }
         if @was_refused and @sketch.flaw() is some(flaw) {

@@ -7,6 +7,7 @@ import ./driver {
   tally,
 }
 import ./layout { Layout }
+import ./link
 import ./progress { Progress }
 import ./samples { swept }
 
@@ -79,4 +80,30 @@ test "a form that hadn't heard of a solution warns of it before it's lost" {
   expect tally(tab) == "10 cards · par 10"
   tab.click("Apply")
   expect tally(tab) == "10 cards · no par" and caption(tab).starts_with("Day 1 of 9")
+}
+
+test "an open form keeps what's been entered, and tells of another tab's redesign" {
+  set_time_limit(120s)
+  (tab, designer) = (open_with(swept()), open_tab("/"))
+  tab.click("Design")
+  tab.type("Title", "Mine")
+  expect tab.count(css(".designer .alert")) == 0
+  redesign(designer, () => designer.type("Days", "9"))
+  expect tab.texts(css(".designer .alert"))
+    == ["Another tab has just changed this cave. Apply will replace it with this design."]
+  tab.click("Apply")
+  expect designer.texts(css(".brief h2")) == ["Mine"]
+    and caption(designer).starts_with("Day 1 of 8")
+}
+
+test "nothing panics under random use of My cave, its form or Guest" {
+  set_time_limit(120s)
+  tab = open_with(swept())
+  tab.visit("/#{link.write(first_design, samples.sweep)}")
+  if each(true, false) {
+    pick_season(tab, my_cave)
+    tab.click("Design")
+  }
+
+  tab.run_random_steps(60)
 }
