@@ -14,7 +14,7 @@ import ./playback
 import ./report { Report }
 import ./stage { Stage }
 
-// No plan and no stars are saved while a practice copy is open, whichever control is used.
+// No edit and no tasting is saved while a practice copy is open, whichever control is used.
 claim before game.save_plan(_) { not game.is_practice }
 claim before game.award(_) { not game.is_practice }
 

@@ -87,6 +87,8 @@ pub fn Sketch.tidied(self) -> Sketch {
   }
 
   season_days = List.filled_by(most_days, index => index + 1).filter(day => day <= @days)
+
+  // No day that should stay is lost, either from the season or with its cheese.
   spec calendar = List.filled_by(most_days, index => index + 1)
   prove every day in 1..=30 { calendar[day - 1] == day and calendar.has(day) }
   prove every day in 1..=30 {
