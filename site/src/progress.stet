@@ -119,6 +119,9 @@ pub fn Progress.redesign(edit self, plot: Design) {
 pub fn read_progress(text: Str) -> Progress? {
   var found = json.decode_strict<Progress>(text) catch json.Error(_) {
     readable = json.try_decode<Progress>(text) else try salvage(text)
+
+    // The slot may not notice that a short text has been lost, unless it's told so.
+    if readable == Progress {} { return none }
     Progress { ..readable, has_lost_work: true }
   }
 
