@@ -28,5 +28,6 @@ li { display: grid; align-content: start; justify-items: center; gap: 0.15rem; m
 .job-ship { color: var(--ship) }
 
 @media (width < 46rem) {
+  h2 small { display: block; font-size: 0.9rem }
   .recipes, .recipe, ol, li { flex: auto }
 }
