@@ -1,6 +1,7 @@
 // Compares whole seasons with a second, plainer cart. That one keeps its wheels in a line, a hand
 // and a map of shelves, and plays blocks by recursion. It must share no logic with the real one.
 import ./almanac { seasons }
+import ./batches
 import ./cards { Card, Question }
 import ./cave { Action, Place }
 import ./cheese { Kind, Record }
@@ -169,6 +170,36 @@ fn Model.judge(self, wheel: Int) -> (Int?, Bool) {
   (points, points < 100)
 }
 
+// How many times too often the wheel had each care, at each age where that isn't 0. Then how many
+// days late it was shipped, or none if it's ripe and still here.
+fn Model.slips(self, wheel: Int) -> (List<(Int, Int, Int)>, Int?) {
+  Record { kind, age, turns, washes } = @records[wheel]
+  var wrong = List<(Int, Int, Int)>()
+  for at in 0..=age {
+    over_turned = turns.count(it => it == at) - kind.turn_at.count(it => it == at)
+    over_washed = washes.count(it => it == at) - kind.wash_at.count(it => it == at)
+    if over_turned != 0 or over_washed != 0 { wrong.push((at, over_turned, over_washed)) }
+  }
+
+  if @gone.has(wheel) { return (wrong, age - kind.ripe_at) }
+  if age < kind.ripe_at { (wrong, 0) } else { (wrong, none) }
+}
+
+// The wheels on each of the report's cards.
+fn Model.report(self) -> List<List<Int>> {
+  var piles = Map<(Kind, (List<(Int, Int, Int)>, Int?), Int?), List<Int>>()
+  for wheel, record in @records {
+    (score, is_neglected) = @judge(wheel)
+    if is_neglected {
+      piles.get_or_insert((record.kind, @slips(wheel), score), []).push(wheel)
+    }
+  }
+
+  var in_order = List<List<Int>>()
+  for size in reverse 1..=@records.size { in_order += piles.values().filter(it => it.size == size) }
+  in_order
+}
+
 fn expect_same_season(puzzle: Season, orders: Plan) {
   var model = Model { puzzle, orders }
   if puzzle.resident is some((kind, spot)) {
@@ -195,6 +226,9 @@ fn expect_same_season(puzzle: Season, orders: Plan) {
     score = results.verdicts[number].score.map(points => Int(points))
     expect (score, neglected.has(number)) == model.judge(number)
   }
+
+  expect batches.of_neglected(results).map(batch => batch.map(it => Int(it.number)))
+    == model.report()
 }
 
 // A routine of random cards seldom ripens a wheel, so some tests spoil a solution instead.
