@@ -1,4 +1,4 @@
-import test_tabs { BrowserTab, css, wait }
+import test_tabs { BrowserTab, css }
 import ./driver {
   add, caption, my_cave, open_season, open_with, outline, pick_season, redesign, shelves,
   stars_on_tab, step, tally,
@@ -50,7 +50,7 @@ test "a new title keeps the par and stars, and a longer tier keeps only the card
   expect tally(tab) == "11 cards · no par" and stars_on_tab(tab, my_cave) == "0 of 3 stars"
   expect tab.is_disabled("Undo") and caption(tab).starts_with("Day 1 of 8 Morning.")
   tab.click("Go to the tasting")
-  expect tab.texts(css(".travels .badge")) == ["Poor 65", "Poor 65", "Poor 65"]
+  expect tab.texts(css(".travels h3, .travels .badge")) == ["3 wheels of Brie", "Poor 65"]
   expect tab.texts(css(".grades .badge")) == ["3 poor", "1 still ripening"]
 }
 
@@ -187,16 +187,9 @@ test "the largest cave has 91 wheels, each with a name of its own" {
   tab.click("Day 30")
   expect tab.texts(css(".waiting")) == ["90 waiting"]
   tab.click("Go to the tasting")
-  expect tab.is_visible("Neglected wheels (87)") and tab.count(css(".travels")) == 87
+  neglected = driver.names_on_cards(tab)
+  expect tab.is_visible("Neglected wheels (87)")
+  expect neglected.size == 87 and Set.of(neglected).size == 87
   tab.click("All wheels (91)")
-
-  // The table draws only the rows that are in view.
-  var names = Set<Text>()
-  for _ in 0..10 {
-    for title in tab.texts(css(".ledger tbody td:first-child")) { names.add(title.cut(' ').0) }
-    tab.scroll_by(css(".findings"), 0.0, 450.0)
-    wait(200ms)
-  }
-
-  expect names.size == 91
+  expect driver.names_in_ledger(tab).size == 91
 }

@@ -1,6 +1,6 @@
 // Steps that the page tests share.
 import json
-import test_tabs { BrowserTab, css, open_tab }
+import test_tabs { BrowserTab, css, open_tab, wait }
 import ./progress { Progress }
 
 pub fn open_season(number: Int) -> BrowserTab {
@@ -75,6 +75,39 @@ pub fn taste(tab: BrowserTab) -> (Text, Int) {
   verdict = (tab.texts(css(".average"))[0], tab.count(css(".met")))
   tab.click("Back to the cave")
   verdict
+}
+
+// A selector for one of the report's cards, counted from 1.
+pub fn card(number: Int) -> Text { ".travels:nth-of-type({number})" }
+
+// Every wheel that's named in a card's heading or in its list, card by card.
+pub fn names_on_cards(tab: BrowserTab) -> List<Text> {
+  tab.texts(css(".travels:not(:has(.names)) h3, .names li")).map(it => Text(it.cut(' ').0))
+}
+
+// Chooses the wheel if it shares a card, and returns a selector for its card.
+pub fn show_travels(tab: BrowserTab, name: Str) -> Text {
+  for number in 1..=tab.count(css(".travels")) {
+    labels = tab.texts(css("{card(number)} .names li"))
+    if labels.first_where(it => it.starts_with("{name} (")) is some(label) {
+      tab.click(label)
+      return card(number)
+    }
+  }
+
+  "[aria-label='The travels of {name}']"
+}
+
+// The table draws only the rows that are in view, so this scrolls through it.
+pub fn names_in_ledger(tab: BrowserTab) -> Set<Text> {
+  var names = Set<Text>()
+  for _ in 0..10 {
+    for title in tab.texts(css(".ledger tbody td:first-child")) { names.add(title.cut(' ').0) }
+    tab.scroll_by(css(".findings"), 0.0, 450.0)
+    wait(200ms)
+  }
+
+  names
 }
 
 // Makes the changes in the design form, and presses Apply.

@@ -3,6 +3,7 @@ import icons { Icon }
 import widgets/dialog
 import widgets/tabs
 import ./almanac { seasons }
+import ./batches
 import ./game
 import ./grading { Grade }
 import ./journey
@@ -66,8 +67,8 @@ view Inquest(results: Tasting) {
     match @section {
       :neglected => {
         <p class="muted">"Choose a day to go back to that morning."</p>
-        for verdict in results.neglected() {
-          <Travels verdict={verdict} trip={@journeys[verdict.number]}/>
+        for batch in batches.of_neglected(results) key batch[0].number {
+          <Travels batch={batch} journeys={@journeys}/>
         }
       }
       :every_wheel => <Ledger verdicts={results.verdicts}/>

@@ -1,5 +1,7 @@
 import test_tabs { BrowserTab, css, open_tab, wait }
-import ./driver { add, caption, open_season, open_solved, stars_on_tab }
+import ./driver {
+  add, caption, open_season, open_solved, names_on_cards, show_travels, stars_on_tab,
+}
 
 with test_tabs
 
@@ -74,7 +76,7 @@ test "a neglected wheel's map and diary show what happened to it" {
   add(tab, "Lift, Right, Put")
   tab.click("Go to the tasting")
 
-  didier = "[aria-label='The travels of Didier']"
+  didier = show_travels(tab, "Didier")
   expect tab.texts(css("{didier} .diary-day")) == [
     "Age 0 · day 5 hatch → A1",
     "Age 1 · day 6 A1 → chute 1 turn 1 wash 1 wash too many −10 5 days early −125",
@@ -85,17 +87,17 @@ test "a neglected wheel's map and diary show what happened to it" {
   expect tab.attribute(css("{didier} .hop:nth-child(2) .trail"), "d") == "M54 0 Q216 -48 378 0"
 
   // The wheel that came on the last day has had nothing go wrong yet.
-  expect tab.count(css(".travels")) == 8 and tab.is_visible("Neglected wheels (8)")
+  expect names_on_cards(tab).size == 8 and tab.is_visible("Neglected wheels (8)")
   expect tab.is_visible("All wheels (9)")
 }
 
 test "a day in a diary leads back to that morning, with the wheel named" {
   tab = open_season(2)
   tab.click("Go to the tasting")
-  basile = "[aria-label='The travels of Basile']"
+  basile = show_travels(tab, "Basile")
   expect tab.texts(css("{basile} li:last-child .fault")) == ["Never shipped −100"]
   expect tab.count(css("{basile} .fault", text: "Missed a turn −15")) == 6
-  tab.click(css("{basile} li:nth-child(2) button"))
+  tab.click(css("{basile} li:nth-child(2) .diary-day"))
   expect caption(tab) == "Day 3 of 12 Morning. No delivery today."
   expect tab.texts(css(".wheel-name")) == ["Basile"] and tab.count(css(".report")) == 0
 }
@@ -105,7 +107,7 @@ test "one wrong mark in the switchback costs every wheel its wash" {
   tab.click("Chalk shelf A2, which has a triangle")
   tab.click("Go to the tasting")
   expect tab.texts(css(".average")) == ["85"] and tab.count(css(".met")) == 1
-  climb = css("[aria-label='The travels of Agathe'] .hop:nth-child(2) .trail")
+  climb = css("{show_travels(tab, "Agathe")} .hop:nth-child(2) .trail")
   expect tab.attribute(climb, "d") == "M54 0 Q42 -23 54 -46"
 
   tab.click("All wheels (11)")
@@ -120,11 +122,17 @@ test "every neglected wheel is shown with its own travels, even one that's still
   tab.click("Chalk shelf A1, which has a ring")
   tab.click("Go to the tasting")
   expect tab.is_visible("Neglected wheels (6)") and tab.is_visible("All wheels (8)")
-  expect tab.texts(css(".travels h3"))
-    == ["Basile", "Colette", "Didier", "Elodie", "Fabien", "Gigi"].map(name => "{name} the Bleu")
-  expect tab.texts(css(".travels li:first-child .diary-day"))
-    == [1, 3, 5, 7, 11, 17].map(day => "Age 0 · day {day} hatch → A1")
-  expect tab.texts(css(".travels .last")) == ["chute", "chute", "chute", "chute", "chute", "A2"]
+  expect tab.texts(css(".travels h3")) == ["5 wheels of Bleu", "Gigi the Bleu"]
+  expect names_on_cards(tab) == ["Basile", "Colette", "Didier", "Elodie", "Fabien", "Gigi"]
+  var first_days = List<Text>(), last_places = List<Text>()
+  for name in names_on_cards(tab) {
+    shown = show_travels(tab, name)
+    first_days += tab.texts(css("{shown} li:first-child .diary-day"))
+    last_places += tab.texts(css("{shown} .last"))
+  }
+
+  expect first_days == [1, 3, 5, 7, 11, 17].map(day => "Age 0 · day {day} hatch → A1")
+  expect last_places == ["chute", "chute", "chute", "chute", "chute", "A2"]
 
   gigi = "[aria-label='The travels of Gigi']"
   expect tab.texts(css("{gigi} .badge")) == ["Still ripening"]
@@ -149,7 +157,7 @@ test "a neglected wheel is shown even if every wheel that was tasted is perfect"
 test "a long report has all 24 neglected wheels, each under a name of its own" {
   tab = open_season(8)
   tab.click("Go to the tasting")
-  names = tab.texts(css(".travels h3")).map(title => Text(title.cut(' ').0))
+  names = names_on_cards(tab)
   expect names.size == 24 and Set.of(names).size == 24
 
   // Only Yvette, the Brie that came on the last day, has needed nothing yet.
@@ -159,7 +167,7 @@ test "a long report has all 24 neglected wheels, each under a name of its own" {
 test "a diary leads to a wheel that's too far down the line to be in the picture" {
   tab = open_season(8)
   tab.click("Go to the tasting")
-  tab.click(css("[aria-label='The travels of Jules'] li:nth-child(2) button"))
+  tab.click(css("{show_travels(tab, "Jules")} li:nth-child(2) .diary-day"))
   expect tab.texts(css(".stage p")).has("Jules, age 1, is number 10 in line at the hatch.")
 }
 
@@ -167,7 +175,7 @@ test "the stage says where a followed wheel is, in every kind of place" {
   tab = open_season(2)
   add(tab, "Repeat until, Lift, Right, Put")
   tab.click("Go to the tasting")
-  tab.click(css("[aria-label='The travels of Basile'] button"))
+  tab.click(css("{show_travels(tab, "Basile")} .diary-day"))
   var said = List<Text>()
   for steps in [0, 2, 8, 24] {
     tab.type("Steps into this morning", "{steps}")

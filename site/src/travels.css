@@ -3,6 +3,15 @@
 h3 { margin: 0; font-size: 1.1rem }
 q { color: var(--muted-foreground); font-style: italic }
 
+.names { display: grid; grid-template-columns: repeat(auto-fill, minmax(8.2rem, 1fr)); gap: 0.25rem; width: 100%; margin: 0; padding: 0; list-style: none }
+.names li { margin: 0 }
+.names button { display: block; width: 100%; padding: 0.2rem 0.45rem; border: 1px solid transparent; border-radius: 0.4rem; background: var(--muted); font-size: 0.85rem }
+.names button:hover { border-color: var(--foreground) }
+.names button[aria-pressed=true] { border-color: var(--primary-text); background: var(--paper); color: var(--primary-text) }
+.names small { color: var(--muted-foreground); font-size: 0.75rem }
+.whose { width: 100%; margin: 0; color: var(--muted-foreground); font-size: 0.85rem }
+.whose strong { color: var(--foreground) }
+
 .diary { display: grid; flex: 1 1 18rem; grid-template-columns: repeat(auto-fill, minmax(7.1rem, 1fr)); gap: 0.3rem; margin: 0; padding: 0; list-style: none }
 .diary li { margin: 0 }
 .diary-day { display: grid; place-content: start; gap: 0.1rem; width: 100%; height: 100%; padding: 0.3rem 0.45rem; border: 1px solid var(--rule); border-radius: 0.4rem; background: var(--paper); font-size: 0.76rem; line-height: 1.35 }

@@ -1,5 +1,6 @@
-// The travels of one neglected wheel: a map of where it went, and a diary of its days.
+// A card for the wheels that went wrong in one way, with a map and a diary of one of them.
 import icons { Icon }
+import ./batches { Batch }
 import ./brief { care_icon }
 import ./cheese { Care }
 import ./game
@@ -12,20 +13,49 @@ import ./tasting { Verdict }
 import ./trail_map { TrailMap }
 import ./wheel_art { WheelIcon }
 
-pub view Travels(verdict: Verdict, trip: Journey) {
-  live kind = verdict.wheel.record.kind
+// `journeys` has one for each wheel of the season.
+pub view Travels(batch: Batch, journeys: [Journey]) {
+  var chosen: Size? = none
+  live shown = batch.first_where(it => it.number == @chosen) else batch[0]
+  live name = wheel_name(@shown.number)
+  live kind = @shown.wheel.record.kind
+  live trip = journeys[@shown.number]
+  live is_shared = batch.size > 1
+  live title: Text = if @is_shared {
+    "{batch.size} wheels of {@kind.label}"
+  } else {
+    "{@name} the {@kind.label}"
+  }
 
-  <article class="travels" aria-label="The travels of {wheel_name(verdict.number)}">
+  <article class="travels" aria-label={if @is_shared { @title } else { "The travels of {@name}" }}>
     <div class="traveler">
       <WheelIcon kind={@kind}/>
-      <h3>"{wheel_name(verdict.number)} the {@kind.label}"</h3>
-      <GradeBadge verdict={verdict}/>
-      <q>{remarks.note(verdict)}</q>
+      <h3>{@title}</h3>
+      <GradeBadge verdict={@shown}/>
+      <q>{remarks.note(@shown)}</q>
     </div>
-    <TrailMap shape={game.puzzle.layout} trip={trip}/>
+    if @is_shared {
+      <ul class="names">
+        for verdict in batch {
+          <li>
+            <button
+              class="plain"
+              aria-pressed={verdict.number == @shown.number}
+              on.click={@chosen = verdict.number}
+            >
+              "{wheel_name(verdict.number)} "<small>"(day {verdict.wheel.arrived})"</small>
+            </button>
+          </li>
+        }
+      </ul>
+      <p class="whose">
+        <strong>"{@name}'s map and diary. "</strong>"Choose a name to see another wheel's."
+      </p>
+    }
+    <TrailMap shape={game.puzzle.layout} trip={@trip}/>
     <ol class="diary">
-      for age, leg in trip.legs {
-        <li><DiaryDay verdict={verdict} age={age} leg={leg}/></li>
+      for age, leg in @trip.legs {
+        <li><DiaryDay verdict={@shown} age={age} leg={leg}/></li>
       }
     </ol>
   </article>
