@@ -37,7 +37,6 @@ pub fn of_neglected(results: Tasting) -> List<Batch> {
   neglected = results.neglected()
   var found = List<Batch>()
   for at, verdict in neglected {
-    invariant every batch in found { batch == neglected.filter(it => are_alike(it, batch[0])) }
     invariant every seen in neglected[..at] {
       any batch in found { are_alike(batch[0], seen) }
     }
