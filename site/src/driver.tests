@@ -82,13 +82,13 @@ pub fn card(number: Int) -> Text { ".travels:nth-of-type({number})" }
 
 // Every wheel that's named in a card's heading or in its list, card by card.
 pub fn names_on_cards(tab: BrowserTab) -> List<Text> {
-  tab.texts(css(".travels:not(:has(.names)) h3, .names li")).map(it => Text(it.cut(' ').0))
+  tab.texts(css(".travels:not(:has(.names)) h3, .names [role=tab]")).map(it => Text(it.cut(' ').0))
 }
 
 // Chooses the wheel if it shares a card, and returns a selector for its card.
 pub fn show_travels(tab: BrowserTab, name: Str) -> Text {
   for number in 1..=tab.count(css(".travels")) {
-    labels = tab.texts(css("{card(number)} .names li"))
+    labels = tab.texts(css("{card(number)} .names [role=tab]"))
     if labels.first_where(it => it.starts_with("{name} (")) is some(label) {
       tab.click(label)
       return card(number)

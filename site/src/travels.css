@@ -3,12 +3,12 @@
 h3 { margin: 0; font-size: 1.1rem }
 q { color: var(--muted-foreground); font-style: italic }
 
-.names { display: grid; grid-template-columns: repeat(auto-fill, minmax(8.2rem, 1fr)); gap: 0.25rem; width: 100%; margin: 0; padding: 0; list-style: none }
-.names li { margin: 0 }
-.names button { display: block; width: 100%; padding: 0.2rem 0.45rem; border: 1px solid transparent; border-radius: 0.4rem; background: var(--muted); font-size: 0.85rem }
-.names button:hover { border-color: var(--foreground) }
-.names button[aria-pressed=true] { border-color: var(--primary-text); background: var(--paper); color: var(--primary-text) }
+.names { display: grid; grid-template-columns: repeat(auto-fill, minmax(8.2rem, 1fr)); gap: 0.25rem; width: 100%; margin: 0; overflow: visible; border: 0; box-shadow: none }
+.names :global([role=tab]) { justify-content: start; height: auto; min-height: 0; margin: 0; padding: 0.2rem 0.45rem; border: 1px solid transparent; border-radius: 0.4rem; background: var(--muted); box-shadow: none; color: var(--foreground); font-size: 0.85rem }
+.names :global([role=tab]):hover { border-color: var(--foreground) }
+.names :global([role=tab][aria-selected=true]) { border-color: var(--primary-text); background: var(--paper); color: var(--primary-text) }
 .names small { color: var(--muted-foreground); font-size: 0.75rem }
+.chosen-trail { display: flex; flex-wrap: wrap; align-items: start; gap: inherit; width: 100%; margin: 0; padding: 0 }
 .whose { width: 100%; margin: 0; color: var(--muted-foreground); font-size: 0.85rem }
 .whose strong { color: var(--foreground) }
 

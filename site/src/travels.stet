@@ -1,5 +1,6 @@
 // A card for the wheels that went wrong in one way, with a map and a diary of one of them.
 import icons { Icon }
+import widgets/tabs
 import ./batches { Batch }
 import ./brief { care_icon }
 import ./cheese { Care }
@@ -35,30 +36,37 @@ pub view Travels(batch: Batch, journeys: [Journey]) {
       <q>{remarks.note(@shown)}</q>
     </div>
     if @is_shared {
-      <ul class="names">
-        for verdict in batch {
-          <li>
-            <button
-              class="plain"
-              aria-pressed={verdict.number == @shown.number}
-              on.click={@chosen = verdict.number}
-            >
-              "{wheel_name(verdict.number)} "<small>"(day {verdict.wheel.arrived})"</small>
-            </button>
-          </li>
+      <tabs.Tabs
+        id="batch-{batch[0].number}"
+        class="names"
+        aria-label={@title}
+        items={batch}
+        selected={@shown}
+        on.select={@chosen = value.number}
+      >
+        view label(it) {
+          <span>"{wheel_name(it.number)} "<small>"(day {it.wheel.arrived})"</small></span>
         }
-      </ul>
-      <p class="whose">
-        <strong>"{@name}'s map and diary. "</strong>"Choose a name to see another wheel's."
-      </p>
+      </tabs.Tabs>
+      <tabs.Panel id="batch-{batch[0].number}" class="chosen-trail">
+        <p class="whose">
+          <strong>"{@name}'s map and diary. "</strong>"Choose a name to see another wheel's."
+        </p>
+        <Trail verdict={@shown} trip={@trip}/>
+      </tabs.Panel>
+    } else {
+      <Trail verdict={@shown} trip={@trip}/>
     }
-    <TrailMap shape={game.puzzle.layout} trip={@trip}/>
-    <ol class="diary">
-      for age, leg in @trip.legs {
-        <li><DiaryDay verdict={@shown} age={age} leg={leg}/></li>
-      }
-    </ol>
   </article>
+}
+
+view Trail(verdict: Verdict, trip: Journey) {
+  <TrailMap shape={game.puzzle.layout} trip={trip}/>
+  <ol class="diary">
+    for age, leg in trip.legs {
+      <li><DiaryDay verdict={verdict} age={age} leg={leg}/></li>
+    }
+  </ol>
 }
 
 view DiaryDay(verdict: Verdict, age: Int, leg: Leg) {

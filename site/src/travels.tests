@@ -1,8 +1,11 @@
 // The report's cards, which wheels share if they went wrong in the same way.
-import test_tabs { BrowserTab, css, open_tab }
+import json
+import test_tabs { BrowserTab, css, open_tab, wait }
 import ./design { first_design }
 import ./driver { add, caption, card, my_cave, names_on_cards, open_season, open_solved, redesign }
+import ./homemade { my_cave_id }
 import ./link
+import ./progress { Progress }
 import ./samples
 
 with test_tabs
@@ -12,7 +15,7 @@ fn headings(tab: BrowserTab) -> List<Text> { tab.texts(css(".travels h3")) }
 fn grades(tab: BrowserTab) -> List<Text> { tab.texts(css(".travels .badge")) }
 
 fn names_on(tab: BrowserTab, number: Int) -> Text {
-  tab.texts(css("{card(number)} .names li")).join(", ")
+  tab.texts(css("{card(number)} .names [role=tab]")).join(", ")
 }
 
 fn faults_on(tab: BrowserTab, number: Int) -> List<Text> { tab.texts(css("{card(number)} .fault")) }
@@ -93,10 +96,10 @@ test "thirty names fit one card on a phone, and each still has its row in the le
   tab.click("Go to the tasting")
   names = names_on_cards(tab)
   expect headings(tab) == ["30 wheels of Chèvre"] and names.size == 30 and Set.of(names).size == 30
-  expect not tab.overflows_horizontally(css("html, .findings, .travels, .names, .names button"))
+  expect not tab.overflows_horizontally(css("html, .findings, .travels, .names, .names [role=tab]"))
 
   // Each name is large enough to press, and on one line.
-  expect tab.bounding_boxes(css(".names button")).all(it => 24.0 <= it.height < 36.0)
+  expect tab.bounding_boxes(css(".names [role=tab]")).all(it => 24.0 <= it.height < 36.0)
 
   tab.click("All wheels (30)")
   expect driver.names_in_ledger(tab) == Set.of(names)
@@ -109,9 +112,9 @@ test "a name shows that wheel's own map and diary, whose days lead back to it" {
   add(tab, "Lift, Right, Put, Right, Put")
   tab.click("Go to the tasting")
   expect headings(tab) == ["5 wheels of Chèvre"] and tab.texts(css(".travels .last")) == ["A1"]
-  expect tab.texts(css(".names [aria-pressed=true]")) == ["Agathe (day 1)"]
+  expect tab.texts(css(".names [aria-selected=true]")) == ["Agathe (day 1)"]
   tab.click("Basile (day 2)")
-  expect tab.texts(css(".names [aria-pressed=true]")) == ["Basile (day 2)"]
+  expect tab.texts(css(".names [aria-selected=true]")) == ["Basile (day 2)"]
   expect tab.texts(css(".whose strong")) == ["Basile's map and diary."]
   expect tab.texts(css(".travels .last")) == ["A2"] and tab.is_focused("Basile (day 2)")
   expect tab.texts(css(".faulty")) == ["Age 6 · day 8 Stays at A2 Never shipped −100"]
@@ -119,6 +122,26 @@ test "a name shows that wheel's own map and diary, whose days lead back to it" {
   expect caption(tab).starts_with("Day 2 of 8") and tab.texts(css(".wheel-name")) == ["Basile"]
 
   tab.click("Go to the tasting")
+  expect tab.texts(css(".whose strong")) == ["Agathe's map and diary."]
+}
+
+test "the arrow keys choose a name on one card, and leave the other cards alone" {
+  tab = open_season(8)
+  tab.click("Go to the tasting")
+  tab.press_in("Basile (day 1)", "right")
+  expect tab.texts(css(".whose strong"))
+    == ["Colette's map and diary.", "Agathe's map and diary.", "Fabien's map and diary."]
+}
+
+test "a redesign in another tab may take away the wheel that's chosen" {
+  tab = driver.open_with(Progress { last_opened: my_cave_id, design: samples.largest_design })
+  tab.click("Go to the tasting")
+  tab.click(css("{card(1)} [role=tab]:last-child"))
+  tab.store(:local, "cheese-cave", json.encode(Progress { last_opened: my_cave_id }))
+  wait(1s)
+  expect tab.count(css(".report")) == 0
+  tab.click("Go to the tasting")
+  expect names_on_cards(tab) == ["Agathe", "Basile", "Colette", "Didier"]
   expect tab.texts(css(".whose strong")) == ["Agathe's map and diary."]
 }
 
