@@ -1,5 +1,69 @@
 # Reviews
 
+## 2027-01-08, second review, at 318c560
+
+This one looked where the review below didn't: touch, short windows, playback and the browser's settings.
+It found two bugs, both in the routine's panel on a phone. Neither loses saved work. No code has changed
+since the review below, so its bug is still open, and it's worse than these.
+
+All of this was in the built site in Chromium. The phones were emulated, with touch on, which makes the
+buttons taller. Each case starts in a fresh browser.
+
+### Bug: on a phone that's held sideways, adding a card puts Undo and other cards out of reach
+
+1. Open the game at 932×370, which is a large phone on its side, less the browser's bar.
+2. In season 1, tap Lift.
+3. Try to add Right, or to undo, swiping on the panel as needed.
+
+**The right answer:** every card and button in the panel can be seen, or scrolled to. Season 1 can't be
+solved without Left and Right.
+
+**What the program did:** before step 2, none of the routine's five cards showed, and no swipe brought
+them into view. After it the routine showed, but Left, Right, Undo, Redo, "Remove every card" and the
+count of cards were gone above the panel's top edge. No swipe brought them back. Turning the phone
+upright and back did, and so did changing season, but each hid the routine again.
+
+- At 932×430 and at 844×340, the same tap hides Undo, Redo and "Remove every card".
+- At 932×430 and at 844×340, "Load a solution" in season 2 shows none of the solution's cards.
+- At 844×390 and at 915×412, adding a card to that solution hides "Back to my routine".
+
+### Bug: on an upright phone, three taps on Right add Right, Right, Wash
+
+1. Open the game at 390×800, and scroll to the bottom of season 1. The whole panel is in view.
+2. Tap the middle of Right, and then the same spot twice more, a second apart.
+
+**The right answer:** three Rights are added, as they are with a mouse at 1280×800. Adding one card
+several times is ordinary play, and the starting routine itself has three Rights in a row.
+
+**What the program did:** the page scrolled by 35 to 40 pixels after each tap, so the buttons slid out
+from under the finger. The routine ended with Right, Right, Wash. It's the same at 390×844 and 768×1024.
+In season 2, nine taps on one spot added four Rights, Wash, two Ifs and Otherwise. The scroll does keep
+"Next card" in view, which is wanted, and Undo takes the wrong cards back.
+
+### For the owner to decide
+
+- **High contrast hides what's ticked.** With forced colors on, as in Windows' contrast themes, the
+  design form's ticked days and cheeses look just like the others. A season with no stars shows three
+  solid ones on its tab. Nothing promises this mode.
+- **Two windows that save at the same instant can lose an edit.** A script added 40 cards in each of two
+  windows, in different seasons, five a second. One window ended with 38. One player's hands are
+  unlikely to do that.
+
+### What else was tried
+
+These went right.
+
+- Stepping back over a night, the slider by key and during a run, a change of season at Flying pace, a
+  report that opens in the middle of a drag, and a double click on "Next season".
+- The watching shortcuts as real key presses, with the focus on seven kinds of control. Undo by key after
+  the focused button is disabled or gone, and behind the Share and Design dialogs, where it does nothing.
+- 900 random edits, scrolls and Undos, up to 370 cards. Every question that was shown was the one saved.
+  After 1,005 changes, Undo went back exactly 1,000.
+- Chalking every shelf of five odd caves, at five widths from 320 to 1920. Dragging a card by touch, the
+  dialogs on a sideways phone, the report in dark mode, and sorting "All wheels" by name, day and score.
+- Copy link from an address with a query, a link that's opened over the design form, and Back and
+  Forward after it. With the storage blocked, Guest and My cave can be solved, and an edit gives the notice.
+
 ## 2027-01-08, at 9f16307
 
 One bug was found, in saving. None was found in the cart, the grades or the report.
