@@ -15,8 +15,8 @@ buttons taller. Each case starts in a fresh browser.
 2. In season 1, tap Lift.
 3. Try to add Right, or to undo, swiping on the panel as needed.
 
-**The right answer:** every card and button in the panel can be seen, or scrolled to. Season 1 can't be
-solved without Left and Right.
+**The right answer:** every card and button in the panel can be seen, or scrolled to. Season 1's solution
+is mostly Left and Right.
 
 **What the program did:** before step 2, none of the routine's five cards showed, and no swipe brought
 them into view. After it the routine showed, but Left, Right, Undo, Redo, "Remove every card" and the
@@ -37,7 +37,7 @@ several times is ordinary play, and the starting routine itself has three Rights
 
 **What the program did:** the page scrolled by 35 to 40 pixels after each tap, so the buttons slid out
 from under the finger. The routine ended with Right, Right, Wash. It's the same at 390×844 and 768×1024.
-In season 2, nine taps on one spot added four Rights, Wash, two Ifs and Otherwise. The scroll does keep
+In season 2, eight taps on one spot added four Rights, Wash, two Ifs and Otherwise. The scroll does keep
 "Next card" in view, which is wanted, and Undo takes the wrong cards back.
 
 ### For the owner to decide
