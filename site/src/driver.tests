@@ -124,3 +124,7 @@ pub fn open_with(saved: Progress) -> BrowserTab {
   tab.reload()
   tab
 }
+
+pub fn is_told_of_drop(tab: BrowserTab) -> Bool {
+  tab.is_visible("Another tab changed the same cave first, so your change wasn't kept.")
+}
