@@ -125,6 +125,10 @@ pub fn open_with(saved: Progress) -> BrowserTab {
   tab
 }
 
+pub fn saved_in(tab: BrowserTab) -> Progress {
+  json.decode<Progress>(tab.stored(:local, "cheese-cave") else "\{}")
+}
+
 pub fn is_told_of_drop(tab: BrowserTab) -> Bool {
   tab.is_visible("Another tab changed the same cave first, so your change wasn't kept.")
 }

@@ -1,6 +1,13 @@
 // A change that's dropped because of another tab is told of, and no other is.
+import json
 import test_tabs { BrowserTab, css, open_tab, wait }
-import ./driver { add, is_told_of_drop, open_season, outline, pick_season }
+import ./design { Sketch, first_design }
+import ./driver { add, is_told_of_drop, open_season, outline, pick_season, row, saved_in }
+import ./homemade { my_cave_id }
+import ./layout { Spot }
+import ./plan { Plan }
+import ./progress { Progress }
+import ./samples { followed_by, sweep, swept }
 
 with test_tabs
 
@@ -39,4 +46,60 @@ test "the notice stays in its own tab, through time and other changes, until a r
   expect is_told_of_drop(tab) and not is_told_of_drop(other)
   tab.reload()
   expect not is_told_of_drop(tab)
+}
+
+type Move = add | remove | drag | ask | chalk | clear | undo | redo | taste
+
+// Gets My cave ready for the move, lets `meanwhile` change the save unheard, and makes the move.
+fn make(tab: BrowserTab, move: Move, meanwhile: fn(edit Progress)) -> Progress {
+  unsolved = Progress { ..swept(), solution: none, stars: Map() }
+  tab.store(:local, "cheese-cave", json.encode(unsolved))
+  tab.reload()
+  if move is :undo | :redo { add(tab, "Left") }
+  if move == :redo { tab.click("Undo") }
+  if move == :remove { tab.hover(row("Turn")) }
+
+  var saved = saved_in(tab)
+  meanwhile(edit saved)
+  tab.store(:local, "cheese-cave", json.encode(saved), is_heard: false)
+  match move {
+    :add => add(tab, "Put")
+    :remove => tab.click("Remove Turn")
+    :drag => tab.drag(row("Lift"), row("If"))
+    :ask => tab.type("Question on card 1", "holding a wheel")
+    :chalk => tab.click("Chalk shelf A1")
+    :clear => tab.click("Remove every card")
+    :undo => tab.click("Undo")
+    :redo => tab.click("Redo")
+    :taste => tab.click("Go to the tasting")
+  }
+
+  saved_in(tab)
+}
+
+type Rival = other_cave | title | cards | chalk | redesign | same_move
+
+test "whatever a tab missed, it gives the notice just when its move isn't in the save" {
+  set_time_limit(120s)
+  (tab, move) = (open_tab("/"), each(Move.all))
+  alone = make(tab, move, _ => {})
+  for rival in Rival.all {
+    saved = make(tab, move, it => match rival {
+      :other_cave => it.plans["long-row"] = sweep
+      :title => it.redesign(Sketch { ..first_design, title: "Theirs" })
+      :cards => it.plans[my_cave_id] = followed_by(sweep, "Wash")
+      :chalk => it.plans.get_or_insert(my_cave_id, Plan {}).rechalk(Spot { column: 2, tier: 0 })
+      :redesign => it.redesign(Sketch { ..first_design, days: 9 })
+      :same_move => it = alone
+    })
+
+    is_kept = if move == :taste {
+      saved.solution == sweep
+    } else {
+      saved.plans.get(my_cave_id) == alone.plans.get(my_cave_id)
+    }
+
+    expect (rival, is_told_of_drop(tab)) == (rival, not is_kept)
+    if rival is :other_cave | :title | :same_move { expect is_kept }
+  }
 }
