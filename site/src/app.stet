@@ -39,6 +39,14 @@ view Page() {
     game.accept_loss()
   }
 
+  task tell_of_dropped_work {
+    run while game.has_dropped_work
+
+    notice = "Another tab changed the same cave first, so your change wasn't kept."
+    _ = await toasts.show_with_button(notice, "OK", kind: :warning, duration: 0s)
+    game.accept_drop()
+  }
+
   action tell_of_bad_link(notice: Text) {
     restart if running
 

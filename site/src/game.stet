@@ -5,7 +5,7 @@ import ./design { Design }
 import ./homemade
 import ./link { BadLink }
 import ./plan { Plan }
-import ./progress { Progress, guest_tab, read_progress }
+import ./progress { Outrun, Progress, guest_tab, read_progress }
 import ./season { Season }
 import ./tasting { Stars }
 
@@ -16,13 +16,18 @@ live progress = storage.slot("cheese-cave", Progress {}, from_text: read_progres
 live has_unnoted_loss = @progress.is_unreadable and not @progress.has_failed
 pub live has_lost_work = @has_unnoted_loss or @progress.value.has_lost_work
 
-fn save(change: pure fn(edit Progress)) {
+// This isn't saved, since it's this tab's change that was dropped.
+pub var has_dropped_work = false
+
+fn save(change: pure fn(edit Progress) fails Outrun) {
   @progress.read_again()
   if @has_unnoted_loss { @progress.change(it => it.has_lost_work = true) }
-  @progress.change(change)
+  @progress.change(change) catch Outrun(_) { @has_dropped_work = true }
 }
 
 pub fn accept_loss() { save(it => it.has_lost_work = false) }
+
+pub fn accept_drop() { @has_dropped_work = false }
 
 // These are apart, so that the solution is played again only when one of them changes.
 pub live my_design = @progress.value.design

@@ -53,19 +53,29 @@ pub fn Progress.edition_of(self, id: Str) -> Edition {
   Edition { id, redesigns: @redesigns, plot: @design.untitled() }
 }
 
+// A change was dropped, since another tab had changed its cave first.
+pub data Outrun {}
+
 // A tab may not have heard what another saved. If the cave or its plan is no longer the one that
-// was shown, the change is dropped.
+// was shown, the change is dropped, unless the other tab made the same one.
 pub fn Progress.replace_plan(edit self, edition: Edition, shown: Plan, new_plan: Plan) {
   claim spares_all_but(edition.id, old self, self)
   claim if (old self).edition_of(edition.id) != edition { identical(self, old self) }
+  claim succeeds == (@plans.get(edition.id) == new_plan)
 
   id = edition.id
-  if @edition_of(id) == edition and (@plans.get(id) else shown) == shown { @plans[id] = new_plan }
+  if @edition_of(id) == edition and (@plans.get(id) else shown) == shown {
+    @plans[id] = new_plan
+  } else if @plans.get(id) != new_plan {
+    fail Outrun {}
+  }
 }
 
 pub fn Progress.record_tasting(edit self, edition: Edition, plan: Plan, stars: Stars) {
   claim spares_all_but(edition.id, old self, self)
   claim if (old self).edition_of(edition.id) != edition { identical(self, old self) }
+  claim succeeds == ((old self).edition_of(edition.id) == edition)
+  claim if succeeds { @stars.get(edition.id) is some(best) and best >= stars }
 
   // Only a tasting in My cave changes its solution, and par never goes up.
   claim @solution == old @solution or (edition.id == my_cave_id and @solution == plan)
@@ -74,7 +84,7 @@ pub fn Progress.record_tasting(edit self, edition: Edition, plan: Plan, stars: S
   }
 
   id = edition.id
-  if @edition_of(id) != edition { return }
+  if @edition_of(id) != edition { fail Outrun {} }
   @stars[id] = max(stars, @stars.get(id) else 0)
   if id == my_cave_id and @is_new_best(plan) { @solution = plan }
 }

@@ -71,8 +71,8 @@ test "an edit or a tasting from before a redesign is dropped, even if the design
   for plot in [two_shelves, first_design] {
     saved.redesign(plot)
     before = copy saved
-    saved.replace_plan(earlier, Plan {}, sweep)
-    saved.record_tasting(earlier, sweep, 3)
+    expect saved.replace_plan(earlier, Plan {}, sweep) fails Outrun {}
+    expect saved.record_tasting(earlier, sweep, 3) fails Outrun {}
     expect saved == before
   }
 }
