@@ -1,6 +1,18 @@
 // Work that couldn't be saved is saved once there's room, whatever other tabs have done meanwhile.
-import test_tabs { BrowserTab, open_tab }
-import ./driver { add, is_told_of_drop, open_season, outline, pick_season, stars_on_tab, taste }
+import json
+import random
+import test_tabs { BrowserTab, css, open_tab }
+import ./almanac { seasons }
+import ./design { first_design }
+import ./driver {
+  add, is_told_of_drop, open_season, open_with, outline, pick_season, redesign, saved_in,
+  stars_on_tab, taste,
+}
+import ./layout { Spot }
+import ./link
+import ./plan { Plan }
+import ./progress { Progress }
+import ./samples { followed_by, sweep, swept }
 
 with test_tabs
 
@@ -53,4 +65,128 @@ test "where both changed a routine, the one that was saved wins, with a notice" 
   expect is_told_of_drop(tab)
   tab.reload()
   expect outline_in(tab, 2) == "Lift, Wash, Next card" and outline_in(tab, 3) == "Put, Next card"
+}
+
+// Changes the save as another tab would.
+fn save_elsewhere(tab: BrowserTab, is_heard: Bool, change: fn(edit Progress)) {
+  var saved = saved_in(tab)
+  change(edit saved)
+  tab.store(:local, "cheese-cave", json.encode(saved), is_heard: is_heard)
+}
+
+type Work = cards | chalk | tasting | title | design | link
+
+// Does the work in My cave, then has another tab save in season 2, and then goes to season 1.
+fn saved_after(work: Work, is_full: Bool, is_heard: Bool) -> Progress {
+  tab = open_with(Progress { ..swept(), solution: none, stars: Map() })
+  tab.set_storage_full(is_full)
+  match work {
+    :cards => add(tab, "Put")
+    :chalk => tab.click("Chalk shelf A1")
+    :tasting => _ = taste(tab)
+    :title => redesign(tab, () => tab.type("Title", "Mine"))
+    :design => redesign(tab, () => tab.type("Days", "9"))
+    :link => tab.visit("/#{link.write(first_design, sweep)}")
+  }
+
+  tab.set_storage_full(false)
+  save_elsewhere(tab, is_heard, it => it.plans["long-row"] = sweep)
+  pick_season(tab, 1)
+  expect not is_told_of_drop(tab)
+  saved = saved_in(tab)
+  tab.close()
+  saved
+}
+
+test "every kind of work that's saved late ends up just as it would have on time" {
+  set_time_limit(120s)
+  work = each(Work.all)
+  on_time = saved_after(work, is_full: false, is_heard: true)
+  for is_heard in [true, false] {
+    expect saved_after(work, is_full: true, is_heard: is_heard) == on_time
+  }
+}
+
+// One season's plan as it's saved, as the tab last found it saved, and as the tab shows it.
+data Copies { saved: Plan = Plan {}, found: Plan = Plan {}, shown: Plan = Plan {} }
+
+// Returns whether any of the tab's work is dropped.
+fn Copies.hear(edit self) -> Bool {
+  var is_dropped = false
+  if @saved.routine != @found.routine {
+    if @shown.routine != @found.routine { is_dropped = true }
+    @shown.routine = @saved.routine
+  }
+
+  if @saved.chalk != @found.chalk {
+    if @shown.chalk != @found.chalk { is_dropped = true }
+    @shown.chalk = @saved.chalk
+  }
+
+  @found = @saved
+  is_dropped
+}
+
+fn hear_all(edit model: List<Copies>) -> Bool {
+  var is_dropped = false
+  for edit copies in model {
+    if copies.hear() { is_dropped = true }
+  }
+
+  is_dropped
+}
+
+// Adds the card, or else chalks the shelf. The two tabs differ in both, so they never agree by
+// luck.
+fn changed(take plan: Plan, is_card: Bool, card: Str, column: Int) -> Plan {
+  if is_card { return followed_by(plan, card) }
+  plan.rechalk(Spot { column, tier: 0 })
+  plan
+}
+
+test "however failed saves and another tab's saves mix, work is saved or the player is told" {
+  set_time_limit(120s)
+  var rng = random.new(each(0..4))
+  tab = open_season(3)
+  var model = [Copies {}, Copies {}].map(it => it), open = 0
+  for _ in 0..30 {
+    (which, is_card, is_full) = (rng.below(2), rng.chance(0.6), rng.chance(0.6))
+    var is_dropped = false
+    if rng.chance(0.35) {
+      theirs = changed(model[which].saved, is_card, "Wash", 2)
+      is_heard = rng.chance(0.5)
+      tab.set_storage_full(false)
+      save_elsewhere(tab, is_heard, it => it.plans[seasons[2 + which].id] = theirs)
+      model[which].saved = theirs
+      if is_heard { is_dropped = hear_all(edit model) }
+    } else {
+      tab.set_storage_full(is_full)
+      before = copy model[open].shown
+      is_dropped = hear_all(edit model)
+      if which != open {
+        open = which
+        pick_season(tab, 3 + open)
+      } else {
+        tab.click(if is_card { Text("Add Turn") } else { css("[aria-label^='Chalk shelf A1']") })
+        if model[open].shown == before {
+          model[open].shown = changed(before, is_card, "Turn", 1)
+        } else {
+          is_dropped = true
+        }
+      }
+
+      if not is_full {
+        model = model.map(it => Copies { saved: it.shown, found: it.shown, shown: it.shown })
+      }
+    }
+
+    expect is_told_of_drop(tab) == is_dropped
+    if is_dropped { tab.click("OK") }
+    titles = model[open].shown.routine.lines.map(line => "{line.card.title()}, ")
+    expect outline(tab) == "{titles.join("")}Next card"
+    plans = saved_in(tab).plans
+    for at, copies in model {
+      expect followed_by(plans.get(seasons[2 + at].id) else Plan {}, "") == copies.saved
+    }
+  }
 }
