@@ -28,6 +28,8 @@ pub Progress is Json
 // This stands for Guest in `last_opened`, since its cave's id changes with each link.
 pub const guest_tab = "guest"
 
+pub fn Progress.stars_in(self, id: Str) -> Stars { @stars.get(id) else 0 }
+
 // No cave's plan or stars have changed, unless it's this one.
 spec fn spares_all_but(id: Str, before: Progress, after: Progress) -> Bool {
   every other: Text {
@@ -85,11 +87,11 @@ pub fn Progress.record_tasting(edit self, edition: Edition, plan: Plan, stars: S
 
   id = edition.id
   if @edition_of(id) != edition { fail Outrun {} }
-  @stars[id] = max(stars, @stars.get(id) else 0)
+  @stars[id] = max(stars, @stars_in(id))
   if id == my_cave_id and @is_new_best(plan) { @solution = plan }
 }
 
-fn Progress.is_new_best(self, plan: Plan) -> Bool {
+pub fn Progress.is_new_best(self, plan: Plan) -> Bool {
   if @solution is some(best) and best.routine.lines.size <= plan.routine.lines.size { return false }
   homemade.my_cave(@design, plan).solution is not none
 }
