@@ -5,7 +5,7 @@ import test_tabs { BrowserTab, css, open_tab }
 import ./almanac { seasons }
 import ./design { first_design }
 import ./driver {
-  add, is_told_of_drop, open_season, open_with, outline, pick_season, redesign, saved_in,
+  add, is_told_of_drop, open_season, open_with, outline, pick_season, redesign, row, saved_in,
   stars_on_tab, taste,
 }
 import ./layout { Spot }
@@ -65,6 +65,50 @@ test "where both changed a routine, the one that was saved wins, with a notice" 
   expect is_told_of_drop(tab)
   tab.reload()
   expect outline_in(tab, 2) == "Lift, Wash, Next card" and outline_in(tab, 3) == "Put, Next card"
+}
+
+test "two tabs that both have unsaved work each save theirs" {
+  (first, second) = (open_season(2), open_season(3))
+  first.set_storage_full(true)
+  add(first, "Lift")
+  add(second, "Wash")
+  first.set_storage_full(false)
+  add(first, "Put")
+  add(second, "Turn")
+  expect not is_told_of_drop(first) and not is_told_of_drop(second)
+  first.reload()
+  expect outline_in(first, 2) == "Lift, Put, Next card"
+  expect outline_in(first, 3) == "Wash, Turn, Next card"
+}
+
+test "a late save over damage keeps a copy of it, and tells of it" {
+  tab = with_unsaved_turn()
+  damaged = each(Text("not json"), `{"stars":{"first-curds":2,"long-row":[]}}`)
+  tab.store(:local, "cheese-cave", damaged, is_heard: each(true, false))
+  add(tab, "Put")
+  tab.reload()
+  expect outline_in(tab, 2) == "Lift, Turn, Put, Next card"
+  expect tab.is_visible("Some of your saved work couldn't be read, and has been left out.")
+  expect tab.stored_keys(:local).any(key => tab.stored(:local, key) == damaged)
+}
+
+test "a late save is made even if it's the very text that this tab saved last" {
+  tab = with_unsaved_turn()
+  lift_alone = tab.stored(:local, "cheese-cave")
+  other = open_tab("/")
+  add(other, "Wash")
+  tab.hover(row("Wash"))
+  tab.click("Remove Wash")
+  expect tab.stored(:local, "cheese-cave") == lift_alone and outline(other) == "Lift, Next card"
+}
+
+test "unsaved work is saved if room is made by clearing the save" {
+  tab = with_unsaved_turn()
+  tab.store(:local, "cheese-cave", none)
+  add(tab, "Put")
+  expect not is_told_of_drop(tab)
+  tab.reload()
+  expect outline_in(tab, 2) == "Lift, Turn, Put, Next card"
 }
 
 // Changes the save as another tab would.
@@ -153,11 +197,11 @@ test "however failed saves and another tab's saves mix, work is saved or the pla
     (which, is_card, is_full) = (rng.below(2), rng.chance(0.6), rng.chance(0.6))
     var is_dropped = false
     if rng.chance(0.35) {
-      theirs = changed(model[which].saved, is_card, "Wash", 2)
-      is_heard = rng.chance(0.5)
+      (id, is_heard) = (seasons[2 + which].id, rng.chance(0.5))
+      theirs = changed(saved_in(tab).plans.get(id) else Plan {}, is_card, "Wash", 2)
       tab.set_storage_full(false)
-      save_elsewhere(tab, is_heard, it => it.plans[seasons[2 + which].id] = theirs)
-      model[which].saved = theirs
+      save_elsewhere(tab, is_heard, it => it.plans[id] = theirs)
+      model[which].saved = changed(model[which].saved, is_card, "Wash", 2)
       if is_heard { is_dropped = hear_all(edit model) }
     } else {
       tab.set_storage_full(is_full)
