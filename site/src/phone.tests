@@ -1,0 +1,103 @@
+// The routine's panel under a finger. A test's own `tap` scrolls to its target, even where a person
+// couldn't, so these swipe and tap at points on the screen.
+import test_tabs { BoundingBox, BrowserTab, css, open_blank_tab, wait }
+import ./almanac { seasons }
+import ./driver { load_solution, outline, pick_season, tally }
+import ./samples { solution_of }
+
+with test_tabs
+
+data Phone { tab: BrowserTab, width: F64, height: F64 }
+
+fn open_phone(size: (Int, Int), season: Int) -> Phone {
+  tab = open_blank_tab()
+  tab.add_touch_screen()
+  tab.resize(size.0, size.1)
+  tab.visit("/")
+  pick_season(tab, season)
+  Phone { tab, width: F64(size.0), height: F64(size.1) }
+}
+
+// A finger moves a little way before the browser starts to scroll.
+fn Phone.swipe(self, x: F64, y: F64, down_by: F64) {
+  (page, slack) = (@tab.bounding_box(css("main")), if down_by < 0.0 { -20.0 } else { 20.0 })
+  @tab.finger_down(css("main"), x - page.x, y - page.y)
+  @tab.finger_move(
+    css("main"),
+    x - page.x,
+    (y + down_by + slack).clamp(1.0, @height - 1.0) - page.y,
+  )
+  @tab.finger_up()
+}
+
+fn middle_of(box: BoundingBox) -> (F64, F64) { (box.x + box.width / 2.0, box.y + box.height / 2.0) }
+
+fn Phone.tap_at(self, spot: (F64, F64)) {
+  page = @tab.bounding_box(css("main"))
+  @tab.finger_down(css("main"), spot.0 - page.x, spot.1 - page.y)
+  @tab.finger_up()
+  wait(1s)
+}
+
+// The top and bottom of the part of the screen where this box shows what's in it.
+fn Phone.shown_part(self, frame: Str) -> (F64, F64) {
+  (box, panel) = (@tab.bounding_box(css(frame)), @tab.bounding_box(css(".editor")))
+  (max(0.0, max(box.y, panel.y)), min(@height, min(box.y + box.height, panel.y + panel.height)))
+}
+
+// How far down a box has to move to lie between these two heights.
+fn shortfall(box: BoundingBox, span: (F64, F64)) -> F64 {
+  if box.y < span.0 - 0.5 { return span.0 - box.y }
+  if box.y + box.height > span.1 + 0.5 { span.1 - box.y - box.height } else { 0.0 }
+}
+
+// Swipes beside the panel until all of the target is on the screen and inside the panel.
+fn Phone.swipe_to(self, target: Str) -> Bool {
+  for _ in 0..8 {
+    box = @tab.bounding_box(target)
+    if shortfall(box, @shown_part(".editor")) == 0.0 { return true }
+    @swipe(3.0, @height / 2.0, shortfall(box, (0.0, @height)))
+  }
+
+  false
+}
+
+// The same for a row of the routine, counted from 0. Only those near the routine's view are drawn.
+fn Phone.swipe_to_row(self, position: Int) -> Bool {
+  if not @swipe_to(css(".routine")) { return false }
+  (row, shown) = (css("[data-position='{position}'] :is(.command, .slot)"), @shown_part(".routine"))
+  (x, y) = middle_of(@tab.bounding_box(css(".routine")))
+  for _ in 0..20 {
+    far = if position == 0 { 300.0 } else { -300.0 }
+    distance = if @tab.count(row) == 0 { far } else { shortfall(@tab.bounding_box(row), shown) }
+    if distance == 0.0 { return true }
+    @swipe(x, y, distance)
+  }
+
+  false
+}
+
+fn Phone.swipe_and_tap(self, target: Str) {
+  expect @swipe_to(target)
+  @tap_at(middle_of(@tab.bounding_box(target)))
+}
+
+test "on a sideways phone, season 1's cards and buttons can be reached, before and after edits" {
+  set_time_limit(120s)
+  phone = open_phone(each((932, 370), (932, 430), (844, 340), (568, 320)), 1)
+  for position in 0..5 { expect phone.swipe_to_row(position) }
+  for button in ["Add Lift", "Add Right", "Undo"] { phone.swipe_and_tap(button) }
+  expect outline(phone.tab) == "Lift, Right, Right, Right, Put, Lift, Next card"
+  for target in [css(".tally"), "Redo", "Remove every card"] { expect phone.swipe_to(target) }
+}
+
+test "on a sideways phone, both ends of a long solution can be reached, and so can the way back" {
+  set_time_limit(120s)
+  phone = open_phone(each((844, 340), (844, 390), (915, 412)), 8)
+  load_solution(phone.tab)
+  phone.swipe_and_tap("Add Lift")
+  cards = solution_of(seasons[7]).routine.lines.size
+  expect tally(phone.tab) == "{cards + 1} cards · par {cards}"
+  expect phone.swipe_to_row(0) and phone.swipe_to_row(cards)
+  expect phone.swipe_to("Undo") and phone.swipe_to("Back to my routine")
+}
