@@ -1,5 +1,6 @@
 // The routine's panel under a finger. A test's own `tap` scrolls to its target, even where a person
 // couldn't, so these swipe and tap at points on the screen.
+import random
 import test_tabs { BoundingBox, BrowserTab, css, open_blank_tab, wait }
 import ./almanac { seasons }
 import ./driver { load_solution, outline, pick_season, tally }
@@ -100,4 +101,34 @@ test "on a sideways phone, both ends of a long solution can be reached, and so c
   expect tally(phone.tab) == "{cards + 1} cards · par {cards}"
   expect phone.swipe_to_row(0) and phone.swipe_to_row(cards)
   expect phone.swipe_to("Undo") and phone.swipe_to("Back to my routine")
+}
+
+// The panel's own buttons, and not those on the routine's rows.
+const panel_buttons = ".editor button:not(.routine *)"
+
+// Nothing is cut off by the panel's edges, and swiping brings both its ends and the routine to
+// view.
+fn Phone.can_reach_all(self) -> Bool {
+  panel = @tab.bounding_box(css(".editor"))
+  parts = @tab.bounding_boxes(css("{panel_buttons}, .tally, .routine, .advice"))
+  parts.all(box => shortfall(box, (panel.y, panel.y + panel.height)) == 0.0)
+    and parts.all(box => box.x >= panel.x and box.x + box.width <= panel.x + panel.width)
+    and not @tab.overflows_horizontally(css("html"))
+    and @swipe_to(css(".advice"))
+    and @swipe_to_row(0)
+    and @swipe_to(css(".editor > :first-child"))
+}
+
+test "in any window from 320 by 320, all of the panel can be reached, before and after an edit" {
+  set_time_limit(120s)
+  (width, season) = (each(320, 568, 927, 928, 1400), each(1, 8))
+  var rng = random.new(width + season), phone = open_phone((width, 320), season)
+  if season == 8 { load_solution(phone.tab) }
+  for height in [320, 321 + rng.below(200), 521 + rng.below(300)] {
+    phone.tab.resize(width, height)
+    phone.height = F64(height)
+    expect phone.can_reach_all()
+    phone.swipe_and_tap("Add If")
+    expect phone.can_reach_all()
+  }
 }
