@@ -132,3 +132,36 @@ test "in any window from 320 by 320, all of the panel can be reached, before and
     expect phone.can_reach_all()
   }
 }
+
+fn Phone.shows_slot(self) -> Bool {
+  shortfall(@tab.bounding_box(css(".slot")), @shown_part(".routine")) == 0.0
+}
+
+fn Phone.scroll_to_bottom(self) {
+  for _ in 0..4 { @swipe(3.0, @height - 10.0, -@height) }
+}
+
+// Taps where the button is now, however it moves.
+fn Phone.tap_in_place(self, button: Str, times: Int) {
+  spot = middle_of(@tab.bounding_box(button))
+  for _ in 0..times { @tap_at(spot) }
+}
+
+test "on an upright phone, three taps on one spot add three Rights, and the slot stays in view" {
+  set_time_limit(120s)
+  phone = open_phone(each((390, 800), (390, 844), (768, 1024)), 1)
+  phone.scroll_to_bottom()
+  phone.tap_in_place("Add Right", 3)
+  expect outline(phone.tab) == "Lift, Right, Right, Right, Put, Right, Right, Right, Next card"
+  expect phone.shows_slot()
+}
+
+test "on an upright phone, Right, Undo and Redo each stay under a finger" {
+  set_time_limit(120s)
+  phone = open_phone((390, 800), 2)
+  phone.scroll_to_bottom()
+  for (button, taps, cards) in [("Add Right", 12, 12), ("Undo", 5, 7), ("Redo", 2, 9)] {
+    phone.tap_in_place(button, taps)
+    expect outline(phone.tab) == "{"Right, ".repeat(cards)}Next card"
+  }
+}
