@@ -1,9 +1,9 @@
 // The routine's panel under a finger. A test's own `tap` scrolls to its target, even where a person
 // couldn't, so these swipe and tap at points on the screen.
-import random
+import random { Rng }
 import test_tabs { BoundingBox, BrowserTab, css, open_blank_tab, wait }
 import ./almanac { seasons }
-import ./driver { load_solution, outline, pick_season, tally }
+import ./driver { card, load_solution, outline, pick_season, tally }
 import ./samples { solution_of }
 
 with test_tabs
@@ -163,5 +163,39 @@ test "on an upright phone, Right, Undo and Redo each stay under a finger" {
   for (button, taps, cards) in [("Add Right", 12, 12), ("Undo", 5, 7), ("Redo", 2, 9)] {
     phone.tap_in_place(button, taps)
     expect outline(phone.tab) == "{"Right, ".repeat(cards)}Next card"
+  }
+}
+
+type Start = top | tray_in_view | bottom
+
+test "wherever the page is scrolled, no added card, Undo or Redo moves a button" {
+  set_time_limit(120s)
+  size = each((320, 568), (390, 800), (768, 1024), (844, 340), (932, 370), (1024, 600))
+  var rng = random.new(size.0)
+  for start in Start.all {
+    // An edit ends the following of a wheel, which takes a line out from above the panel.
+    phone = open_phone(size, 1)
+    phone.tab.click("Go to the tasting")
+    phone.tab.click(css("{card(1)} .diary-day:first-of-type"))
+    for _ in 0..3 { phone.swipe(3.0, 10.0, phone.height) }
+    if start == :tray_in_view { expect phone.swipe_to(css(".tray")) }
+    if start == :bottom { phone.scroll_to_bottom() }
+    phone.expect_still_buttons(edit rng)
+    phone.tab.store(:local, "cheese-cave", none)
+    phone.tab.close()
+  }
+}
+
+// Taps Undo, Redo and the cards at random, if they're on the screen.
+fn Phone.expect_still_buttons(self, edit rng: Rng) {
+  buttons = @tab.bounding_boxes(css(panel_buttons))
+  is_whole = shortfall(@tab.bounding_box(css(".editor")), (0.0, @height)) == 0.0
+  for _ in 0..10 {
+    label = ["Undo", "Redo", "Add Left", "Add Right", "Add Put"][rng.below(5)]
+    box = @tab.bounding_box(label)
+    if shortfall(box, (0.0, @height)) != 0.0 { continue }
+    @tap_at(middle_of(box))
+    expect @tab.bounding_boxes(css(panel_buttons)) == buttons
+    if is_whole and label.starts_with("Add") { expect @shows_slot() }
   }
 }
