@@ -1,10 +1,12 @@
+/* The routine takes the room that's left, whatever its length, so no edit resizes the panel. If too
+   little is left, the panel outgrows the window, and the page scrolls. */
 .editor {
   position: sticky;
   top: 0.7rem;
   display: flex;
   flex-direction: column;
-  height: calc(100dvh - 4.7rem);
-  overflow: hidden;
+  min-height: calc(100dvh - 4.7rem);
+  overflow: clip;
   border: 1px solid var(--rule);
   border-radius: 0.9rem;
   background: var(--paper);
@@ -28,5 +30,10 @@ h2 { margin: 0; font-size: 1.2rem }
 .advice { margin: 0; padding: 0.4rem 0.8rem; border-top: 1px solid var(--rule); color: var(--muted-foreground); font-size: 0.75rem }
 
 @media (width < 58rem) {
-  .editor { position: static; height: auto; max-height: 90dvh }
+  .editor { position: static; min-height: 90dvh }
+}
+
+/* A panel that's taller than the window would keep its routine out of sight while it stuck. */
+@media (height < 32rem) {
+  .editor { position: static }
 }

@@ -19,17 +19,17 @@ fn open_phone(size: (Int, Int), season: Int) -> Phone {
   Phone { tab, width: F64(size.0), height: F64(size.1) }
 }
 
-// A finger moves a little way before the browser starts to scroll.
-fn Phone.swipe(self, x: F64, y: F64, down_by: F64) {
-  (page, slack) = (@tab.bounding_box(css("main")), if down_by < 0.0 { -20.0 } else { 20.0 })
-  @tab.finger_down(css("main"), x - page.x, y - page.y)
-  @tab.finger_move(
-    css("main"),
-    x - page.x,
-    (y + down_by + slack).clamp(1.0, @height - 1.0) - page.y,
-  )
+// Starts at one end of the span of heights. A finger moves a little way before anything scrolls.
+fn Phone.swipe(self, x: F64, span: (F64, F64), down_by: F64) {
+  (from, slack) = if down_by < 0.0 { (span.1 - 5.0, -20.0) } else { (span.0 + 5.0, 20.0) }
+  to = (from + down_by + slack).clamp(1.0, @height - 1.0)
+  page = @tab.bounding_box(css("main"))
+  @tab.finger_down(css("main"), x - page.x, from - page.y)
+  @tab.finger_move(css("main"), x - page.x, to - page.y)
   @tab.finger_up()
 }
+
+fn Phone.swipe_page(self, down_by: F64) { @swipe(3.0, (0.0, @height), down_by) }
 
 fn middle_of(box: BoundingBox) -> (F64, F64) { (box.x + box.width / 2.0, box.y + box.height / 2.0) }
 
@@ -57,7 +57,7 @@ fn Phone.swipe_to(self, target: Str) -> Bool {
   for _ in 0..8 {
     box = @tab.bounding_box(target)
     if shortfall(box, @shown_part(".editor")) == 0.0 { return true }
-    @swipe(3.0, @height / 2.0, shortfall(box, (0.0, @height)))
+    @swipe_page(shortfall(box, (0.0, @height)))
   }
 
   false
@@ -67,12 +67,12 @@ fn Phone.swipe_to(self, target: Str) -> Bool {
 fn Phone.swipe_to_row(self, position: Int) -> Bool {
   if not @swipe_to(css(".routine")) { return false }
   (row, shown) = (css("[data-position='{position}'] :is(.command, .slot)"), @shown_part(".routine"))
-  (x, y) = middle_of(@tab.bounding_box(css(".routine")))
+  x = middle_of(@tab.bounding_box(css(".routine"))).0
   for _ in 0..20 {
     far = if position == 0 { 300.0 } else { -300.0 }
     distance = if @tab.count(row) == 0 { far } else { shortfall(@tab.bounding_box(row), shown) }
     if distance == 0.0 { return true }
-    @swipe(x, y, distance)
+    @swipe(x, shown, distance)
   }
 
   false
@@ -138,7 +138,7 @@ fn Phone.shows_slot(self) -> Bool {
 }
 
 fn Phone.scroll_to_bottom(self) {
-  for _ in 0..4 { @swipe(3.0, @height - 10.0, -@height) }
+  for _ in 0..4 { @swipe_page(-@height) }
 }
 
 // Taps where the button is now, however it moves.
@@ -177,7 +177,7 @@ test "wherever the page is scrolled, no added card, Undo or Redo moves a button"
     phone = open_phone(size, 1)
     phone.tab.click("Go to the tasting")
     phone.tab.click(css("{card(1)} .diary-day:first-of-type"))
-    for _ in 0..3 { phone.swipe(3.0, 10.0, phone.height) }
+    for _ in 0..3 { phone.swipe_page(phone.height) }
     if start == :tray_in_view { expect phone.swipe_to(css(".tray")) }
     if start == :bottom { phone.scroll_to_bottom() }
     phone.expect_still_buttons(edit rng)
@@ -198,4 +198,13 @@ fn Phone.expect_still_buttons(self, edit rng: Rng) {
     expect @tab.bounding_boxes(css(panel_buttons)) == buttons
     if is_whole and label.starts_with("Add") { expect @shows_slot() }
   }
+}
+
+test "in a short window, stepping leaves the page where it is" {
+  set_time_limit(120s)
+  phone = open_phone(each((932, 370), (1024, 520)), 8)
+  load_solution(phone.tab)
+  page = phone.tab.bounding_box(css("main"))
+  for _ in 0..8 { phone.tab.press("ctrl+shift+right") }
+  expect phone.tab.count(css(".playing")) == 1 and phone.tab.bounding_box(css("main")).y == page.y
 }

@@ -1,4 +1,4 @@
-.routine { flex: 1; min-height: 8rem; padding: 0.25rem; border: 0; background: none }
+.routine { flex: 1 0 8rem; min-height: 0; padding: 0.25rem; border: 0; background: none }
 .command, .slot { display: inline-flex; align-items: center; gap: 0.4rem; min-width: 6.5rem; height: 1.6rem; padding: 0 0.5rem }
 .playing { background: var(--suit); color: var(--paper) }
 .slot { border: 1.5px dashed var(--primary-text); border-radius: 0.4rem; color: var(--muted-foreground); font-size: 0.82rem }

@@ -1,4 +1,5 @@
 // The routine as a tree of cards to drag about.
+import browser
 import icons { Icon }
 import extra/tree_view
 import extra/tree_view/movable
@@ -36,6 +37,14 @@ fn row_to_show() -> Text? {
   "{game.orders.routine.lines[try playback.frame.step?.line].id}"
 }
 
+// To show a row, the tree scrolls the page as well as itself, which would move the buttons or take
+// the cave out of sight. This puts the page back before that's painted.
+fn hold_page_through_draw() {
+  top = window.scroll_y
+  await next_draw()
+  if window.scroll_y != top { window.scroll_to(window.scroll_x, top) }
+}
+
 pub view RoutineTree() {
   var is_beside_cave = false
   var added_earlier = workshop.cards_added
@@ -63,6 +72,13 @@ pub view RoutineTree() {
       @is_beside_cave = Window.matches_media("(min-width: 58rem)")
       await Window.wait_for(["resize"])
     }
+  }
+
+  task hold_page {
+    run while @is_beside_cave
+    restart on row_to_show()
+
+    await hold_page_through_draw()
   }
 
   task show_slot {
