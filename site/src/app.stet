@@ -1,3 +1,4 @@
+import browser
 import router
 import widgets/shortcuts
 import widgets/tabs
@@ -75,7 +76,7 @@ view Page() {
           if game.maker == :player { <OwnerTools/> }
           <Help/>
         </Brief>
-        <Stage/>
+        <Unshrinking key={game.edition}><Stage/></Unshrinking>
         <Reminder/>
       </div>
       <Editor key={game.puzzle.id}/>
@@ -84,4 +85,21 @@ view Page() {
     <toasts.ToastList/>
     <tooltips.Tooltips/>
   </main>
+}
+
+// Keeps the most height that its children have had at this width. An edit starts the season over,
+// which can take lines of words off the stage, and the buttons under it mustn't move.
+view Unshrinking(children: view()) {
+  var width = 0.0
+  var height = 0.0
+
+  fn measure(element: HTMLElement) {
+    box = element.get_bounding_client_rect()
+    @height = if box.width == @width { max(@height, box.height) } else { box.height }
+    @width = box.width
+  }
+
+  <div class="unshrinking" style.min-height="{@height}px">
+    <div on.mount={ResizeObserver(_ => measure(element)).observe(element)}>children()</div>
+  </div>
 }

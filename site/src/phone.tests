@@ -134,7 +134,10 @@ test "in any window from 320 by 320, all of the panel can be reached, before and
 }
 
 fn Phone.shows_slot(self) -> Bool {
-  shortfall(@tab.bounding_box(css(".slot")), @shown_part(".routine")) == 0.0
+  (slot, frame) = (@tab.bounding_box(css(".slot")), @tab.bounding_box(css(".routine")))
+  shortfall(slot, @shown_part(".routine")) == 0.0
+    and frame.x - 0.5 <= slot.x
+    and slot.x + slot.width <= frame.x + frame.width + 0.5
 }
 
 fn Phone.scroll_to_bottom(self) {
@@ -164,6 +167,17 @@ test "on an upright phone, Right, Undo and Redo each stay under a finger" {
     phone.tap_in_place(button, taps)
     expect outline(phone.tab) == "{"Right, ".repeat(cards)}Next card"
   }
+}
+
+test "the slot stays in view however deep in blocks it goes, and when it comes out again" {
+  set_time_limit(120s)
+  phone = open_phone((390, 800), 2)
+  phone.scroll_to_bottom()
+  phone.tap_in_place("Add If", 18)
+  expect phone.shows_slot()
+  phone.swipe_and_tap("Every morning, from the hatch")
+  phone.tap_in_place("Add Lift", 1)
+  expect phone.shows_slot()
 }
 
 type Start = top | tray_in_view | bottom

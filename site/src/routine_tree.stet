@@ -87,6 +87,11 @@ pub view RoutineTree() {
 
     await next_draw()
     @tree.go_to(workshop.draft.cursor.at)
+    await hold_page_through_draw()
+
+    // The tree doesn't scroll sideways, which a slot that's deep in blocks needs.
+    Window.scroll_into_view("slot")
+    await hold_page_through_draw()
   }
 
   <movable.Movable tree={@tree} label="Routine" class="routine" on.move={land(value)}>
@@ -155,7 +160,7 @@ view QuestionPicker(label: Str, question: Question, on.pick: Question) {
 }
 
 view Slot() {
-  <span class="slot">
+  <span id="slot" class="slot">
     <span class="card-title">"Next card"</span>
     if workshop.draft.cursor.depth > 0 {
       <button class="link" on.click={workshop.step_out()}>
