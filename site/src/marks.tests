@@ -1,7 +1,10 @@
 // Ticks and stars differ by shape, and not by color alone.
+import random
 import test_tabs { BrowserTab, css }
-import ./driver { my_cave, open_season, open_with }
+import ./driver { add, my_cave, open_season, open_solved, open_with }
+import ./homemade { my_cave_id }
 import ./progress { Progress }
+import ./samples { largest_design }
 
 with test_tabs
 
@@ -31,4 +34,40 @@ test "a cave's tab has a solid star for each that's earned, and outlines for the
   tab = open_with(Progress { stars: Map.of(["first-curds"], id => (Text(id), 2)) })
   expect stars_of_cave(tab, 1) == "★★☆"
   for number in 2..=my_cave { expect stars_of_cave(tab, number) == "☆☆☆" }
+}
+
+test "any number of stars is drawn as that many solid ones, on a tab and in the report" {
+  set_time_limit(120s)
+  earned = each(0..=3)
+  tab = open_solved(5)
+  if earned == 0 { tab.click("Remove every card") }
+  if earned == 1 { tab.click("Chalk shelf A2, which has a triangle") }
+  if earned == 2 { add(tab, "Left") }
+  tab.click("Go to the tasting")
+  drawn = "★".repeat(earned) + "☆".repeat(3 - earned)
+  expect stars_in(tab, ".goals") == drawn
+  tab.store(:local, "cheese-cave", "\{\"stars\":\{\"long-row\":{earned}}}")
+  expect stars_of_cave(tab, 2) == drawn
+}
+
+test "whatever is ticked in the fullest form, just those tiles show a mark, and it's inside them" {
+  set_time_limit(120s)
+  tab = open_with(Progress { last_opened: my_cave_id, design: largest_design })
+  tab.resize(390, 800)
+  tab.click("Design")
+  var rng = random.new(0)
+  for _ in 0..12 {
+    cheese = ["Chèvre", "Tomme", "Brie"][rng.below(3)]
+    tab.click(if rng.chance(0.3) { "Edam" } else { "{cheese} on day {1 + rng.below(30)}" })
+    expect marked_tiles(tab) == tab.texts(css(".tile:has(:checked)"))
+  }
+
+  (tiles, ticks) =
+    (tab.bounding_boxes(css(".tile:has(:checked)")), tab.bounding_boxes(css(".tick")))
+  expect ticks.size == tiles.size
+  for at, tick in ticks {
+    tile = tiles[at]
+    expect tile.x <= tick.x and tick.x + tick.width <= tile.x + tile.width
+    expect tile.y <= tick.y and tick.y + tick.height <= tile.y + tile.height
+  }
 }
