@@ -22,6 +22,8 @@ footer p { flex: 1 1 20rem; margin: 0; padding-block: 0.35rem }
 /* A tile is its checkbox, which lies unseen over all of it. */
 .tile { position: relative; display: flex; align-items: center; justify-content: center; gap: 0.3rem; height: 2rem; border: 1px solid var(--rule); border-radius: 0.4rem; font-size: 0.85rem }
 .cheeses .tile { padding: 0 0.5rem }
+.dates .tile { padding-top: 0.4rem }
+.tick { position: absolute; top: 1px; right: 1px; width: 0.7rem; height: 0.7rem; stroke-width: 4; pointer-events: none }
 .tile input { position: absolute; inset: 0; width: 100%; height: 100%; margin: 0; opacity: 0; cursor: pointer }
 .tile:hover { border-color: var(--primary) }
 .tile:has(:checked) { border-color: var(--primary); background: var(--primary); color: var(--primary-foreground) }

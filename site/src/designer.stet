@@ -169,6 +169,7 @@ view Cheeses(edit orders: List<Order>, days: Int) {
       <label class="tile">
         <input type="checkbox" checked={edit @orders[index].is_chosen}/>
         <WheelIcon kind={order.kind}/>{order.kind.label}
+        if order.is_chosen { <Tick/> }
       </label>
     }
   </fieldset>
@@ -205,8 +206,14 @@ view DeliveryDays(kind: Kind, edit ticked: List<Int>, days: Int) {
             on.change={if checked { @ticked.push(day) } else { @ticked.retain(it => it != day) }}
           />
           {day}
+          if @ticked.has(day) { <Tick/> }
         </label>
       }
     </div>
   </div>
+}
+
+// A high-contrast theme takes away a ticked tile's color.
+view Tick() {
+  <Icon name={icons.check} class="tick"/>
 }

@@ -1,7 +1,7 @@
 // The title, and a tab for each season.
-import icons { Icon }
 import widgets/tabs
 import ./game
+import ./star { Star }
 import ./wheel_art { WheelIcon }
 
 pub view Masthead() {
@@ -32,7 +32,7 @@ pub view Masthead() {
 pub view StarRow(stars: Int) {
   <span class="stars" role="img" aria-label="{stars} of 3 stars">
     for star in 0..3 {
-      <span class.earned={star < stars}><Icon name={icons.star}/></span>
+      <span class.earned={star < stars}><Star is_earned={star < stars}/></span>
     }
   </span>
 }

@@ -16,7 +16,7 @@ h2 { font-size: 1.6rem; line-height: 1.15 }
 .goals li { display: flex; align-items: center; gap: 0.5rem; margin: 0 }
 .goals :global(svg) { display: block; width: 1.5rem; height: auto }
 .met { color: var(--foreground) }
-.met :global(svg) { color: var(--gold); fill: currentColor; animation: pop 0.4s backwards }
+.met :global(svg) { color: var(--gold); animation: pop 0.4s backwards }
 .met:nth-child(2) :global(svg) { animation-delay: 0.2s }
 .met:nth-child(3) :global(svg) { animation-delay: 0.4s }
 @keyframes pop { from { scale: 0 } 70% { scale: 1.4 } }

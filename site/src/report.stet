@@ -1,5 +1,4 @@
 // The tasting report that ends a season.
-import icons { Icon }
 import widgets/dialog
 import widgets/tabs
 import ./almanac { seasons }
@@ -11,6 +10,7 @@ import ./ledger { Ledger, tone_of }
 import ./morning
 import ./playback
 import ./remarks
+import ./star { Star }
 import ./tasting { Tasting, passing_score }
 import ./travels { Travels }
 
@@ -105,7 +105,7 @@ view Summary(results: Tasting) {
             role="img"
             aria-label={if star < playback.stars { "Earned:" } else { "Not earned:" }}
           >
-            <Icon name={icons.star}/>
+            <Star is_earned={star < playback.stars}/>
           </span>
           {goal}
         </li>
