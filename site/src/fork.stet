@@ -9,15 +9,30 @@ import ./tasting { Stars }
 // This tab's version and the saved one both began as `base`.
 pub data Fork { base: Progress, own: Progress, saved: Progress }
 
+// The cave's routine and its chalk are each as saved, if another tab changed them.
+spec fn Fork.spares_theirs(self, id: Str, plans: Map<Text, Plan>) -> Bool {
+  theirs = @saved.plans.get(id) else return true
+  plan = plans.get(id) else return false
+  was = plan_in(@base, id)
+  (theirs.routine == was.routine or plan.routine == theirs.routine)
+    and (theirs.chalk == was.chalk or plan.chalk == theirs.chalk)
+}
+
+// They're each this tab's, if it alone changed them. My cave's chalk also depends on its shelves.
+spec fn Fork.keeps_own(self, id: Str, plans: Map<Text, Plan>) -> Bool {
+  own = @own.plans.get(id) else return true
+  was = plan_in(@base, id)
+  if own == was { return true }
+  plan = plans.get(id) else return false
+  theirs = @saved.plans.get(id) else was
+  (theirs.routine != was.routine or plan.routine == own.routine)
+    and (theirs.chalk != was.chalk or plan.chalk == own.chalk or id == my_cave_id)
+}
+
 // Where both changed the same routine, chalk or design, the saved one wins.
 pub fn Fork.joined(self) -> Progress {
   // No routine, chalk, design, stars or solution that another tab has saved is written over.
-  claim every id, theirs in @saved.plans {
-    result.plans.get(id) is some(plan)
-      and (theirs.routine == plan_in(@base, id).routine or plan.routine == theirs.routine)
-      and (theirs.chalk == plan_in(@base, id).chalk or plan.chalk == theirs.chalk)
-  }
-
+  claim every id: Text { @spares_theirs(id, result.plans) }
   claim @saved.design == @base.design or result.design == @saved.design
   claim every id: Text {
     @saved.stars_in(id) == @base.stars_in(id) or result.stars_in(id) >= @saved.stars_in(id)
@@ -33,18 +48,8 @@ pub fn Fork.joined(self) -> Progress {
     or (result.solution == @saved.solution and has_same_cave(result, @saved))
     or (result.solution == @own.solution and has_same_cave(result, @own))
 
-  // This tab's cards are kept wherever no other tab changed them. Outside My cave, whose shelves
-  // may have changed, so is its chalk, and its stars always are.
-  claim every id, own in @own.plans {
-    (was, theirs) = (plan_in(@base, id), plan_in(@saved, id))
-    (if own.routine != was.routine and theirs.routine == was.routine {
-      plan_in(result, id).routine == own.routine
-    })
-      and (if id != my_cave_id and own.chalk != was.chalk and theirs.chalk == was.chalk {
-        plan_in(result, id).chalk == own.chalk
-      })
-  }
-
+  // This tab's work is kept. In My cave, that's claimed only of its cards.
+  claim every id: Text { @keeps_own(id, result.plans) }
   claim every id: Text { id == my_cave_id or result.stars_in(id) >= @own.stars_in(id) }
 
   var joined = Progress {
@@ -63,12 +68,7 @@ pub fn Fork.joined(self) -> Progress {
     }
   }
 
-  for id, own in @own.plans {
-    if own != plan_in(@base, id) {
-      joined.plans[id] = @joined_plan(id, own, joined.design.layout)
-    }
-  }
-
+  joined.plans = @joined_plans(joined.design.layout)
   is_own_cave = has_same_cave(joined, @own)
   for id, stars in @own.stars {
     if id != my_cave_id or is_own_cave { joined.stars[id] = max(stars, joined.stars_in(id)) }
@@ -110,6 +110,26 @@ fn Fork.can_keep_design(self) -> Bool {
 }
 
 // `shape` is the layout that My cave ends up with.
+fn Fork.joined_plans(self, shape: Layout) -> Map<Text, Plan> {
+  claim every id: Text { @spares_theirs(id, result) and @keeps_own(id, result) }
+
+  var plans = @saved.plans
+  for id, own in @own.plans {
+    invariant every other: Text { @spares_theirs(other, plans) }
+    invariant every other: Text {
+      if _rest.has(other) {
+        plans.get(other) == @saved.plans.get(other)
+      } else {
+        @keeps_own(other, plans)
+      }
+    }
+
+    if own != plan_in(@base, id) { plans[id] = @joined_plan(id, own, shape) }
+  }
+
+  plans
+}
+
 fn Fork.joined_plan(self, id: Str, take own: Plan, shape: Layout) -> Plan {
   was = plan_in(@base, id)
   if id == my_cave_id {
