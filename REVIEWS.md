@@ -1,5 +1,8 @@
 # Reviews
 
+The bugs in the two reviews of 2027-01-08 have since been fixed, as have the dropped edit's silence and the
+high-contrast marks. The owner settled their other questions, which README.md lists under Limits.
+
 ## 2027-01-08, second review, at 318c560
 
 This one looked where the review below didn't: touch, short windows, playback and the browser's settings.
