@@ -193,3 +193,20 @@ test "the largest cave has 91 wheels, each with a name of its own" {
   tab.click("All wheels (91)")
   expect driver.names_in_ledger(tab).size == 91
 }
+
+test "Every day ticks all of a cheese's days, and No days clears them but not the cheese" {
+  set_time_limit(120s)
+  tab = open_season(my_cave)
+  tab.click("Design")
+  ticked = css(".tile:has(:checked)")
+  tab.click("Every day for Brie")
+  expect tab.texts(ticked) == ["Brie", "1", "2", "3", "4", "5", "6", "7", "8"]
+  expect tab.texts(css(".delivery button")) == ["No days"]
+  tab.click("No days for Brie")
+  expect tab.texts(ticked) == ["Brie"]
+  tab.click("Apply")
+  expect notices(tab) == ["No wheel would be ripe by the last day."]
+  tab.click("Brie on day 5")
+  tab.click("Apply")
+  expect tab.count(css(".designer")) == 0 and tab.texts(css(".day:has(.wheel-icon)")) == ["5"]
+}

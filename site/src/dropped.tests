@@ -5,6 +5,7 @@ import ./design { Sketch, first_design }
 import ./driver { add, is_told_of_drop, open_season, outline, pick_season, row, saved_in }
 import ./homemade { my_cave_id }
 import ./layout { Spot }
+import ./link
 import ./plan { Plan }
 import ./progress { Progress }
 import ./samples { followed_by, sweep, swept }
@@ -46,6 +47,22 @@ test "the notice stays in its own tab, through time and other changes, until a r
   expect is_told_of_drop(tab) and not is_told_of_drop(other)
   tab.reload()
   expect not is_told_of_drop(tab)
+}
+
+test "a sound link takes away a bad link's notice, but not that of a dropped change" {
+  set_time_limit(120s)
+  bad_link_notice = "That link couldn't be read. It may have been cut short."
+  tab = add_after_other_tab(is_heard: false)
+  tab.visit("/#nonsense")
+  expect is_told_of_drop(tab) and tab.is_visible(bad_link_notice)
+  tab.visit("/#{link.write(first_design, sweep)}")
+  wait(1s)
+  expect tab.texts(css(".seasons [aria-selected=true]")) == ["Guest"]
+  expect is_told_of_drop(tab) and not tab.is_visible(bad_link_notice)
+  tab.click("OK")
+  expect not is_told_of_drop(tab)
+  pick_season(tab, 3)
+  expect outline(tab) == "Wash, Next card"
 }
 
 type Move = add | remove | drag | ask | chalk | clear | undo | redo | taste

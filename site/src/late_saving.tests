@@ -5,8 +5,8 @@ import test_tabs { BrowserTab, css, open_tab }
 import ./almanac { seasons }
 import ./design { first_design }
 import ./driver {
-  add, is_told_of_drop, open_season, open_with, outline, pick_season, redesign, row, saved_in,
-  stars_on_tab, taste,
+  add, is_told_of_drop, load_solution, open_season, open_with, outline, pick_season, redesign, row,
+  saved_in, stars_on_tab, taste,
 }
 import ./layout { Spot }
 import ./link
@@ -65,6 +65,27 @@ test "where both changed a routine, the one that was saved wins, with a notice" 
   expect is_told_of_drop(tab)
   tab.reload()
   expect outline_in(tab, 2) == "Lift, Wash, Next card" and outline_in(tab, 3) == "Put, Next card"
+}
+
+test "unsaved chalk joins another tab's cards, and a practice copy's chalk joins neither" {
+  set_time_limit(120s)
+  tab = open_season(3)
+  tab.set_storage_full(true)
+  tab.click("Chalk shelf A1")
+  tab.click("Dismiss")
+  tab.set_storage_full(false)
+  other = open_season(3)
+  add(other, "Wash")
+  other.close()
+
+  load_solution(tab)
+  tab.click("Chalk shelf A6")
+  tab.click("Back to my routine")
+  add(tab, "Put")
+  expect tab.count(css(".toast")) == 0 and not tab.has_text(css("body"), "couldn't be saved")
+  tab.reload()
+  expect outline(tab) == "Wash, Put, Next card"
+  expect tab.texts(css(".shelf:has(.mark-ring)")) == ["A1"] and tab.count(css(".mark")) == 1
 }
 
 test "two tabs that both have unsaved work each save theirs" {

@@ -1,6 +1,7 @@
 import test_tabs { BrowserTab, css, open_tab, wait }
 import ./driver {
-  add, caption, open_season, open_solved, names_on_cards, show_travels, stars_on_tab,
+  add, caption, load_solution, names_on_cards, open_season, open_solved, pick_season, show_travels,
+  stars_on_tab,
 }
 
 with test_tabs
@@ -198,4 +199,58 @@ test "a block counts against par, as any card does" {
   tab.click("Go to the tasting")
   expect tab.texts(css(".met")) == ["Average 70 or more", "Neglect no wheel"]
   expect tab.has_text(css(".goals"), "9 cards or fewer (you used 10)")
+}
+
+fn headline(tab: BrowserTab) -> Text { tab.texts(css(".verdict h2"))[0] }
+
+test "the taster complains of a season with no cards, and praises one that neglects no wheel" {
+  set_time_limit(120s)
+  tab = open_season(2)
+  tab.click("Go to the tasting")
+  expect headline(tab) == "The taster asks for a glass of water."
+  expect tab.texts(css(".travels h3")) == ["6 wheels of Tomme", "Gigi the Tomme", "Hugo the Tomme"]
+  soggy = "Lopsided, and soggy underneath."
+  expect tab.texts(css(".travels q")) == ["The mice speak highly of it.", soggy, soggy]
+
+  tab.click("Back to the cave")
+  load_solution(tab)
+  add(tab, "Left")
+  tab.click("Go to the tasting")
+  expect headline(tab) == "Not a wheel out of place."
+  expect tab.texts(css(".ledger tbody td:last-child"))
+    == List.filled(6, Text("Mushrooms, and rain on warm stone."))
+      + List.filled(2, Text("Coming along nicely."))
+}
+
+test "one star is enough for Next season, but the last season has none to offer" {
+  set_time_limit(120s)
+  tab = open_solved(3)
+  tab.click("Chalk shelf A2, which has a triangle")
+  expect tab.texts(css(".shelf:has(.mark-star)")) == ["A2"]
+  tab.click("Go to the tasting")
+  expect tab.texts(css(".average")) == ["85"] and tab.is_visible("Next season")
+  expect headline(tab) == "Fit for market, with a few regrets."
+  expect tab.texts(css(".travels h3")) == ["6 wheels of Taleggio", "2 wheels of Taleggio"]
+  expect tab.texts(css(".travels q")) == ["Has grown a fur coat.", "Has grown a fur coat."]
+
+  tab.click("Back to the cave")
+  pick_season(tab, 8)
+  load_solution(tab)
+  tab.click("Go to the tasting")
+  expect headline(tab) == "A master affineur's season!" and not tab.is_visible("Next season")
+}
+
+test "the ledger sorts by score, from the lowest and then from the highest" {
+  set_time_limit(120s)
+  tab = open_season(1)
+  tab.click("Remove every card")
+  add(tab, "Lift, Right, Put, Right, Turn, Put, Right, Put")
+  tab.click("Go to the tasting")
+  tab.click("All wheels (6)")
+  (names, grades) = (css(".ledger tbody td:first-child"), css(".ledger tbody .badge"))
+  spoiled: List<Text> = ["Agathe the Chèvre", "Basile the Chèvre"]
+  tab.click(css(".ledger th button", text: "Score"))
+  expect tab.texts(names)[..2] == spoiled and tab.texts(grades)[..2] == ["Spoiled 0", "Spoiled 0"]
+  tab.click(css(".ledger th button", text: "Score"))
+  expect tab.texts(names)[4..] == spoiled
 }

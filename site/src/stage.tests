@@ -133,3 +133,55 @@ test "in every cave and at every width, the count is large enough to read, and i
     }
   }
 }
+
+// What each of the next steps says, after its "Day 1 of 8".
+fn next_steps(tab: BrowserTab, count: Int) -> List<Text> {
+  var said = List<Text>()
+  for _ in 0..count {
+    step(tab, 1)
+    said += tab.texts(css(".caption span"))
+  }
+
+  said
+}
+
+test "a card that can't be done says why, and Back to the start returns to the first morning" {
+  set_time_limit(120s)
+  tab = open_season(1)
+  tab.click("Remove every card")
+  add(tab, "Turn, Lift, Lift, Put, Right, Put")
+  expect next_steps(tab, 7) == [
+    "Can't turn: it's holding nothing.",
+    "Lifts Agathe.",
+    "Can't lift: it's already holding a wheel.",
+    "Can't put: there's no shelf here.",
+    "Moves right.",
+    "Puts Agathe on shelf A1.",
+    "The routine is over. The cart rolls home and forgets everything.",
+  ]
+
+  tab.click("Day 2")
+  expect next_steps(tab, 7)[5..] == [
+    "Can't put: this shelf is taken.",
+    "The routine is over. The cart rolls home, leaves Basile at the hatch and forgets everything.",
+  ]
+
+  tab.click("Back to the start")
+  expect caption(tab).starts_with("Day 1 of 8 Morning.") and tab.is_disabled("Back to the start")
+}
+
+test "stepping tells of a skipped Otherwise, and of a flat battery" {
+  set_time_limit(120s)
+  tab = open_season(2)
+  add(tab, "Lift, If, Turn, Otherwise, Wash")
+  tab.type("Question on card 2", "holding a wheel")
+  expect next_steps(tab, 4)[2..] == ["Turns Agathe.", "Skips the Otherwise."]
+
+  tab.click("Remove every card")
+  add(tab, "Lift, Repeat until")
+  tab.press_in("Steps into this morning", "end")
+  expect tab.value("Steps into this morning") == "601"
+  expect caption(tab)
+    == "Day 1 of 12 The battery has run flat! "
+      + "The cart rolls home, leaves Agathe at the hatch and forgets everything."
+}
