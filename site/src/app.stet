@@ -13,6 +13,7 @@ import ./masthead { Masthead }
 import ./owner_tools { OwnerTools }
 import ./playback
 import ./report { Report }
+import ./saving
 import ./stage { Stage }
 
 // No edit and no tasting is saved while a practice copy is open, whichever control is used.
@@ -23,7 +24,7 @@ claim never uses Storage.set except [
   game.save_plan,
   game.award,
   game.open_season,
-  game.accept_loss,
+  saving.accept_loss,
   game.redesign,
   game.open_link,
 ]
@@ -32,20 +33,20 @@ view Page() {
   var listener = shortcuts.Listener()
 
   task tell_of_lost_work {
-    run while game.has_lost_work
+    run while saving.progress.has_lost_work
 
     // Only a toast that has a button can be waited for. Its × counts as an answer too.
     notice = "Some of your saved work couldn't be read, and has been left out."
     _ = await toasts.show_with_button(notice, "OK", kind: :warning, duration: 0s)
-    game.accept_loss()
+    saving.accept_loss()
   }
 
   task tell_of_dropped_work {
-    run while game.has_dropped_work
+    run while saving.has_dropped_work
 
     notice = "Another tab changed the same cave first, so your change wasn't kept."
     _ = await toasts.show_with_button(notice, "OK", kind: :warning, duration: 0s)
-    game.accept_drop()
+    saving.accept_drop()
   }
 
   action tell_of_bad_link(notice: Text) {

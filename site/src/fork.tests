@@ -1,7 +1,7 @@
 import json
 import ./design { Design, Sketch, first_design }
 import ./layout { Spot }
-import ./progress { read_progress }
+import ./repair { read_progress }
 import ./samples { followed_by, sweep }
 
 const two_shelves: Design = Sketch { ..first_design, layout: Layout { rows: [2] } }

@@ -1,73 +1,20 @@
 // Which season is open, and what the player has done in each.
-import storage
 import ./almanac { seasons }
 import ./design { Design }
-import ./fork { Fork }
 import ./homemade
 import ./link { BadLink }
 import ./plan { Plan }
-import ./progress { Outrun, Progress, guest_tab, read_progress }
+import ./progress { guest_tab }
+import ./saving { save }
 import ./season { Season }
 import ./tasting { Stars }
 
-const save_key = "cheese-cave"
-
-live slot = storage.slot(save_key, Progress {}, from_text: read_progress)
-
-// Once a save has failed, the slot reads no other tab's. So until one succeeds, this tab's version
-// is kept here, with the saved one that it's based on.
-data Unsaved { own: Progress, base: Progress, base_text: Text? }
-
-var unsaved: Unsaved? = none
-live other_tabs = storage.watch(save_key, on.outside_change: catch_up())
-live progress: Progress = @unsaved?.own else @slot.value
-
-// `read_progress` can't note the loss of a text that isn't JSON, so `save` does, before it writes
-// over that text. If it then fails to write, the note is in the slot's value all the same.
-live has_unnoted_loss = @slot.is_unreadable and not @slot.has_failed
-pub live has_lost_work = @has_unnoted_loss or @progress.has_lost_work
-
-// This isn't saved, since it's this tab's change that was dropped.
-pub var has_dropped_work = false
-
-// Takes in what other tabs have saved, whether or not it was heard.
-fn catch_up() {
-  @slot.read_again()
-  work = @unsaved else return
-  text = Storage.get(:local, save_key)
-  if text == work.base_text { return }
-
-  saved = read_progress(text else "\{}") else Progress { ..work.base, has_lost_work: true }
-  fork = Fork { base: work.base, own: work.own, saved }
-  own = fork.joined()
-  if fork.is_work_dropped(own) { @has_dropped_work = true }
-  @unsaved = Unsaved { own, base: saved, base_text: text }
-}
-
-fn save(change: pure fn(edit Progress) fails Outrun) {
-  catch_up()
-  if @has_unnoted_loss { @slot.change(it => it.has_lost_work = true) }
-  base = @unsaved?.base else @progress
-  var own = copy @progress
-  change(edit own) catch Outrun(_) { @has_dropped_work = true }
-  @slot.set(own)
-  @unsaved = if @slot.has_failed {
-    Unsaved { own, base, base_text: Storage.get(:local, save_key) }
-  } else {
-    none
-  }
-}
-
-pub fn accept_loss() { save(it => it.has_lost_work = false) }
-
-pub fn accept_drop() { @has_dropped_work = false }
-
 // These are apart, so that the solution is played again only when one of them changes.
-pub live my_design = @progress.design
-live my_solution = @progress.solution
+pub live my_design = saving.progress.design
+live my_solution = saving.progress.solution
 pub live my_cave = homemade.my_cave(@my_design, @my_solution)
 
-live last_link = @progress.last_link
+live last_link = saving.progress.last_link
 live guest_cave = if @last_link is some(code) { link.try_read(code) } else { none }
 
 // The id of each tab's cave.
@@ -85,10 +32,10 @@ pub fn maker_of(index: Int) -> Maker {
   if index == guest_index { :friend } else { :player }
 }
 
-var chosen_index: Int = if @progress.last_opened == guest_tab {
+var chosen_index: Int = if saving.progress.last_opened == guest_tab {
   guest_index
 } else {
-  @cave_ids.find(@progress.last_opened) else 0
+  @cave_ids.find(saving.progress.last_opened) else 0
 }
 
 // Guest goes away if its link is lost from the save.
@@ -106,12 +53,12 @@ pub live puzzle: Season = match @maker {
   :friend => @guest_cave else panic("Guest has a tab only while it has a cave")
 }
 
-pub live edition = @progress.edition_of(@puzzle.id)
-live own_plan: Plan = @progress.plans.get(@puzzle.id) else @puzzle.starter
+pub live edition = saving.progress.edition_of(@puzzle.id)
+live own_plan: Plan = saving.progress.plans.get(@puzzle.id) else @puzzle.starter
 pub live orders: Plan = @practice_copy else @own_plan
 pub live is_practice = @practice_copy is not none
 
-pub fn best_stars(id: Str) -> Stars { @progress.stars_in(id) }
+pub fn best_stars(id: Str) -> Stars { saving.progress.stars_in(id) }
 
 pub fn open_season(index: Int) {
   if index != @season_index { end_practice() }
@@ -133,7 +80,7 @@ pub fn end_practice() {
   @practice_copy = none
 
   // Another tab may have saved unheard, and edits to the copy never looked.
-  catch_up()
+  saving.catch_up()
 }
 
 // A copy of the old solution is no use after a redesign or another link, whichever tab it was in.

@@ -1,10 +1,8 @@
-// All that's saved, and how it's read back.
+// All that's saved, and the changes that play makes to it.
 import json { Json }
 import ./design { Design, Sketch, first_design }
-import ./editing
 import ./homemade { my_cave_id }
 import ./layout { Spot }
-import ./link
 import ./plan { Plan }
 import ./tasting { Stars }
 
@@ -124,66 +122,4 @@ pub fn Progress.redesign(edit self, plot: Design) {
 
   // Counts are only ever compared for equality, so this one may wrap.
   @redesigns = @redesigns +% 1
-}
-
-// A save may have been written by hand, or by another version of the page. An entry that can't be
-// read is left out, and the slot keeps a copy of the text before it saves over it.
-pub fn read_progress(text: Str) -> Progress? {
-  var found = json.decode_strict<Progress>(text) catch json.Error(_) {
-    readable = json.try_decode<Progress>(text) else try salvage(text)
-
-    // The slot may not notice that a short text has been lost, unless it's told so.
-    if readable == Progress {} { return none }
-    Progress { ..readable, has_lost_work: true }
-  }
-
-  for _, edit saved in found.plans { editing.mend_ids(edit saved.routine) }
-  found.mend_homemade_caves()
-  found
-}
-
-// A solution or a link that can be read, but doesn't work, is as good as lost.
-fn Progress.mend_homemade_caves(edit self) {
-  if edit @plans.get(my_cave_id) is some(plan) { plan.wipe_chalk_outside(@design.layout) }
-  if edit @solution is some(plan) { editing.mend_ids(edit plan.routine) }
-  if @solution is not none and homemade.my_cave(@design, copy @solution).solution is none {
-    @solution = none
-    @has_lost_work = true
-  }
-
-  if @last_link is some(code) and link.try_read(code) is none {
-    @last_link = none
-    @has_lost_work = true
-  }
-}
-
-fn salvage(text: Str) -> Progress? {
-  saved = json.parse(text) catch json.Error(_) { return none }
-  var found = Progress {
-    last_opened: saved.at("last_opened").as_text() else "",
-    plans: readable_entries<Plan>(saved.at("plans")),
-    stars: readable_entries<Stars>(saved.at("stars")),
-    redesigns: json.try_decode<u32>(saved.at("redesigns").json()) else 0,
-    last_link: saved.at("last_link").as_text(),
-  }
-
-  // My cave's solution and stars mean nothing without the design that they were for.
-  if json.try_decode<Design>(saved.at("design").json()) is some(plot) {
-    found.design = plot
-    found.solution = json.try_decode<Plan>(saved.at("solution").json())
-  } else {
-    _ = found.stars.swap_remove(my_cave_id)
-  }
-
-  found
-}
-
-fn readable_entries<T: Json + Owned>(object: json.Node) -> Map<Text, T> {
-  var entries = Map<Text, T>()
-  members = object.as_object() else return entries
-  for member in members {
-    if json.try_decode<T>(member.value.json()) is some(entry) { entries[member.name] = entry }
-  }
-
-  entries
 }

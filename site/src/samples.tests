@@ -42,6 +42,8 @@ pub const sweep = Plan {
     """),
 }
 
+pub fn chalked_at(spot: Spot) -> Plan { Plan { ..sweep, chalk: Map.of([spot], it => (it, :ring)) } }
+
 // My cave is open, and the sweep has just solved it.
 pub fn swept() -> Progress {
   var saved = Progress { last_opened: my_cave_id }

@@ -297,6 +297,16 @@ test "a tab that saves over damage which it hadn't heard of tells of it" {
   expect not tab.is_visible(damage_notice) and outline(tab) == "Lift, Next card"
 }
 
+test "an open tab keeps its work when the whole save is damaged, and saves it again" {
+  set_time_limit(120s)
+  tab = open_season(2)
+  add(tab, "Lift")
+  tab.store(:local, "cheese-cave", each("not json", `{"plans":7}`), is_heard: each(true, false))
+  add(tab, "Put")
+  tab.reload()
+  expect tab.is_visible(damage_notice) and outline(tab) == "Lift, Put, Next card"
+}
+
 test "a notice that's dismissed while the storage is full stays away once there's room" {
   tab = open_season(1)
   tab.store(:local, "cheese-cave", each(Text("not json"), two_seasons.replace(":4", ":[]")))
