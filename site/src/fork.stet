@@ -1,7 +1,8 @@
 // Joins the work that a tab couldn't save to what other tabs have saved meanwhile.
-import ./almanac { seasons }
+import ./cards { Mark }
 import ./homemade { my_cave_id }
-import ./layout { Layout }
+import ./layout { Layout, Spot }
+import ./my_cave { MyCave }
 import ./plan { Plan }
 import ./progress { Progress }
 import ./tasting { Stars }
@@ -13,7 +14,7 @@ pub data Fork { base: Progress, own: Progress, saved: Progress }
 spec fn Fork.spares_theirs(self, id: Str, plans: Map<Text, Plan>) -> Bool {
   theirs = @saved.plans.get(id) else return true
   plan = plans.get(id) else return false
-  was = plan_in(@base, id)
+  was = @base.plan_in(id)
   (theirs.routine == was.routine or plan.routine == theirs.routine)
     and (theirs.chalk == was.chalk or plan.chalk == theirs.chalk)
 }
@@ -21,12 +22,17 @@ spec fn Fork.spares_theirs(self, id: Str, plans: Map<Text, Plan>) -> Bool {
 // They're each this tab's, if it alone changed them. My cave's chalk also depends on its shelves.
 spec fn Fork.keeps_own(self, id: Str, plans: Map<Text, Plan>) -> Bool {
   own = @own.plans.get(id) else return true
-  was = plan_in(@base, id)
+  was = @base.plan_in(id)
   if own == was { return true }
   plan = plans.get(id) else return false
   theirs = @saved.plans.get(id) else was
   (theirs.routine != was.routine or plan.routine == own.routine)
     and (theirs.chalk != was.chalk or plan.chalk == own.chalk or id == my_cave_id)
+}
+
+// Whether My cave is in the same edition in both.
+spec fn has_same_cave(one: Progress, other: Progress) -> Bool {
+  one.edition_of(my_cave_id) == other.edition_of(my_cave_id)
 }
 
 // Where both changed the same routine, chalk or design, the saved one wins.
@@ -52,62 +58,47 @@ pub fn Fork.joined(self) -> Progress {
   claim every id: Text { @keeps_own(id, result.plans) }
   claim every id: Text { id == my_cave_id or result.stars_in(id) >= @own.stars_in(id) }
 
-  var joined = Progress {
+  cave = @joined_my_cave()
+  Progress {
     ..@saved,
     last_opened: pick(@base.last_opened, @own.last_opened, @saved.last_opened),
+    plans: @joined_plans(cave.design.layout),
+    stars: @best_stars(),
     has_lost_work: pick(@base.has_lost_work, @own.has_lost_work, @saved.has_lost_work),
     last_link: pick(@base.last_link, @own.last_link, @saved.last_link),
-  }
-
-  if @can_keep_design() {
-    joined.design = @own.design
-    joined.redesigns = @own.redesigns
-    if not has_same_cave(@own, @base) {
-      joined.solution = none
-      _ = joined.stars.swap_remove(my_cave_id)
-    }
-  }
-
-  joined.plans = @joined_plans(joined.design.layout)
-  is_own_cave = has_same_cave(joined, @own)
-  for id, stars in @own.stars {
-    if id != my_cave_id or is_own_cave { joined.stars[id] = max(stars, joined.stars_in(id)) }
-  }
-
-  if is_own_cave and @own.solution is some(plan) and joined.is_new_best(plan) {
-    joined.solution = plan
-  }
-
-  joined
+  }.with_my_cave(cave)
 }
 
 fn pick<T: Equal + Copy>(base: T, own: T, saved: T) -> T {
   if saved == base { own } else { saved }
 }
 
-fn plan_in(version: Progress, id: Str) -> Plan {
-  version.plans.get(id) else seasons.first_where(it => it.id == id)?.starter else Plan {}
+fn Fork.best_stars(self) -> Map<Text, Stars> {
+  var best = @saved.stars
+  for id, stars in @own.stars { best[id] = max(stars, best.get(id) else 0) }
+  best
 }
 
-// Whether My cave is in the same edition in both.
-fn has_same_cave(one: Progress, other: Progress) -> Bool {
-  one.edition_of(my_cave_id) == other.edition_of(my_cave_id)
-}
-
-fn tastings_in(version: Progress) -> (Stars, Plan?) {
-  (version.stars_in(my_cave_id), version.solution)
+// Of two editions, one is kept whole. Within one edition, only the title can clash.
+fn Fork.joined_my_cave(self) -> MyCave {
+  (own, saved) = (@own.my_cave(), @saved.my_cave())
+  kept = if @can_keep_design() { own } else { saved }
+  if own.edition() != saved.edition() { return kept }
+  MyCave { ..saved.with_best_of(own), design: kept.design }
 }
 
 // A redesign gives way to any stars, solution or chalk of another tab's that it would clear.
 fn Fork.can_keep_design(self) -> Bool {
-  if @saved.design != @base.design or @saved.redesigns != @base.redesigns { return false }
-  if has_same_cave(@own, @base) { return true }
+  (base, own, saved) = (@base.my_cave(), @own.my_cave(), @saved.my_cave())
+  if saved.design != base.design or saved.redesigns != base.redesigns { return false }
+  if own.edition() == base.edition() { return true }
 
-  chalk = plan_in(@saved, my_cave_id).chalk
-  tastings_in(@saved) == tastings_in(@base)
-    and (chalk == plan_in(@base, my_cave_id).chalk
-      or chalk.all((spot, _) => @own.design.layout.has_shelf(spot)))
+  chalk = my_chalk(@saved)
+  saved.has_same_earnings(base)
+    and (chalk == my_chalk(@base) or chalk.all((spot, _) => own.design.layout.has_shelf(spot)))
 }
+
+fn my_chalk(version: Progress) -> Map<Spot, Mark> { version.plan_in(my_cave_id).chalk }
 
 // `shape` is the layout that My cave ends up with.
 fn Fork.joined_plans(self, shape: Layout) -> Map<Text, Plan> {
@@ -124,39 +115,42 @@ fn Fork.joined_plans(self, shape: Layout) -> Map<Text, Plan> {
       }
     }
 
-    if own != plan_in(@base, id) { plans[id] = @joined_plan(id, own, shape) }
+    if own != @base.plan_in(id) { plans[id] = @joined_plan(id, own, shape) }
   }
 
   plans
 }
 
-fn Fork.joined_plan(self, id: Str, take own: Plan, shape: Layout) -> Plan {
-  was = plan_in(@base, id)
-  if id == my_cave_id {
-    // If this tab's redesign is dropped, the shelves that it removed come back with their chalk.
-    for spot, mark in was.chalk {
-      if not @own.design.layout.has_shelf(spot) { own.chalk[spot] = mark }
-    }
-
-    own.wipe_chalk_outside(shape)
-  }
-
+fn Fork.joined_plan(self, id: Str, own: Plan, shape: Layout) -> Plan {
+  was = @base.plan_in(id)
   theirs = @saved.plans.get(id) else was
+  chalk = if id == my_cave_id { @own_chalk_on(shape) } else { own.chalk }
   Plan {
     routine: pick(was.routine, own.routine, theirs.routine),
-    chalk: pick(was.chalk, own.chalk, theirs.chalk),
+    chalk: pick(was.chalk, chalk, theirs.chalk),
   }
+}
+
+// This tab's chalk in My cave. If its redesign is dropped, the shelves that it removed come back
+// with their chalk.
+fn Fork.own_chalk_on(self, shape: Layout) -> Map<Spot, Mark> {
+  var chalk = my_chalk(@own)
+  for spot, mark in my_chalk(@base) {
+    if not @own.design.layout.has_shelf(spot) { chalk[spot] = mark }
+  }
+
+  chalk.retain((spot, _) => shape.has_shelf(spot))
+  chalk
 }
 
 // Whether any edit, tasting or design of this tab's is missing from `joined`.
 pub fn Fork.is_work_dropped(self, joined: Progress) -> Bool {
-  has_tasted = @own.stars_in(my_cave_id) > 0
-    and (tastings_in(@own) != tastings_in(@base) or not has_same_cave(@own, @base))
-
-  (has_tasted and not has_same_cave(joined, @own))
+  // The better stars are always kept, so a tasting is dropped only with the edition that it was in.
+  cave = @own.my_cave()
+  (cave.has_earned_since(@base.my_cave()) and joined.my_cave().edition() != cave.edition())
     or is_dropped(@base.design, @own.design, joined.design)
     or @own.plans.any((id, own) => {
-      (was, now) = (plan_in(@base, id), plan_in(joined, id))
+      (was, now) = (@base.plan_in(id), joined.plan_in(id))
       is_dropped(was.routine, own.routine, now.routine)
         or (was.chalk.keys() + own.chalk.keys()).any(
           spot => is_dropped(was.chalk.get(spot), own.chalk.get(spot), now.chalk.get(spot))

@@ -1,4 +1,5 @@
 import json
+import ./almanac { seasons }
 import ./design { Design, Sketch, first_design }
 import ./layout { Spot }
 import ./repair { read_progress }
@@ -108,7 +109,7 @@ test "a join reads back unharmed, and changes nothing if only one tab did anythi
     (fork_of(earlier, [], theirs), fork.saved),
   ] {
     joined = one_sided.joined()
-    expect plan_in(joined, my_cave_id) == plan_in(expected, my_cave_id)
+    expect joined.plan_in(my_cave_id) == expected.plan_in(my_cave_id)
     expect Progress { ..joined, plans: expected.plans } == expected
     expect not one_sided.is_work_dropped(joined)
   }

@@ -54,7 +54,7 @@ pub live puzzle: Season = match @maker {
 }
 
 pub live edition = saving.progress.edition_of(@puzzle.id)
-live own_plan: Plan = saving.progress.plans.get(@puzzle.id) else @puzzle.starter
+live own_plan: Plan = saving.progress.plan_in(@puzzle.id)
 pub live orders: Plan = @practice_copy else @own_plan
 pub live is_practice = @practice_copy is not none
 

@@ -1,8 +1,10 @@
 // All that's saved, and the changes that play makes to it.
 import json { Json }
+import ./almanac { seasons }
 import ./design { Design, Sketch, first_design }
 import ./homemade { my_cave_id }
 import ./layout { Spot }
+import ./my_cave { Edition, MyCave }
 import ./plan { Plan }
 import ./tasting { Stars }
 
@@ -13,7 +15,7 @@ pub data Progress {
   stars: Map<Text, Stars> = Map(),
   // This is saved, so that the notice outlasts the damaged text until it's dismissed.
   has_lost_work: Bool = false,
-  // These three are My cave's.
+  // These three, and its entry in `stars`, are `my_cave()`.
   design: Design = first_design,
   solution: Plan? = none,
   redesigns: u32 = 0,
@@ -27,6 +29,32 @@ pub Progress is Json
 pub const guest_tab = "guest"
 
 pub fn Progress.stars_in(self, id: Str) -> Stars { @stars.get(id) else 0 }
+
+// Until the player changes it, a plan is the season's starting one. Other caves start empty.
+pub fn Progress.plan_in(self, id: Str) -> Plan {
+  @plans.get(id) else seasons.first_where(it => it.id == id)?.starter else Plan {}
+}
+
+pub fn Progress.my_cave(self) -> MyCave {
+  stars = @stars.get(my_cave_id)
+  MyCave { design: @design, redesigns: @redesigns, solution: @solution, stars }
+}
+
+pub fn Progress.with_my_cave(take self, take cave: MyCave) -> Progress {
+  MyCave { design, redesigns, solution, stars } = take cave
+  if stars is some(earned) {
+    @stars[my_cave_id] = earned
+  } else {
+    _ = @stars.swap_remove(my_cave_id)
+  }
+
+  Progress { ..self, design, redesigns, solution }
+}
+
+// Only My cave can lose a shelf.
+pub fn Progress.wipe_stray_chalk(edit self) {
+  if edit @plans.get(my_cave_id) is some(plan) { plan.wipe_chalk_outside(@design.layout) }
+}
 
 // No cave's plan or stars have changed, unless it's this one.
 spec fn spares_all_but(id: Str, before: Progress, after: Progress) -> Bool {
@@ -44,13 +72,8 @@ pub fn Progress.open_link(edit self, code: Str) {
   @last_opened = guest_tab
 }
 
-// A cave as it is between two redesigns. An edit, a tasting, a practice and Undo each belong to one
-// edition. The count tells of a design that was changed and then changed back.
-pub data Edition { id: Text, redesigns: u32 = 0, plot: Sketch? = none }
-
 pub fn Progress.edition_of(self, id: Str) -> Edition {
-  if id != my_cave_id { return Edition { id } }
-  Edition { id, redesigns: @redesigns, plot: @design.untitled() }
+  if id == my_cave_id { @my_cave().edition() } else { Edition { id } }
 }
 
 // A change was dropped, since another tab had changed its cave first.
@@ -86,12 +109,7 @@ pub fn Progress.record_tasting(edit self, edition: Edition, plan: Plan, stars: S
   id = edition.id
   if @edition_of(id) != edition { fail Outrun {} }
   @stars[id] = max(stars, @stars_in(id))
-  if id == my_cave_id and @is_new_best(plan) { @solution = plan }
-}
-
-pub fn Progress.is_new_best(self, plan: Plan) -> Bool {
-  if @solution is some(best) and best.routine.lines.size <= plan.routine.lines.size { return false }
-  homemade.my_cave(@design, plan).solution is not none
+  if id == my_cave_id and @my_cave().is_new_best(plan) { @solution = plan }
 }
 
 pub fn Progress.redesign(edit self, plot: Design) {
@@ -112,14 +130,12 @@ pub fn Progress.redesign(edit self, plot: Design) {
     }
   }
 
-  is_new_cave = plot.untitled() != @design.untitled()
-  @design = plot
-  if not is_new_cave { return }
-
-  @solution = none
-  _ = @stars.swap_remove(my_cave_id)
-  if edit @plans.get(my_cave_id) is some(plan) { plan.wipe_chalk_outside(plot.layout) }
+  if plot.untitled() == @design.untitled() {
+    @design = plot
+    return
+  }
 
   // Counts are only ever compared for equality, so this one may wrap.
-  @redesigns = @redesigns +% 1
+  self = @with_my_cave(MyCave { design: plot, redesigns: @redesigns +% 1 })
+  @wipe_stray_chalk()
 }

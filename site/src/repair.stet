@@ -1,10 +1,10 @@
 // Reads a save, which may have been written by hand, or by another version of the page. What can't
 // be read is left out, and the loss is noted.
 import json { Json }
-import ./design { Design }
+import ./design { Design, first_design }
 import ./editing
-import ./homemade { my_cave_id }
 import ./link
+import ./my_cave { MyCave }
 import ./plan { Plan }
 import ./progress { Progress }
 import ./tasting { Stars }
@@ -30,14 +30,13 @@ fn readable_part(text: Str) -> Progress? {
 fn mend(edit found: Progress) {
   for _, edit plan in found.plans { editing.mend_ids(edit plan.routine) }
   if edit found.solution is some(plan) { editing.mend_ids(edit plan.routine) }
-  if edit found.plans.get(my_cave_id) is some(plan) { plan.wipe_chalk_outside(found.design.layout) }
+  found.wipe_stray_chalk()
 }
 
 // A solution or a link that can be read, but doesn't work, is as good as lost. Returns whether
 // either was.
 fn drop_what_fails(edit found: Progress) -> Bool {
-  has_bad_solution =
-    found.solution is some(plan) and homemade.my_cave(found.design, plan).solution is none
+  has_bad_solution = found.solution is some(plan) and not found.my_cave().is_solved_by(plan)
   has_bad_link = found.last_link is some(code) and link.try_read(code) is none
   if has_bad_solution { found.solution = none }
   if has_bad_link { found.last_link = none }
@@ -46,23 +45,20 @@ fn drop_what_fails(edit found: Progress) -> Bool {
 
 fn salvage(text: Str) -> Progress? {
   saved = json.parse(text) catch json.Error(_) { return none }
-  var found = Progress {
+  found = Progress {
     last_opened: saved.at("last_opened").as_text() else "",
     plans: readable_entries<Plan>(saved.at("plans")),
     stars: readable_entries<Stars>(saved.at("stars")),
+    solution: json.try_decode<Plan>(saved.at("solution").json()),
     redesigns: json.try_decode<u32>(saved.at("redesigns").json()) else 0,
     last_link: saved.at("last_link").as_text(),
   }
 
-  // My cave's solution and stars mean nothing without the design that they were for.
-  if json.try_decode<Design>(saved.at("design").json()) is some(plot) {
-    found.design = plot
-    found.solution = json.try_decode<Plan>(saved.at("solution").json())
+  if json.try_decode<Design>(saved.at("design").json()) is some(design) {
+    Progress { ..found, design }
   } else {
-    _ = found.stars.swap_remove(my_cave_id)
+    found.with_my_cave(MyCave { design: first_design, redesigns: found.redesigns })
   }
-
-  found
 }
 
 fn readable_entries<T: Json + Owned>(object: json.Node) -> Map<Text, T> {

@@ -1,4 +1,5 @@
 import ./design { Sketch, first_design }
+import ./homemade { my_cave_id }
 import ./layout { hatch }
 import ./samples { chalked_at, followed_by, sweep }
 

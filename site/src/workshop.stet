@@ -5,8 +5,8 @@ import ./cards { Card, Question }
 import ./editing { Draft, Drop, Gap }
 import ./game
 import ./layout { Spot }
+import ./my_cave { Edition }
 import ./plan { Plan }
-import ./progress { Edition }
 
 data Version { orders: Plan, cursor: Gap }
 
