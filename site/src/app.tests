@@ -1,5 +1,6 @@
 import test_tabs { css, open_blank_tab, open_tab, wait }
 import ./driver { add, caption, is_above_fold, open_season, outline, pick_season, row, step }
+import ./saves { reload_with, saved_text }
 
 with test_tabs
 
@@ -103,8 +104,7 @@ test "a finger can remove a card" {
 
 test "damaged saves give a fresh start" {
   tab = open_tab("/")
-  tab.store(:local, "cheese-cave", `{"plans": 7}`)
-  tab.reload()
+  reload_with(tab, `{"plans": 7}`)
   expect outline(tab) == "Lift, Right, Right, Right, Put, Next card"
 }
 
@@ -135,7 +135,7 @@ test "a shortcut for watching does its job and changes no plan, wherever the foc
   )
   tab = open_season(3)
   add(tab, "If, Lift")
-  saved = tab.stored(:local, "cheese-cave")
+  saved = saved_text(tab)
   for modifier in ["ctrl", "meta"] {
     tab.press_in(control, "{modifier}+shift+right")
     expect caption(tab) == "Day 1 of 14 If a wheel is here? Yes."
@@ -143,7 +143,7 @@ test "a shortcut for watching does its job and changes no plan, wherever the foc
     expect caption(tab).starts_with("Day 1 of 14 Morning.")
     tab.press_in(control, "{modifier}+enter")
     expect tab.is_visible("Pause")
-    expect tab.stored(:local, "cheese-cave") == saved
+    expect saved_text(tab) == saved
     tab.click("Day 1")
   }
 }

@@ -1,15 +1,14 @@
 import test_tabs { BrowserTab, css }
 import ./driver {
-  add, caption, my_cave, open_season, open_with, outline, pick_season, redesign, shelves,
-  stars_on_tab, step, tally,
+  add, caption, my_cave, open_season, outline, pick_season, redesign, shelves, stars_on_tab, step,
+  tally,
 }
 import ./samples
+import ./saves { open_with, saved_text }
 
 with test_tabs
 
 fn notices(tab: BrowserTab) -> List<Text> { tab.texts(css(".designer .alert")) }
-
-fn saved_text(tab: BrowserTab) -> Text? { tab.stored(:local, "cheese-cave") }
 
 const warning =
   "This change clears your solution, its par of 10 and this cave's stars. Your cards stay."

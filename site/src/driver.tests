@@ -1,7 +1,5 @@
 // Steps that the page tests share.
-import json
 import test_tabs { BrowserTab, css, open_tab, wait }
-import ./progress { Progress }
 
 pub fn open_season(number: Int) -> BrowserTab {
   tab = open_tab("/")
@@ -115,20 +113,4 @@ pub fn redesign(tab: BrowserTab, fill_in: fn()) {
   tab.click("Design")
   fill_in()
   tab.click("Apply")
-}
-
-// A fresh browser that has this save.
-pub fn open_with(saved: Progress) -> BrowserTab {
-  tab = open_tab("/")
-  tab.store(:local, "cheese-cave", json.encode(saved))
-  tab.reload()
-  tab
-}
-
-pub fn saved_in(tab: BrowserTab) -> Progress {
-  json.decode<Progress>(tab.stored(:local, "cheese-cave") else "\{}")
-}
-
-pub fn is_told_of_drop(tab: BrowserTab) -> Bool {
-  tab.is_visible("Another tab changed the same cave first, so your change wasn't kept.")
 }

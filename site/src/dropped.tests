@@ -2,13 +2,14 @@
 import json
 import test_tabs { BrowserTab, css, open_tab, wait }
 import ./design { Sketch, first_design }
-import ./driver { add, is_told_of_drop, open_season, outline, pick_season, row, saved_in }
+import ./driver { add, open_season, outline, pick_season, row }
 import ./homemade { my_cave_id }
 import ./layout { Spot }
 import ./link
 import ./plan { Plan }
 import ./progress { Progress }
 import ./samples { followed_by, sweep, swept }
+import ./saves { is_told_of_drop, overwrite, reload_with, save_elsewhere, saved_in, saved_text }
 
 with test_tabs
 
@@ -16,8 +17,8 @@ with test_tabs
 fn add_after_other_tab(is_heard: Bool) -> BrowserTab {
   tab = open_season(3)
   add(tab, "Lift")
-  washed = tab.stored(:local, "cheese-cave")?.replace("lift", "wash")
-  tab.store(:local, "cheese-cave", washed, is_heard: is_heard)
+  washed = saved_text(tab)?.replace("lift", "wash")
+  overwrite(tab, washed, is_heard: is_heard)
   add(tab, "Put")
   tab
 }
@@ -70,15 +71,12 @@ type Move = add | remove | drag | ask | chalk | clear | undo | redo | taste
 // Gets My cave ready for the move, lets `meanwhile` change the save unheard, and makes the move.
 fn make(tab: BrowserTab, move: Move, meanwhile: fn(edit Progress)) -> Progress {
   unsolved = Progress { ..swept(), solution: none, stars: Map() }
-  tab.store(:local, "cheese-cave", json.encode(unsolved))
-  tab.reload()
+  reload_with(tab, json.encode(unsolved))
   if move is :undo | :redo { add(tab, "Left") }
   if move == :redo { tab.click("Undo") }
   if move == :remove { tab.hover(row("Turn")) }
 
-  var saved = saved_in(tab)
-  meanwhile(edit saved)
-  tab.store(:local, "cheese-cave", json.encode(saved), is_heard: false)
+  save_elsewhere(tab, is_heard: false, meanwhile)
   match move {
     :add => add(tab, "Put")
     :remove => tab.click("Remove Turn")

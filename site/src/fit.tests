@@ -2,12 +2,13 @@
 import test_tabs { BrowserTab, css }
 import ./cheese { Kind }
 import ./design { Design, Sketch, first_design }
-import ./driver { is_above_fold, open_with }
+import ./driver { is_above_fold }
 import ./homemade { my_cave_id }
 import ./layout { Layout }
 import ./link
 import ./progress { Progress }
 import ./samples { largest_design, sweep }
+import ./saves { open_with }
 import ./season { Delivery }
 
 with test_tabs

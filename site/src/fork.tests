@@ -1,11 +1,9 @@
 import json
 import ./almanac { seasons }
-import ./design { Design, Sketch, first_design }
+import ./design { Sketch }
 import ./layout { Spot }
 import ./repair { read_progress }
-import ./samples { followed_by, sweep }
-
-const two_shelves: Design = Sketch { ..first_design, layout: Layout { rows: [2] } }
+import ./samples { followed_by, sweep, two_shelves }
 
 // What a tab can do in My cave.
 type Deed = add_card | chalk_a1 | chalk_a3 | solve | solve_shorter | rename | shrink | lengthen

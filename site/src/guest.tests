@@ -3,11 +3,12 @@ import codec
 import test_tabs { BrowserTab, css, open_tab, wait }
 import ./design { Sketch, first_design }
 import ./driver {
-  add, build_sweep, guest, load_solution, my_cave, open_season, open_with, outline, pick_season,
-  shelves, stars_on_tab, tally, taste,
+  add, build_sweep, guest, load_solution, my_cave, open_season, outline, pick_season, shelves,
+  stars_on_tab, tally, taste,
 }
 import ./link
 import ./samples { followed_by, sweep, swept }
+import ./saves { open_with, overwrite, saved_text }
 
 with test_tabs
 
@@ -64,7 +65,7 @@ test "each link keeps its own work, and a bad one changes nothing" {
   tab.visit(first_link())
   expect tab.texts(css(".shelf:has(.mark)")) == ["A2"] and notices(tab) == []
 
-  saved = tab.stored(:local, "cheese-cave")
+  saved = saved_text(tab)
   letter =
     codec.from_base64_exact(first_link().bytes[2..], codec.base64_url_safe) else panic("no code")
   bad_links: List<(Text, Text)> = [
@@ -78,7 +79,7 @@ test "each link keeps its own work, and a bad one changes nothing" {
     wait(1s)
     expect notices(tab).size == 1 and notices(tab)[0].contains(reason)
     expect tally(tab) == "10 cards · par 10" and stars_on_tab(tab, guest) == "3 of 3 stars"
-    expect tab.stored(:local, "cheese-cave") == saved
+    expect saved_text(tab) == saved
   }
 
   tab.visit(other_link())
@@ -89,7 +90,7 @@ test "each link keeps its own work, and a bad one changes nothing" {
 test "a bad link in a fresh browser adds no tab, and saves nothing" {
   tab = open_tab("/#nonsense")
   expect tab.is_visible("That link couldn't be read. It may have been cut short.")
-  expect tab.count(css(".seasons [role=tab]")) == 9 and tab.stored(:local, "cheese-cave") is none
+  expect tab.count(css(".seasons [role=tab]")) == 9 and saved_text(tab) is none
 }
 
 test "a guest's par never changes, even for a shorter routine" {
@@ -137,7 +138,7 @@ test "a tab that missed another's link saves its edit under the link that it sho
   set_time_limit(120s)
   tab = open_tab(first_link())
   elsewhere = open_tab(other_link(), browser: "other")
-  tab.store(:local, "cheese-cave", elsewhere.stored(:local, "cheese-cave"), is_heard: false)
+  overwrite(tab, saved_text(elsewhere), is_heard: false)
   add(tab, "Lift")
   expect title(tab) == "Other" and outline(tab) == "Next card"
   tab.visit(first_link())
@@ -146,6 +147,6 @@ test "a tab that missed another's link saves its edit under the link that it sho
 
 test "Guest goes away if the save is cleared" {
   tab = open_tab(first_link())
-  tab.store(:local, "cheese-cave", none)
+  overwrite(tab, none)
   expect title(tab) == "Season 1 First Curds" and tab.count(css(".seasons [role=tab]")) == 9
 }

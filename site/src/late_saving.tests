@@ -1,18 +1,20 @@
 // Work that couldn't be saved is saved once there's room, whatever other tabs have done meanwhile.
-import json
 import random
 import test_tabs { BrowserTab, css, open_tab }
 import ./almanac { seasons }
 import ./design { first_design }
 import ./driver {
-  add, is_told_of_drop, load_solution, open_season, open_with, outline, pick_season, redesign, row,
-  saved_in, stars_on_tab, taste,
+  add, load_solution, open_season, outline, pick_season, redesign, row, stars_on_tab, taste,
 }
 import ./layout { Spot }
 import ./link
 import ./plan { Plan }
 import ./progress { Progress }
 import ./samples { followed_by, sweep, swept }
+import ./saves {
+  has_copy_of, is_told_of_drop, is_told_of_loss, open_with, overwrite, save_elsewhere, saved_in,
+  saved_text,
+}
 
 with test_tabs
 
@@ -105,38 +107,31 @@ test "two tabs that both have unsaved work each save theirs" {
 test "a late save over damage keeps a copy of it, and tells of it" {
   tab = with_unsaved_turn()
   damaged = each(Text("not json"), `{"stars":{"first-curds":2,"long-row":[]}}`)
-  tab.store(:local, "cheese-cave", damaged, is_heard: each(true, false))
+  overwrite(tab, damaged, is_heard: each(true, false))
   add(tab, "Put")
   tab.reload()
   expect outline_in(tab, 2) == "Lift, Turn, Put, Next card"
-  expect tab.is_visible("Some of your saved work couldn't be read, and has been left out.")
-  expect tab.stored_keys(:local).any(key => tab.stored(:local, key) == damaged)
+  expect is_told_of_loss(tab)
+  expect has_copy_of(tab, damaged)
 }
 
 test "a late save is made even if it's the very text that this tab saved last" {
   tab = with_unsaved_turn()
-  lift_alone = tab.stored(:local, "cheese-cave")
+  lift_alone = saved_text(tab)
   other = open_tab("/")
   add(other, "Wash")
   tab.hover(row("Wash"))
   tab.click("Remove Wash")
-  expect tab.stored(:local, "cheese-cave") == lift_alone and outline(other) == "Lift, Next card"
+  expect saved_text(tab) == lift_alone and outline(other) == "Lift, Next card"
 }
 
 test "unsaved work is saved if room is made by clearing the save" {
   tab = with_unsaved_turn()
-  tab.store(:local, "cheese-cave", none)
+  overwrite(tab, none)
   add(tab, "Put")
   expect not is_told_of_drop(tab)
   tab.reload()
   expect outline_in(tab, 2) == "Lift, Turn, Put, Next card"
-}
-
-// Changes the save as another tab would.
-fn save_elsewhere(tab: BrowserTab, is_heard: Bool, change: fn(edit Progress)) {
-  var saved = saved_in(tab)
-  change(edit saved)
-  tab.store(:local, "cheese-cave", json.encode(saved), is_heard: is_heard)
 }
 
 type Work = cards | chalk | tasting | title | design | link

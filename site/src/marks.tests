@@ -1,10 +1,11 @@
 // Ticks and stars differ by shape, and not by color alone.
 import random
 import test_tabs { BrowserTab, css }
-import ./driver { add, my_cave, open_season, open_solved, open_with }
+import ./driver { add, my_cave, open_season, open_solved }
 import ./homemade { my_cave_id }
 import ./progress { Progress }
 import ./samples { largest_design }
+import ./saves { open_with, overwrite }
 
 with test_tabs
 
@@ -46,7 +47,7 @@ test "any number of stars is drawn as that many solid ones, on a tab and in the 
   tab.click("Go to the tasting")
   drawn = "★".repeat(earned) + "☆".repeat(3 - earned)
   expect stars_in(tab, ".goals") == drawn
-  tab.store(:local, "cheese-cave", "\{\"stars\":\{\"long-row\":{earned}}}")
+  overwrite(tab, "\{\"stars\":\{\"long-row\":{earned}}}")
   expect stars_of_cave(tab, 2) == drawn
 }
 

@@ -7,6 +7,7 @@ import ./driver {
 import ./plan { Plan }
 import ./progress { Progress }
 import ./samples
+import ./saves { is_told_of_loss, open_with }
 
 with test_tabs
 
@@ -72,9 +73,9 @@ test "a practice copy never sets the solution, even if it's shorter" {
 }
 
 test "a save whose solution doesn't work shows no par, and says so" {
-  tab = driver.open_with(Progress { ..samples.swept(), solution: Plan {} })
+  tab = open_with(Progress { ..samples.swept(), solution: Plan {} })
   expect tally(tab) == "10 cards · no par" and tab.is_disabled("Share")
-  expect tab.is_visible("Some of your saved work couldn't be read, and has been left out.")
+  expect is_told_of_loss(tab)
 }
 
 test "the rules explain My cave and Guest" {

@@ -5,6 +5,7 @@ import test_tabs { BoundingBox, BrowserTab, css, open_blank_tab, wait }
 import ./almanac { seasons }
 import ./driver { card, load_solution, outline, pick_season, tally }
 import ./samples { solution_of }
+import ./saves { overwrite }
 
 with test_tabs
 
@@ -195,7 +196,7 @@ test "wherever the page is scrolled, no added card, Undo or Redo moves a button"
     if start == :tray_in_view { expect phone.swipe_to(css(".tray")) }
     if start == :bottom { phone.scroll_to_bottom() }
     phone.expect_still_buttons(edit rng)
-    phone.tab.store(:local, "cheese-cave", none)
+    overwrite(phone.tab, none)
     phone.tab.close()
   }
 }

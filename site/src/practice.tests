@@ -8,6 +8,7 @@ import ./driver {
   step,
 }
 import ./samples
+import ./saves { overwrite, saved_text }
 
 with test_tabs
 
@@ -69,7 +70,7 @@ test "opening or leaving a copy starts the season over, even if the plan is the 
   set_time_limit(120s)
   tab = open_season(1)
   same = json.encode(samples.solution_of(seasons[0]))
-  tab.store(:local, "cheese-cave", "\{\"plans\":\{\"first-curds\":{same}}}")
+  overwrite(tab, "\{\"plans\":\{\"first-curds\":{same}}}")
   expect tab.texts(css(".tally")) == ["15 cards · par 15"]
   for _ in 0..2 {
     tab.click("Day 4")
@@ -114,9 +115,7 @@ fn make(tab: BrowserTab, change: Change) {
   }
 }
 
-fn saved_plans(tab: BrowserTab) -> Text {
-  json.parse(tab.stored(:local, "cheese-cave") else "").at("plans").json()
-}
+fn saved_plans(tab: BrowserTab) -> Text { json.parse(saved_text(tab) else "").at("plans").json() }
 
 fn cards_and_chalk(tab: BrowserTab) -> (Text, List<Text>) {
   (outline(tab), tab.texts(css(".shelf:has(.mark)")))
@@ -163,13 +162,13 @@ test "a loaded solution puts no stars on its season's tab" {
 
 test "an edited copy that's run to its end saves nothing" {
   tab = open_solved(2)
-  saved = tab.stored(:local, "cheese-cave")
+  saved = saved_text(tab)
   add(tab, "Left")
   tab.click("Day 12")
   tab.click("Carry on")
   wait(3s)
   expect tab.count(css(".met")) == 2 and tab.is_visible(no_stars)
-  expect tab.stored(:local, "cheese-cave") == saved
+  expect saved_text(tab) == saved
 }
 
 test "the solution's very cards earn stars when built by hand, and practice takes none away" {

@@ -1,6 +1,6 @@
 import ./layout { Layout, Spot, hatch }
 import ./routine { written }
-import ./samples { chalked_at, followed_by, sweep }
+import ./samples { chalked_at, followed_by, sweep, two_shelves }
 import ./season { Delivery }
 
 fn after_tasting(plans: [Plan]) -> Progress {
@@ -29,8 +29,6 @@ test "a tasting in another cave sets no solution" {
   saved.record_tasting(saved.edition_of("long-row"), sweep, 3)
   expect saved.solution is none and saved.stars.get(my_cave_id) is none
 }
-
-const two_shelves: Design = Sketch { ..first_design, layout: Layout { rows: [2] } }
 
 test "a new title, or no change at all, keeps everything else" {
   var saved = after_tasting([sweep])

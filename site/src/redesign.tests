@@ -1,21 +1,16 @@
 // What a redesign does to work that's under way, in this tab and in others.
 import json
 import test_tabs { BrowserTab, css, open_tab, wait }
-import ./design { Sketch, first_design }
+import ./design { first_design }
 import ./driver {
-  add, caption, load_solution, my_cave, open_with, pick_season, redesign, shelves, stars_on_tab,
-  tally,
+  add, caption, load_solution, my_cave, pick_season, redesign, shelves, stars_on_tab, tally,
 }
-import ./layout { Layout }
 import ./link
 import ./progress { Progress }
-import ./samples { swept }
+import ./samples { swept, two_shelves }
+import ./saves { open_with, save_elsewhere, saved_text }
 
 with test_tabs
-
-fn store_unheard(tab: BrowserTab, saved: Progress) {
-  tab.store(:local, "cheese-cave", json.encode(saved), is_heard: false)
-}
 
 test "a redesign ends a practice and clears Undo and Redo, in every tab, but a new title doesn't" {
   set_time_limit(120s)
@@ -59,12 +54,12 @@ test "a tab that missed a redesign saves no chalk, par or stars from the old cav
   set_time_limit(120s)
   tab = open_with(swept())
   var newer = swept()
-  newer.redesign(Sketch { ..first_design, layout: Layout { rows: [2] } })
-  store_unheard(tab, newer)
+  newer.redesign(two_shelves)
+  save_elsewhere(tab, is_heard: false, it => it = copy newer)
   tab.click(each("Go to the tasting", "Chalk shelf A3"))
   expect shelves(tab) == "A1 A2" and tally(tab) == "10 cards · no par"
   expect stars_on_tab(tab, my_cave) == "0 of 3 stars" and tab.count(css(".report")) == 0
-  expect tab.stored(:local, "cheese-cave") == json.encode(newer) and tab.is_disabled("Undo")
+  expect saved_text(tab) == json.encode(newer) and tab.is_disabled("Undo")
 }
 
 test "a form that hadn't heard of a solution warns of it before it's lost" {
@@ -72,7 +67,7 @@ test "a form that hadn't heard of a solution warns of it before it's lost" {
   tab = open_with(Progress { ..swept(), solution: none })
   redesign(tab, () => {
     tab.type("Days", "9")
-    store_unheard(tab, swept())
+    save_elsewhere(tab, is_heard: false, it => it = swept())
   })
 
   expect tab.has_text(css(".designer footer"), "Another tab has just changed this cave.")

@@ -3,7 +3,7 @@ import random { Rng }
 import ./cards { Card, Mark, Question }
 import ./cave { Action }
 import ./cheese { Kind }
-import ./design { Design, Sketch }
+import ./design { Design, Sketch, first_design }
 import ./film
 import ./homemade { my_cave_id }
 import ./layout { Layout, Spot }
@@ -51,6 +51,8 @@ pub fn swept() -> Progress {
   saved.record_tasting(saved.edition_of(my_cave_id), sweep, 3)
   saved
 }
+
+pub const two_shelves: Design = Sketch { ..first_design, layout: Layout { rows: [2] } }
 
 pub const largest_design: Design = Sketch {
   title: "W".repeat(40),

@@ -2,6 +2,9 @@
 import random
 import test_tabs { BrowserTab, css, open_tab, wait }
 import ./driver { add, load_solution, open_season, outline, pick_season, stars_on_tab }
+import ./saves {
+  has_copy_of, is_told_of_loss, overwrite, reload_with, reload_with_edit, saved_text,
+}
 
 with test_tabs
 
@@ -124,14 +127,12 @@ fn Versions.change_to(edit self, take version: Text) {
   @undone = []
 }
 
-fn saved_text(tab: BrowserTab) -> Text { tab.stored(:local, "cheese-cave") else "" }
-
 // A tab that's frozen, or in the back/forward cache, doesn't hear what another saves.
 fn behind_the_times() -> BrowserTab {
   tab = open_season(3)
   add(tab, "Lift, If, Turn, Left")
   tab.click("Undo")
-  tab.store(:local, "cheese-cave", saved_text(tab).replace("lift", "wash"), is_heard: false)
+  overwrite(tab, saved_text(tab)?.replace("lift", "wash"), is_heard: false)
   tab
 }
 
@@ -188,35 +189,30 @@ test "a card that can't be read costs no other season its routine" {
   add(tab, "Lift")
   pick_season(tab, 3)
   add(tab, "Wash")
-  tab.store(:local, "cheese-cave", saved_text(tab).replace("wash", "brush"))
-  tab.reload()
+  reload_with_edit(tab, "wash", "brush")
   pick_season(tab, 2)
   expect outline(tab) == "Lift, Next card"
 }
-
-const damage_notice = "Some of your saved work couldn't be read, and has been left out."
 
 test "the player is told of a card that can't be read" {
   tab = open_season(2)
   add(tab, "Lift")
   pick_season(tab, 3)
   add(tab, "Wash")
-  tab.store(:local, "cheese-cave", saved_text(tab).replace("wash", "brush"))
-  tab.reload()
-  expect tab.is_visible(damage_notice) and outline(tab) == "Next card"
+  reload_with_edit(tab, "wash", "brush")
+  expect is_told_of_loss(tab) and outline(tab) == "Next card"
   pick_season(tab, 2)
   expect outline(tab) == "Lift, Next card"
   tab.click("Dismiss")
   tab.reload()
-  expect not tab.is_visible(damage_notice) and outline(tab) == "Lift, Next card"
+  expect not is_told_of_loss(tab) and outline(tab) == "Lift, Next card"
 }
 
 test "a saved routine can be edited whatever its cards' ids" {
   id = each(-1, Int.max_value())
   tab = open_season(2)
   add(tab, "Lift")
-  tab.store(:local, "cheese-cave", saved_text(tab).replace(`"id":1`, "\"id\":{id}"))
-  tab.reload()
+  reload_with_edit(tab, `"id":1`, "\"id\":{id}")
   add(tab, "Put")
   expect outline(tab) == "Lift, Put, Next card"
 }
@@ -232,15 +228,12 @@ test "whichever value is damaged, the other seasons are kept, and so is a copy o
   for value in [`:"long-row"`, ":3", ":4", ":7", `:"holding"`, `,"ring"`] {
     for junk in ["-1", `"brush"`, "[]"] {
       damaged = two_seasons.replace(value, value.first_bytes(1) + junk)
-      tab.store(:local, "cheese-cave", damaged)
-      tab.reload()
+      reload_with(tab, damaged)
       pick_season(tab, 3)
       pick_season(tab, 2)
       expect outline(tab) == "Lift, Next card"
       expect tab.count(css(".seasons [role=tab]:first-child .earned")) == 2
-      if junk == "[]" {
-        expect tab.stored_keys(:local).any(key => tab.stored(:local, key) == damaged)
-      }
+      if junk == "[]" { expect has_copy_of(tab, damaged) }
     }
   }
 }
@@ -262,69 +255,67 @@ test "any damage is told of until the notice is dismissed, and a copy of the sav
   set_time_limit(120s)
   tab = open_season(1)
   for damaged in damaged_saves() {
-    tab.store(:local, "cheese-cave", damaged, is_heard: false)
+    overwrite(tab, damaged, is_heard: false)
     tab.reload()
-    expect tab.is_visible(damage_notice)
+    expect is_told_of_loss(tab)
     tab.click("Dismiss")
     tab.reload()
-    expect not tab.is_visible(damage_notice)
-    expect tab.stored_keys(:local).any(key => tab.stored(:local, key) == damaged)
+    expect not is_told_of_loss(tab)
+    expect has_copy_of(tab, damaged)
   }
 }
 
 test "the notice outlasts time, new saves and reloads, until it's dismissed in any tab" {
   tab = open_season(1)
-  tab.store(:local, "cheese-cave", each(Text("not json"), two_seasons.replace(":4", ":[]")))
-  tab.reload()
+  reload_with(tab, each(Text("not json"), two_seasons.replace(":4", ":[]")))
   wait(10m)
-  expect tab.is_visible(damage_notice)
+  expect is_told_of_loss(tab)
   pick_season(tab, 4)
   add(tab, "Lift")
   tab.reload()
-  expect tab.is_visible(damage_notice)
+  expect is_told_of_loss(tab)
   open_tab("/").click("Dismiss")
   wait(1s)
-  expect not tab.is_visible(damage_notice) and outline(tab) == "Lift, Next card"
+  expect not is_told_of_loss(tab) and outline(tab) == "Lift, Next card"
 }
 
 test "a tab that saves over damage which it hadn't heard of tells of it" {
   tab = open_season(2)
-  tab.store(:local, "cheese-cave", "not json", is_heard: false)
+  overwrite(tab, "not json", is_heard: false)
   add(tab, "Lift")
-  expect tab.is_visible(damage_notice)
+  expect is_told_of_loss(tab)
   tab.click("OK")
   tab.reload()
-  expect not tab.is_visible(damage_notice) and outline(tab) == "Lift, Next card"
+  expect not is_told_of_loss(tab) and outline(tab) == "Lift, Next card"
 }
 
 test "an open tab keeps its work when the whole save is damaged, and saves it again" {
   set_time_limit(120s)
   tab = open_season(2)
   add(tab, "Lift")
-  tab.store(:local, "cheese-cave", each("not json", `{"plans":7}`), is_heard: each(true, false))
+  overwrite(tab, each("not json", `{"plans":7}`), is_heard: each(true, false))
   add(tab, "Put")
   tab.reload()
-  expect tab.is_visible(damage_notice) and outline(tab) == "Lift, Put, Next card"
+  expect is_told_of_loss(tab) and outline(tab) == "Lift, Put, Next card"
 }
 
 test "a notice that's dismissed while the storage is full stays away once there's room" {
   tab = open_season(1)
-  tab.store(:local, "cheese-cave", each(Text("not json"), two_seasons.replace(":4", ":[]")))
+  overwrite(tab, each(Text("not json"), two_seasons.replace(":4", ":[]")))
   tab.set_storage_full(true)
   tab.click("OK")
   pick_season(tab, 4)
   add(tab, "Lift")
-  expect not tab.is_visible(damage_notice)
+  expect not is_told_of_loss(tab)
   tab.set_storage_full(false)
   add(tab, "Put")
   tab.reload()
-  expect not tab.is_visible(damage_notice) and outline(tab) == "Lift, Put, Next card"
+  expect not is_told_of_loss(tab) and outline(tab) == "Lift, Put, Next card"
 }
 
 test "the two saves that can come during practice leave the player's plans and stars alone" {
   tab = open_season(1)
-  tab.store(:local, "cheese-cave", two_seasons.replace(":4", ":[]"))
-  tab.reload()
+  reload_with(tab, two_seasons.replace(":4", ":[]"))
   load_solution(tab)
   tab.click("Go to the tasting")
   tab.click("Back to the cave")
@@ -339,15 +330,14 @@ test "the two saves that can come during practice leave the player's plans and s
 
 test "a first visit and a sound save give no notice" {
   tab = open_tab("/")
-  expect not tab.is_visible(damage_notice)
+  expect not is_told_of_loss(tab)
   for sound in [Text("\{}"), two_seasons, two_seasons.replace(":7", ":-1")] {
-    tab.store(:local, "cheese-cave", sound)
-    tab.reload()
-    expect not tab.is_visible(damage_notice)
+    reload_with(tab, sound)
+    expect not is_told_of_loss(tab)
   }
 
   add(tab, "If")
   tab.click("Go to the tasting")
   tab.reload()
-  expect not tab.is_visible(damage_notice)
+  expect not is_told_of_loss(tab)
 }

@@ -1,9 +1,10 @@
 import test_tabs { BrowserTab, css, open_tab }
 import ./driver {
-  add, build_sweep, load_solution, my_cave, open_season, open_with, pick_season, redesign, shelves,
-  tally, taste,
+  add, build_sweep, load_solution, my_cave, open_season, pick_season, redesign, shelves, tally,
+  taste,
 }
 import ./samples { swept }
+import ./saves { open_with }
 
 with test_tabs
 

@@ -1,5 +1,4 @@
 // The report's cards, which wheels share if they went wrong in the same way.
-import json
 import test_tabs { BrowserTab, css, open_tab, wait }
 import ./design { first_design }
 import ./driver { add, caption, card, my_cave, names_on_cards, open_season, open_solved, redesign }
@@ -7,6 +6,7 @@ import ./homemade { my_cave_id }
 import ./link
 import ./progress { Progress }
 import ./samples
+import ./saves { open_with, save_elsewhere }
 
 with test_tabs
 
@@ -134,10 +134,10 @@ test "the arrow keys choose a name on one card, and leave the other cards alone"
 }
 
 test "a redesign in another tab may take away the wheel that's chosen" {
-  tab = driver.open_with(Progress { last_opened: my_cave_id, design: samples.largest_design })
+  tab = open_with(Progress { last_opened: my_cave_id, design: samples.largest_design })
   tab.click("Go to the tasting")
   tab.click(css("{card(1)} [role=tab]:last-child"))
-  tab.store(:local, "cheese-cave", json.encode(Progress { last_opened: my_cave_id }))
+  save_elsewhere(tab, is_heard: true, it => it = Progress { last_opened: my_cave_id })
   wait(1s)
   expect tab.count(css(".report")) == 0
   tab.click("Go to the tasting")
