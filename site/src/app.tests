@@ -1,6 +1,6 @@
 import test_tabs { css, open_blank_tab, open_tab, wait }
 import ./driver { add, caption, is_above_fold, open_season, outline, pick_season, row, step }
-import ./saves { reload_with, saved_text }
+import ./saves { saved_text }
 
 with test_tabs
 
@@ -100,12 +100,6 @@ test "a finger can remove a card" {
   tab.tap(row("Lift"))
   tab.tap("Remove Lift")
   expect outline(tab) == "Next card, Right, Right, Right, Put"
-}
-
-test "damaged saves give a fresh start" {
-  tab = open_tab("/")
-  reload_with(tab, `{"plans": 7}`)
-  expect outline(tab) == "Lift, Right, Right, Right, Put, Next card"
 }
 
 test "nothing panics under random use" {

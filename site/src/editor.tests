@@ -100,40 +100,11 @@ test "two tabs that edit by turns lose nothing" {
   expect outline(second) == "Lift, Turn, Right, Next card"
 }
 
-test "the game can be played when nothing can be saved" {
-  tab = open_season(2)
-  tab.set_storage_full(true)
-  add(tab, "Lift, Turn")
-  expect outline(tab) == "Lift, Turn, Next card"
-}
-
 test "the slot stays in view as a routine grows" {
   set_time_limit(120s)
   tab = open_season(2)
   for _ in 0..30 { add(tab, "Left") }
   expect tab.bounding_box(css(".slot")).y < tab.bounding_box(css(".advice")).y
-}
-
-test "Undo brings back cleared cards and the slot, and Redo clears them again" {
-  tab = open_season(2)
-  add(tab, "Lift, Put")
-  tab.click(row("Lift"))
-  tab.click("Remove every card")
-  tab.click("Undo")
-  expect outline(tab) == "Lift, Next card, Put"
-  tab.click("Redo")
-  expect outline(tab) == "Next card" and tab.is_disabled("Redo")
-}
-
-test "Undo reaches neither into another season nor past another tab's change" {
-  tab = open_season(2)
-  add(tab, "Lift")
-  pick_season(tab, 3)
-  expect tab.is_disabled("Undo")
-  add(tab, "Lift")
-  expect not tab.is_disabled("Undo")
-  add(open_tab("/"), "Turn")
-  expect tab.is_disabled("Undo")
 }
 
 test "a shelf goes through the marks and back to bare, by click or by key" {

@@ -7,8 +7,8 @@ import ./driver {
   add, caption, load_solution, open_season, open_solved, outline, pick_season, row, stars_on_tab,
   step,
 }
-import ./samples
-import ./saves { overwrite, saved_text }
+import ./samples { two_seasons }
+import ./saves { overwrite, reload_with, saved_text }
 
 with test_tabs
 
@@ -147,6 +147,21 @@ test "whatever is done with a solution, the player's own plan stays as it was, i
   }
 
   expect saved_plans(tab) == saved and cards_and_chalk(tab) == own
+}
+
+test "the two saves that can come during practice leave the player's plans and stars alone" {
+  tab = open_season(1)
+  reload_with(tab, two_seasons.replace(":4", ":[]"))
+  load_solution(tab)
+  tab.click("Go to the tasting")
+  tab.click("Back to the cave")
+  tab.click("Dismiss")
+  pick_season(tab, 3)
+  tab.reload()
+  pick_season(tab, 2)
+  expect outline(tab) == "Lift, Next card"
+  expect [1, 2, 3].map(number => stars_on_tab(tab, number) else "")
+    == [2, 0, 3].map(stars => "{stars} of 3 stars")
 }
 
 const no_stars = "This was a practice copy of the solution, so no stars were recorded."

@@ -52,6 +52,13 @@ pub fn swept() -> Progress {
   saved
 }
 
+// A sound save, as it could be written by hand.
+pub const two_seasons =
+  `{"last_opened":"long-row","stars":{"first-curds":2,"chalk-marks":3},"plans":{`
+    + `"chalk-marks":{"chalk":[[{"column":4,"tier":0},"ring"]],`
+    + `"routine":{"lines":[{"id":7,"depth":0,"card":{"when":{"sense":"holding"}}}]}},`
+    + `"long-row":{"routine":{"lines":[{"id":1,"depth":0,"card":{"act":"lift"}}]}}}}`
+
 pub const two_shelves: Design = Sketch { ..first_design, layout: Layout { rows: [2] } }
 
 pub const largest_design: Design = Sketch {

@@ -1,8 +1,9 @@
-// A change that's dropped because of another tab is told of, and no other is.
+// A tab that missed another's save doesn't write over it. A change that's dropped for that reason
+// is told of, and no other is.
 import json
 import test_tabs { BrowserTab, css, open_tab, wait }
 import ./design { Sketch, first_design }
-import ./driver { add, open_season, outline, pick_season, row }
+import ./driver { add, load_solution, open_season, outline, pick_season, row }
 import ./homemade { my_cave_id }
 import ./layout { Spot }
 import ./link
@@ -13,18 +14,44 @@ import ./saves { is_told_of_drop, overwrite, reload_with, save_elsewhere, saved_
 
 with test_tabs
 
-// This tab adds Lift, another changes it to Wash, and this one adds Put.
-fn add_after_other_tab(is_heard: Bool) -> BrowserTab {
+// This tab adds the cards in season 3 and undoes the last few. Then another changes Lift to Wash.
+fn with_lift_replaced(titles: Str, undos: Int = 0, is_heard: Bool = false) -> BrowserTab {
   tab = open_season(3)
-  add(tab, "Lift")
-  washed = saved_text(tab)?.replace("lift", "wash")
-  overwrite(tab, washed, is_heard: is_heard)
-  add(tab, "Put")
+  add(tab, titles)
+  for _ in 0..undos { tab.click("Undo") }
+  overwrite(tab, saved_text(tab)?.replace("lift", "wash"), is_heard: is_heard)
   tab
 }
 
+test "a tab that missed another's save doesn't write over it" {
+  tab = with_lift_replaced("Lift, If, Turn, Left", undos: 1)
+  add(tab, "Put")
+  tab.reload()
+  expect outline(tab).starts_with("Wash, If, Turn")
+}
+
+test "no control writes over a missed save, and the tab catches up" {
+  set_time_limit(120s)
+  tab = with_lift_replaced("Lift, If, Turn, Left", undos: 1)
+  control = each("Undo", "Redo", "Remove every card", "Chalk shelf A1", "Go to the tasting")
+  tab.click(control)
+  tab.press("escape")
+  expect outline(tab) == "Wash, If, Turn, Next card" and tab.is_disabled("Undo")
+  add(tab, "Put")
+  tab.reload()
+  expect outline(tab) == "Wash, If, Turn, Put, Next card"
+}
+
+test "leaving a practice copy shows a save that the tab had missed" {
+  tab = with_lift_replaced("Lift, If, Turn, Left", undos: 1)
+  load_solution(tab)
+  tab.click("Back to my routine")
+  expect outline(tab) == "Wash, If, Turn, Next card"
+}
+
 test "an edit in a tab that missed another's is dropped with a notice, and the next one is kept" {
-  tab = add_after_other_tab(is_heard: false)
+  tab = with_lift_replaced("Lift")
+  add(tab, "Put")
   expect outline(tab) == "Wash, Next card" and is_told_of_drop(tab)
   tab.click("Dismiss")
   add(tab, "Put")
@@ -34,12 +61,14 @@ test "an edit in a tab that missed another's is dropped with a notice, and the n
 }
 
 test "an edit in a tab that heard of another's is kept, with no notice" {
-  tab = add_after_other_tab(is_heard: true)
+  tab = with_lift_replaced("Lift", is_heard: true)
+  add(tab, "Put")
   expect outline(tab) == "Wash, Put, Next card" and not is_told_of_drop(tab)
 }
 
 test "the notice stays in its own tab, through time and other changes, until a reload" {
-  tab = add_after_other_tab(is_heard: false)
+  tab = with_lift_replaced("Lift")
+  add(tab, "Put")
   wait(10m)
   add(tab, "Put")
   pick_season(tab, 2)
@@ -53,7 +82,8 @@ test "the notice stays in its own tab, through time and other changes, until a r
 test "a sound link takes away a bad link's notice, but not that of a dropped change" {
   set_time_limit(120s)
   bad_link_notice = "That link couldn't be read. It may have been cut short."
-  tab = add_after_other_tab(is_heard: false)
+  tab = with_lift_replaced("Lift")
+  add(tab, "Put")
   tab.visit("/#nonsense")
   expect is_told_of_drop(tab) and tab.is_visible(bad_link_notice)
   tab.visit("/#{link.write(first_design, sweep)}")

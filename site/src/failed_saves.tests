@@ -18,6 +18,35 @@ import ./saves {
 
 with test_tabs
 
+test "the game can be played when nothing can be saved" {
+  tab = open_season(2)
+  tab.set_storage_full(true)
+  add(tab, "Lift, Turn")
+  expect outline(tab) == "Lift, Turn, Next card"
+}
+
+test "changes that couldn't be saved outlast a look at the solution" {
+  tab = open_season(2)
+  tab.set_storage_full(true)
+  add(tab, "Lift, Turn")
+  load_solution(tab)
+  tab.click("Back to my routine")
+  expect outline(tab) == "Lift, Turn, Next card"
+}
+
+test "changes that couldn't be saved are reported, kept, and saved once there's room" {
+  tab = open_season(2)
+  add(tab, "Lift")
+  tab.set_storage_full(true)
+  add(tab, "Turn, Wash, Left")
+  tab.click("Undo")
+  expect tab.has_text(css("[role=alert]"), "couldn't be saved")
+  tab.set_storage_full(false)
+  add(tab, "Put")
+  tab.reload()
+  expect outline(tab) == "Lift, Turn, Wash, Put, Next card"
+}
+
 // Season 2's Lift is saved, and its Turn isn't, though there's room again.
 fn with_unsaved_turn() -> BrowserTab {
   tab = open_season(2)
