@@ -3,10 +3,11 @@
 import json
 import test_tabs { BrowserTab, css, open_tab, wait }
 import ./design { Sketch, first_design }
-import ./driver { add, load_solution, open_season, outline, pick_season, row }
+import ./driver { add, load_solution, open_season, outline, pick_season }
 import ./homemade { my_cave_id }
 import ./layout { Spot }
 import ./link
+import ./moves { Move, make }
 import ./plan { Plan }
 import ./progress { Progress }
 import ./samples { followed_by, sweep, swept }
@@ -96,27 +97,14 @@ test "a sound link takes away a bad link's notice, but not that of a dropped cha
   expect outline(tab) == "Wash, Next card"
 }
 
-type Move = add | remove | drag | ask | chalk | clear | undo | redo | taste
-
-// Gets My cave ready for the move, lets `meanwhile` change the save unheard, and makes the move.
-fn make(tab: BrowserTab, move: Move, meanwhile: fn(edit Progress)) -> Progress {
-  unsolved = Progress { ..swept(), solution: none, stars: Map() }
-  reload_with(tab, json.encode(unsolved))
-  if move is :undo | :redo { add(tab, "Left") }
-  if move == :redo { tab.click("Undo") }
-  if move == :remove { tab.hover(row("Turn")) }
-
-  save_elsewhere(tab, is_heard: false, meanwhile)
-  match move {
-    :add => add(tab, "Put")
-    :remove => tab.click("Remove Turn")
-    :drag => tab.drag(row("Lift"), row("If"))
-    :ask => tab.type("Question on card 1", "holding a wheel")
-    :chalk => tab.click("Chalk shelf A1")
-    :clear => tab.click("Remove every card")
-    :undo => tab.click("Undo")
-    :redo => tab.click("Redo")
-    :taste => tab.click("Go to the tasting")
+// Makes the move in My cave, or a tasting if there's none, just after a change that it missed.
+fn saved_after(tab: BrowserTab, move: Move?, missed: fn(edit Progress)) -> Progress {
+  reload_with(tab, json.encode(Progress { ..swept(), solution: none, stars: Map() }))
+  if move is some(chosen) {
+    make(tab, chosen, () => save_elsewhere(tab, is_heard: false, missed))
+  } else {
+    save_elsewhere(tab, is_heard: false, missed)
+    tab.click("Go to the tasting")
   }
 
   saved_in(tab)
@@ -126,10 +114,10 @@ type Rival = other_cave | title | cards | chalk | redesign | same_move
 
 test "whatever a tab missed, it gives the notice just when its move isn't in the save" {
   set_time_limit(120s)
-  (tab, move) = (open_tab("/"), each(Move.all))
-  alone = make(tab, move, _ => {})
+  (tab, move) = (open_tab("/"), each(Move.all.map(it => some(it)) + [none]))
+  alone = saved_after(tab, move, _ => {})
   for rival in Rival.all {
-    saved = make(tab, move, it => match rival {
+    saved = saved_after(tab, move, it => match rival {
       :other_cave => it.plans["long-row"] = sweep
       :title => it.redesign(Sketch { ..first_design, title: "Theirs" })
       :cards => it.plans[my_cave_id] = followed_by(sweep, "Wash")
@@ -138,7 +126,7 @@ test "whatever a tab missed, it gives the notice just when its move isn't in the
       :same_move => it = alone
     })
 
-    is_kept = if move == :taste {
+    is_kept = if move is none {
       saved.solution == sweep
     } else {
       saved.plans.get(my_cave_id) == alone.plans.get(my_cave_id)

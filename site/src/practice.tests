@@ -4,9 +4,9 @@ import random
 import test_tabs { BrowserTab, css, wait }
 import ./almanac { seasons }
 import ./driver {
-  add, caption, load_solution, open_season, open_solved, outline, pick_season, row, stars_on_tab,
-  step,
+  add, caption, load_solution, open_season, open_solved, outline, pick_season, stars_on_tab, step,
 }
+import ./moves { Move, make }
 import ./samples { two_seasons }
 import ./saves { overwrite, reload_with, saved_text }
 
@@ -85,36 +85,6 @@ test "opening or leaving a copy starts the season over, even if the plan is the 
   expect caption(tab).starts_with("Day 1 of 8 Morning.")
 }
 
-type Change = add | remove | move | ask | chalk | clear | undo | redo | reload_solution
-
-// Each of these needs only a routine that begins with a block.
-fn make(tab: BrowserTab, change: Change) {
-  match change {
-    :add => add(tab, "Put")
-    :remove => {
-      add(tab, "Otherwise")
-      tab.hover(row("Otherwise"))
-      tab.click("Remove Otherwise")
-    }
-    :move => {
-      tab.click(row("Lift"))
-      tab.press("alt+shift+down")
-    }
-    :ask => tab.type("Question on card 1", "holding a wheel")
-    :chalk => tab.click(css("[aria-label^='Chalk shelf A6']"))
-    :clear => {
-      tab.click("Remove every card")
-      add(tab, "If, Lift, Turn")
-    }
-    :undo => {
-      add(tab, "Left")
-      tab.click("Undo")
-    }
-    :redo => tab.press("ctrl+shift+z")
-    :reload_solution => load_solution(tab)
-  }
-}
-
 fn saved_plans(tab: BrowserTab) -> Text { json.parse(saved_text(tab) else "").at("plans").json() }
 
 fn cards_and_chalk(tab: BrowserTab) -> (Text, List<Text>) {
@@ -131,11 +101,18 @@ test "whatever is done with a solution, the player's own plan stays as it was, i
   tab.click("Chalk shelf A6")
   (saved, own) = (saved_plans(tab), cards_and_chalk(tab))
 
-  var changes = Change.all.map(it => it), rng = random.new(Int(exit))
-  rng.shuffle(edit changes)
+  // Where there's no move, the solution is loaded again.
+  var turns = Move.all.map(it => some(it)) + [none], rng = random.new(Int(exit))
+  rng.shuffle(edit turns)
   load_solution(tab)
-  for change in changes {
-    make(tab, change)
+  for turn in turns {
+    if turn is some(move) {
+      make(tab, move, () => {})
+    } else {
+      load_solution(tab)
+    }
+
+    if turn == :clear { add(tab, "If, Lift, Turn") }
     expect saved_plans(tab) == saved and cards_and_chalk(watcher) == own
     expect cards_and_chalk(tab) != own
   }
