@@ -2,10 +2,10 @@ main { display: grid; grid-template-columns: minmax(0, 1fr); gap: 0.6rem; max-wi
 .season { display: grid; grid-template-columns: minmax(0, 1fr) 22rem; align-items: start; gap: 1rem; margin: 0; padding: 0 }
 .cave-side { display: grid; grid-template-columns: minmax(0, 1fr); gap: 0.6rem }
 
-/* The browser would scroll the page to follow what moves inside this. */
-.unshrinking { overflow-anchor: none }
-
+/* In a narrow window the routine goes under the cave. stillness.stet learns of that from --columns. */
 @media (width < 58rem) {
+  :global(:root) { --columns: 1 }
   main { padding: 0.6rem }
   .season { grid-template-columns: minmax(0, 1fr) }
+  .season > :global(.editor) { position: static; min-height: 90dvh }
 }

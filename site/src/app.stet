@@ -1,4 +1,3 @@
-import browser
 import router
 import widgets/shortcuts
 import widgets/tabs
@@ -15,6 +14,7 @@ import ./playback
 import ./report { Report }
 import ./saving
 import ./stage { Stage }
+import ./stillness { Unshrinking }
 
 // No edit and no tasting is saved while a practice copy is open, whichever control is used.
 claim before game.save_plan(_) { not game.is_practice }
@@ -86,21 +86,4 @@ view Page() {
     <toasts.ToastList/>
     <tooltips.Tooltips/>
   </main>
-}
-
-// Keeps the most height that its children have had at this width. An edit starts the season over,
-// which can take lines of words off the stage, and the buttons under it mustn't move.
-view Unshrinking(children: view()) {
-  var width = 0.0
-  var height = 0.0
-
-  fn measure(element: HTMLElement) {
-    box = element.get_bounding_client_rect()
-    @height = if box.width == @width { max(@height, box.height) } else { box.height }
-    @width = box.width
-  }
-
-  <div class="unshrinking" style.min-height="{@height}px">
-    <div on.mount={ResizeObserver(_ => measure(element)).observe(element)}>children()</div>
-  </div>
 }

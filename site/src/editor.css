@@ -1,5 +1,6 @@
 /* The routine takes the room that's left, whatever its length, so no edit resizes the panel. If too
-   little is left, the panel outgrows the window, and the page scrolls. */
+   little is left, the panel outgrows the window, and the page scrolls. In a narrow window, app.css
+   places it. */
 .editor {
   position: sticky;
   top: 0.7rem;
@@ -28,10 +29,6 @@ h2 { margin: 0; font-size: 1.2rem }
 
 .dawn { display: flex; align-items: center; justify-content: start; gap: 0.4rem; padding: 0.35rem 0.8rem; border-radius: 0; background: var(--muted); color: var(--primary-text); font-weight: 700 }
 .advice { margin: 0; padding: 0.4rem 0.8rem; border-top: 1px solid var(--rule); color: var(--muted-foreground); font-size: 0.75rem }
-
-@media (width < 58rem) {
-  .editor { position: static; min-height: 90dvh }
-}
 
 /* A panel that's taller than the window would keep its routine out of sight while it stuck. */
 @media (height < 32rem) {

@@ -2,17 +2,7 @@
 import test_tabs { BrowserTab, css }
 import ./driver { add, row }
 
-pub type Move =
-  | add
-  | remove
-  | drag
-  | move_by_key
-  | ask
-  | chalk
-  | clear
-  | undo
-  | redo
-  | redo_by_key
+pub type Move = add | remove | drag | move_by_key | ask | chalk | clear | undo | redo | redo_by_key
 
 // The cave has to offer chalk, and the routine has to begin with a block and have one Lift. Some
 // moves take other edits to set up, and `just_before` runs between those and the move itself.

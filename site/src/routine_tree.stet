@@ -1,5 +1,4 @@
 // The routine as a tree of cards to drag about.
-import browser
 import icons { Icon }
 import extra/tree_view
 import extra/tree_view/movable
@@ -10,6 +9,7 @@ import ./editing { Drop, slot_id }
 import ./game
 import ./playback
 import ./routine { Routine }
+import ./stillness
 import ./workshop
 
 fn outline_of(rows: Routine) -> trees.Tree {
@@ -33,66 +33,33 @@ fn land(move: movable.Move) {
 
 // The tree scrolls to the card that's being played, unless that would be too fast to follow.
 fn row_to_show() -> Text? {
+  if not stillness.can_follow_cards { return none }
   if playback.is_playing and playback.pace != :slow { return none }
   "{game.orders.routine.lines[try playback.frame.step?.line].id}"
 }
 
-// To show a row, the tree scrolls the page as well as itself, which would move the buttons or take
-// the cave out of sight. This puts the page back before that's painted.
-fn hold_page_through_draw() {
-  top = window.scroll_y
-  await next_draw()
-  if window.scroll_y != top { window.scroll_to(window.scroll_x, top) }
+// The tree's Left key folds a block, which would then look empty.
+helper unfolding(tree: tree_view.tree) {
+  task unfold {
+    run while tree.shown.rows.size < tree.shown.nodes.size
+
+    for position in 0..tree.shown.nodes.size {
+      if tree.row(position).is_open == false { tree.toggle(position) }
+    }
+  }
 }
 
 pub view RoutineTree() {
-  var is_beside_cave = false
-  var added_earlier = workshop.cards_added
   live blocks = game.orders.routine.lines.filter(line => line.card.is_block())
   live tree = tree_view.tree(
     outline_of(workshop.draft.rows()),
-    selected: if @is_beside_cave { row_to_show() } else { none },
+    selected: row_to_show(),
     open: @blocks.map(line => "{line.id}"),
     selects_branches: true,
     on.select: if value.to_int() is some(id) { workshop.point_under(id) },
   )
-
-  // The tree's Left key folds a block, which would then look empty.
-  task unfold {
-    run while @tree.shown.rows.size < @tree.shown.nodes.size
-
-    for position in 0..@tree.shown.nodes.size {
-      if @tree.row(position).is_open == false { @tree.toggle(position) }
-    }
-  }
-
-  // Where app.css puts the routine under the cave, following a card would scroll the cave away.
-  task watch_width {
-    loop {
-      @is_beside_cave = Window.matches_media("(min-width: 58rem)")
-      await Window.wait_for(["resize"])
-    }
-  }
-
-  task hold_page {
-    run while @is_beside_cave
-    restart on row_to_show()
-
-    await hold_page_through_draw()
-  }
-
-  task show_slot {
-    run while workshop.cards_added > @added_earlier
-    restart on workshop.cards_added
-
-    await next_draw()
-    @tree.go_to(workshop.draft.cursor.at)
-    await hold_page_through_draw()
-
-    // The tree doesn't scroll sideways, which a slot that's deep in blocks needs.
-    Window.scroll_into_view("slot")
-    await hold_page_through_draw()
-  }
+  live unfolded = unfolding(@tree)
+  live scrolled = stillness.scrolling(@tree, row_to_show())
 
   <movable.Movable tree={@tree} label="Routine" class="routine" on.move={land(value)}>
     view text(row) {
