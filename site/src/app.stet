@@ -9,6 +9,7 @@ import ./editor { Editor }
 import ./game
 import ./help { Help, Reminder }
 import ./masthead { Masthead }
+import ./notices
 import ./owner_tools { OwnerTools }
 import ./playback
 import ./report { Report }
@@ -29,43 +30,20 @@ claim never uses Storage.set except [
   game.open_link,
 ]
 
+task follow_link {
+  restart on router.fragment()
+
+  code = router.fragment()
+  if code.is_empty() { return }
+  notices.withdraw_bad_link()
+  game.open_link(code) catch bad { notices.tell_of_bad_link(bad) }
+
+  // The link leaves the address, or a reload would follow it again.
+  router.replace(Href.on_this_site(router.url.cut('#').0) else "/")
+}
+
 view Page() {
   var listener = shortcuts.Listener()
-
-  task tell_of_lost_work {
-    run while saving.progress.has_lost_work
-
-    // Only a toast that has a button can be waited for. Its × counts as an answer too.
-    notice = "Some of your saved work couldn't be read, and has been left out."
-    _ = await toasts.show_with_button(notice, "OK", kind: :warning, duration: 0s)
-    saving.accept_loss()
-  }
-
-  task tell_of_dropped_work {
-    run while saving.has_dropped_work
-
-    notice = "Another tab changed the same cave first, so your change wasn't kept."
-    _ = await toasts.show_with_button(notice, "OK", kind: :warning, duration: 0s)
-    saving.accept_drop()
-  }
-
-  action tell_of_bad_link(notice: Text) {
-    restart if running
-
-    _ = await toasts.show_with_button(notice, "OK", kind: :error, duration: 0s)
-  }
-
-  task follow_link {
-    restart on router.fragment()
-
-    code = router.fragment()
-    if code.is_empty() { return }
-    tell_of_bad_link.stop()
-    game.open_link(code) catch bad { tell_of_bad_link(bad.notice()) }
-
-    // The link leaves the address, or a reload would follow it again.
-    router.replace(Href.on_this_site(router.url.cut('#').0) else "/")
-  }
 
   <main
     on.keydown={if @listener.press(event, commands.all) is some(order) { commands.obey(order) }}
