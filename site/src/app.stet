@@ -45,9 +45,7 @@ task follow_link {
 view Page() {
   var listener = shortcuts.Listener()
 
-  <main
-    on.keydown={if @listener.press(event, commands.all) is some(order) { commands.obey(order) }}
-  >
+  <main on.keydown={if @listener.press(event, commands.all) is some(it) { commands.obey(it) }}>
     <Masthead/>
     <tabs.Panel id="seasons" class="season">
       <div class="cave-side" key={game.puzzle.id}>

@@ -13,12 +13,12 @@ import ./shelves { Shelf }
 import ./wheel_art { WheelIcon }
 
 // A cheese that's put aside keeps its days until the form closes.
-data Order { key kind: Kind, is_chosen: Bool, days: List<Int> }
+data CheeseChoice { key kind: Kind, is_chosen: Bool, days: List<Int> }
 
-fn orders_in(plot: Sketch) -> List<Order> {
+fn choices_in(plot: Sketch) -> List<CheeseChoice> {
   Kind.all.filter(kind => kind != :parmesan).map(kind => {
     days = plot.deliveries.filter(it => it.kind == kind).flat_map(it => it.days)
-    Order { kind, is_chosen: not days.is_empty(), days }
+    CheeseChoice { kind, is_chosen: not days.is_empty(), days }
   })
 }
 
@@ -26,7 +26,7 @@ pub view Designer(on.close) {
   var title = game.my_design.title
   var shape = game.my_design.layout
   var days: Int? = game.my_design.days
-  var orders = orders_in(game.my_design)
+  var choices = choices_in(game.my_design)
   var parmesan = game.my_design.parmesan
   var was_refused = false
   var was_outrun = false
@@ -36,7 +36,7 @@ pub view Designer(on.close) {
     title: @title,
     layout: @shape,
     days: @days else 0,
-    deliveries: @orders
+    deliveries: @choices
       .filter(it => it.is_chosen)
       .map(it => Delivery { kind: it.kind, days: it.days }),
     parmesan: @parmesan,
@@ -71,7 +71,7 @@ pub view Designer(on.close) {
           <label class="length">
             "Days" <input type="number" min={fewest_days} max={most_days} value={edit @days}/>
           </label>
-          <Cheeses orders={edit @orders} days={min(@sketch.days, most_days)}/>
+          <Cheeses choices={edit @choices} days={min(@sketch.days, most_days)}/>
         </div>
       </div>
       <footer>
@@ -162,19 +162,19 @@ view ParmesanPicker(shape: Layout, edit spot: Spot?) {
   </label>
 }
 
-view Cheeses(edit orders: List<Order>, days: Int) {
+view Cheeses(edit choices: List<CheeseChoice>, days: Int) {
   <fieldset class="cheeses">
     <legend>"Cheeses, up to {most_cheeses}"</legend>
-    for index, order in @orders {
+    for index, choice in @choices {
       <label class="tile">
-        <input type="checkbox" checked={edit @orders[index].is_chosen}/>
-        <WheelIcon kind={order.kind}/>{order.kind.label}
-        if order.is_chosen { <Tick/> }
+        <input type="checkbox" checked={edit @choices[index].is_chosen}/>
+        <WheelIcon kind={choice.kind}/>{choice.kind.label}
+        if choice.is_chosen { <Tick/> }
       </label>
     }
   </fieldset>
-  for index, order in @orders if order.is_chosen {
-    <DeliveryDays kind={order.kind} ticked={edit @orders[index].days} days={days}/>
+  for index, choice in @choices if choice.is_chosen {
+    <DeliveryDays kind={choice.kind} ticked={edit @choices[index].days} days={days}/>
   }
 }
 

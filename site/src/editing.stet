@@ -14,28 +14,28 @@ pub data Drop { id: Int, parent: Int? = none, before: Int? = none }
 pub data Draft { routine: Routine, cursor: Gap }
 
 // A saved card's id could be the slot's, or so large that a new card can't have the next.
-pub fn mend_ids(edit program: Routine) {
-  if program.lines.all(line => u32.of(line.id) is not none) { return }
-  lines = List.filled_by(program.lines.size, id => Line { ..program.lines[id], id })
-  program = Routine { lines }
+pub fn mend_ids(edit routine: Routine) {
+  if routine.lines.all(line => u32.of(line.id) is not none) { return }
+  lines = List.filled_by(routine.lines.size, id => Line { ..routine.lines[id], id })
+  routine = Routine { lines }
 }
 
-pub fn last_gap(program: Routine) -> Gap { Gap { at: program.lines.size, depth: 0 } }
+pub fn last_gap(routine: Routine) -> Gap { Gap { at: routine.lines.size, depth: 0 } }
 
-pub fn gap_before(program: Routine, at: Size) -> Gap { Gap { at, depth: program.lines[at].depth } }
+pub fn gap_before(routine: Routine, at: Size) -> Gap { Gap { at, depth: routine.lines[at].depth } }
 
 // The gap that's drawn just under a line, which for a block is inside it.
-pub fn gap_under(program: Routine, at: Size) -> Gap {
-  line = program.lines[at]
+pub fn gap_under(routine: Routine, at: Size) -> Gap {
+  line = routine.lines[at]
   Gap { at: at + 1, depth: if line.card.is_block() { line.depth + 1 } else { line.depth } }
 }
 
-fn last_gap_inside(program: Routine, block: Size) -> Gap {
-  Gap { at: program.end_of(block), depth: program.lines[block].depth + 1 }
+fn last_gap_inside(routine: Routine, block: Size) -> Gap {
+  Gap { at: routine.end_of(block), depth: routine.lines[block].depth + 1 }
 }
 
-pub fn gap_past(program: Routine, block: Size) -> Gap {
-  Gap { at: program.end_of(block), depth: program.lines[block].depth }
+pub fn gap_past(routine: Routine, block: Size) -> Gap {
+  Gap { at: routine.end_of(block), depth: routine.lines[block].depth }
 }
 
 pub fn Draft.block_around_cursor(self) -> Size? {
@@ -58,8 +58,8 @@ fn Draft.gap_for_otherwise(self) -> Gap {
   if @routine.lines[block].card is :when(_) { gap_past(@routine, block) } else { @cursor }
 }
 
-pub fn follows_if(program: Routine, gap: Gap) -> Bool {
-  above = program.lines[..gap.at].last_where(line => line.depth <= gap.depth) else return false
+pub fn follows_if(routine: Routine, gap: Gap) -> Bool {
+  above = routine.lines[..gap.at].last_where(line => line.depth <= gap.depth) else return false
   above.depth == gap.depth and above.card is :when(_)
 }
 

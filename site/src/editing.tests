@@ -46,16 +46,16 @@ type RowId = Int where -1 <= it <= 7
 type Change = add(Card) | remove(u8) | move(id: RowId, parent: RowId?, next: RowId?)
 
 // Whether a card could go here without changing which block any other is in.
-fn Gap.fits(self, program: Routine) -> Bool {
-  if @at > program.lines.size { return false }
-  deepest = if @at == 0 { 0 } else { gap_under(program, @at - 1).depth }
-  (program.lines.get(@at)?.depth else 0) <= @depth <= deepest
+fn Gap.fits(self, routine: Routine) -> Bool {
+  if @at > routine.lines.size { return false }
+  deepest = if @at == 0 { 0 } else { gap_under(routine, @at - 1).depth }
+  (routine.lines.get(@at)?.depth else 0) <= @depth <= deepest
 }
 
-fn parent_ids(program: Routine) -> Map<Int, Int> {
+fn parent_ids(routine: Routine) -> Map<Int, Int> {
   var parents = Map<Int, Int>()
-  for at, line in program.lines {
-    parents[line.id] = program.parent_of(at).map(parent => program.lines[parent].id) else -1
+  for at, line in routine.lines {
+    parents[line.id] = routine.parent_of(at).map(parent => routine.lines[parent].id) else -1
   }
 
   parents

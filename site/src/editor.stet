@@ -14,7 +14,7 @@ pub view Editor() {
     if game.is_practice { <PracticeNote/> }
     <header>
       <h2>"Routine"</h2>
-      <p class="tally">"{game.orders.routine.lines.size.with_noun("card", "cards")} · {@par}"</p>
+      <p class="tally">"{game.plan.routine.lines.size.with_noun("card", "cards")} · {@par}"</p>
       <IconButton
         icon={icons.undo_2}
         label="Undo"
@@ -30,7 +30,7 @@ pub view Editor() {
       <IconButton
         icon={icons.trash_2}
         label="Remove every card"
-        disabled={game.orders.routine.lines.is_empty()}
+        disabled={game.plan.routine.lines.is_empty()}
         on.click={workshop.clear_cards()}
       />
     </header>

@@ -55,7 +55,7 @@ pub live puzzle: Season = match @maker {
 
 pub live edition = saving.progress.edition_of(@puzzle.id)
 live own_plan: Plan = saving.progress.plan_in(@puzzle.id)
-pub live orders: Plan = @practice_copy else @own_plan
+pub live plan: Plan = @practice_copy else @own_plan
 pub live is_practice = @practice_copy is not none
 
 pub fn best_stars(id: Str) -> Stars { saving.progress.stars_in(id) }
@@ -90,7 +90,7 @@ task end_outdated_practice {
   @practice_copy = none
 }
 
-pub fn set_orders(new_plan: Plan) {
+pub fn set_plan(new_plan: Plan) {
   if @is_practice { @practice_copy = new_plan } else { save_plan(new_plan) }
 }
 

@@ -3,8 +3,8 @@ import ./plan { Plan }
 import ./routine { written }
 import ./samples
 
-fn routes(season: Int, orders: Plan, wheel: Int) -> List<Text> {
-  trip = trace_all(film.shoot(seasons[season], orders))[wheel]
+fn routes(season: Int, plan: Plan, wheel: Int) -> List<Text> {
+  trip = trace_all(film.shoot(seasons[season], plan))[wheel]
   trip.legs.map(leg => "{leg.day}: {leg.route(seasons[season].layout)}")
 }
 
@@ -18,14 +18,14 @@ test "a wheel that's left behind has a leg for every day to the end" {
 }
 
 test "a wheel that rides home on the cart ends its day at the hatch" {
-  orders = Plan { routine: written("Lift, Right, Put, Lift, Put, Lift") }
-  expect routes(0, orders, 0)[0] == "1: hatch → A1 → hatch"
-  expect trace_all(film.shoot(seasons[0], orders))[0].hops().size == 2
+  plan = Plan { routine: written("Lift, Right, Put, Lift, Put, Lift") }
+  expect routes(0, plan, 0)[0] == "1: hatch → A1 → hatch"
+  expect trace_all(film.shoot(seasons[0], plan))[0].hops().size == 2
 }
 
 test "a long day's route is cut short" {
-  orders = Plan { routine: written("Repeat until at the chute\n  Lift, Right, Put") }
-  expect routes(1, orders, 0) == ["1: hatch → 5 stops → chute"]
+  plan = Plan { routine: written("Repeat until at the chute\n  Lift, Right, Put") }
+  expect routes(1, plan, 0) == ["1: hatch → 5 stops → chute"]
 }
 
 test "the resident wheel starts from its shelf" {

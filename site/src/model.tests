@@ -17,7 +17,7 @@ import ./tasting
 
 type Model {
   puzzle: Season,
-  orders: Plan,
+  plan: Plan,
   records: List<Record> = [],
   line: List<Int> = [],
   shelves: Map<Spot, Int> = Map(),
@@ -40,7 +40,7 @@ fn Model.says_yes(self, question: Question) -> Bool {
     :wheel_here => @shelves.has(@here()) or (@x + @y == 0 and @line.size > 0)
     :holding => @hand is not none
     :holding_kind(kind) => @hand is some(wheel) and @records[wheel].kind == kind
-    :chalked(mark) => @orders.chalk.get(@here()) == mark
+    :chalked(mark) => @plan.chalk.get(@here()) == mark
     :at_hatch => @x + @y == 0
     :at_chute => @x == @width()
     :at_left_wall => @x == 0
@@ -92,8 +92,8 @@ fn Model.spend(edit self, at: Int) -> Bool {
 
 fn Model.play(edit self, from: Int, depth: Int) {
   var was_refused = false
-  for at in from..@orders.routine.lines.size {
-    line = @orders.routine.lines[at]
+  for at in from..@plan.routine.lines.size {
+    line = @plan.routine.lines[at]
     if line.depth < depth { return }
     if line.depth > depth { continue }
     is_owed = replace(edit was_refused, false)
@@ -200,14 +200,14 @@ fn Model.report(self) -> List<List<Int>> {
   in_order
 }
 
-fn expect_same_season(puzzle: Season, orders: Plan) {
-  var model = Model { puzzle, orders }
+fn expect_same_season(puzzle: Season, plan: Plan) {
+  var model = Model { puzzle, plan }
   if puzzle.resident is some((kind, spot)) {
     model.admit(kind)
     model.shelves[spot] = 0
   }
 
-  shot = film.shoot(puzzle, orders)
+  shot = film.shoot(puzzle, plan)
   for day in 1..=puzzle.days {
     model.run_day(day)
     today = shot.days[day - 1]
@@ -273,9 +273,9 @@ test "every nesting of up to five cards plays as in the model" {
 
 test "the battery is flat only if a card is left over" {
   (cards, flat_days) = each((599, 0), (600, 0), (601, 8))
-  orders = Plan { routine: written("Left, ".repeat(cards - 3) + "Lift, Right, Put") }
-  expect film.shoot(seasons[0], orders).flat_battery_days() == flat_days
-  expect_same_season(seasons[0], orders)
+  plan = Plan { routine: written("Left, ".repeat(cards - 3) + "Lift, Right, Put") }
+  expect film.shoot(seasons[0], plan).flat_battery_days() == flat_days
+  expect_same_season(seasons[0], plan)
 }
 
 test "the frames that are watched end each day as the season did" (
@@ -290,9 +290,9 @@ test "the frames that are watched end each day as the season did" (
 
 test "older wheels get the same morning" (pick: u8, day: u8, nights: u8, swaps: List<(u8, Card)>) {
   puzzle = seasons[pick % 8]
-  orders = spoiled(puzzle, swaps)
-  original = film.shoot(puzzle, orders).days[Int(day) % puzzle.days]
+  plan = spoiled(puzzle, swaps)
+  original = film.shoot(puzzle, plan).days[Int(day) % puzzle.days]
   var later = copy original.dawn
   for _ in 0..=nights { later.pass_night() }
-  expect morning.work(edit later, orders) == original.steps
+  expect morning.work(edit later, plan) == original.steps
 }

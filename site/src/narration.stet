@@ -19,9 +19,9 @@ const names: List<Text> = (
 
 pub fn wheel_name(number: Size) -> Str { names[number % names.size] }
 
-pub fn caption(frame: Frame, program: Routine) -> Text {
+pub fn caption(frame: Frame, routine: Routine) -> Text {
   step = frame.step else return morning_news(frame.cave)
-  card = step.line.map(line => program.lines[line].card.label()) else ""
+  card = step.line.map(line => routine.lines[line].card.label()) else ""
   match step.event {
     :acted(deed, outcome) => outcome_text(frame.cave, deed, outcome)
     :asked(true) => "{card}? Yes."

@@ -18,7 +18,7 @@ pub var is_report_open = false
 pub var followed_wheel: Size? = none
 pub var pace = Pace.brisk
 
-pub live reel = film.shoot(game.puzzle, game.orders)
+pub live reel = film.shoot(game.puzzle, game.plan)
 
 // A new plan can shorten the film a moment before it's rewound.
 pub live frame_number = min(@position, @reel.last_frame)
@@ -28,7 +28,7 @@ pub live steps_played = @frame_number - @reel.day_at(@frame_number).first_frame
 pub live is_at_end = @frame_number == @reel.last_frame
 
 pub live results = tasting.taste(@reel.end)
-live cards_used: Int = game.orders.routine.lines.size
+live cards_used: Int = game.plan.routine.lines.size
 
 // Where there's no par, a flawless routine sets it.
 pub live stars = @results.stars(@cards_used, game.puzzle.par() else @cards_used)
@@ -48,7 +48,7 @@ fn frame_ms() -> F64 {
 }
 
 task rewind_after_change {
-  restart on game.edition, game.is_practice, game.orders
+  restart on game.edition, game.is_practice, game.plan
 
   start_over()
 }

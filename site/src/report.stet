@@ -82,7 +82,7 @@ view Summary(results: Tasting) {
   live goals: List<Text> = [
     "Average {passing_score} or more",
     "Neglect no wheel",
-    "Do that {@challenge} (you used {game.orders.routine.lines.size})",
+    "Do that {@challenge} (you used {game.plan.routine.lines.size})",
   ]
 
   <div class="summary">

@@ -24,7 +24,7 @@ fn outline_of(rows: Routine) -> trees.Tree {
   )
 }
 
-fn position_of(row_id: Str) -> Size? { game.orders.routine.position_of(try row_id.to_int()) }
+fn position_of(row_id: Str) -> Size? { game.plan.routine.position_of(try row_id.to_int()) }
 
 fn land(move: movable.Move) {
   id = move.id.to_int() else return
@@ -35,7 +35,7 @@ fn land(move: movable.Move) {
 fn row_to_show() -> Text? {
   if not stillness.can_follow_cards { return none }
   if playback.is_playing and playback.pace != :slow { return none }
-  "{game.orders.routine.lines[try playback.frame.step?.line].id}"
+  "{game.plan.routine.lines[try playback.frame.step?.line].id}"
 }
 
 // The tree's Left key folds a block, which would then look empty.
@@ -50,7 +50,7 @@ helper unfolding(tree: tree_view.tree) {
 }
 
 pub view RoutineTree() {
-  live blocks = game.orders.routine.lines.filter(line => line.card.is_block())
+  live blocks = game.plan.routine.lines.filter(line => line.card.is_block())
   live tree = tree_view.tree(
     outline_of(workshop.draft.rows()),
     selected: row_to_show(),
@@ -80,8 +80,8 @@ pub view RoutineTree() {
 }
 
 view PlacedCard(at: Size) {
-  program = game.orders.routine
-  line = program.lines.get(at) else return
+  routine = game.plan.routine
+  line = routine.lines.get(at) else return
 
   <span class="command suit-{suit_of(line.card)}" class.playing={playback.frame.step?.line == at}>
     <CardFace card={line.card}/>
@@ -93,7 +93,7 @@ view PlacedCard(at: Size) {
       />
     }
     if line.card == :otherwise
-        and not editing.follows_if(program, editing.gap_before(program, at)) {
+        and not editing.follows_if(routine, editing.gap_before(routine, at)) {
       <small class="stray">"needs an If above it"</small>
     }
   </span>

@@ -30,7 +30,7 @@ fn meaning_of(question: Question, puzzle: Season) -> Meaning {
 
 // Writes the cards in `from..to` again, from those on offer.
 fn rebuild(
-  program: Routine,
+  routine: Routine,
   from: Size,
   to: Size,
   depth: Size,
@@ -39,29 +39,29 @@ fn rebuild(
 ) {
   var at = from
   while at < to {
-    (card, end) = (program.lines[at].card, program.end_of(at))
-    has_otherwise = card is :when(_) and end < to and program.lines[end].card == :otherwise
-    next = if has_otherwise { program.end_of(end) } else { end }
+    (card, end) = (routine.lines[at].card, routine.end_of(at))
+    has_otherwise = card is :when(_) and end < to and routine.lines[end].card == :otherwise
+    next = if has_otherwise { routine.end_of(end) } else { end }
     match card {
       :when(question) => match meaning_of(question, puzzle) {
         :asks(same) => {
           out.push(Line { id: out.size, depth, card: :when(same) })
-          rebuild(program, at + 1, end, depth + 1, puzzle, edit out)
+          rebuild(routine, at + 1, end, depth + 1, puzzle, edit out)
           if has_otherwise {
             out.push(Line { id: out.size, depth, card: :otherwise })
-            rebuild(program, end + 1, next, depth + 1, puzzle, edit out)
+            rebuild(routine, end + 1, next, depth + 1, puzzle, edit out)
           }
         }
         :always(answer) => {
           out.push(Line { id: out.size, depth, card: idle })
           (first, last) = if answer { (at + 1, end) } else { (end + 1, next) }
-          rebuild(program, first, last, depth, puzzle, edit out)
+          rebuild(routine, first, last, depth, puzzle, edit out)
           if answer and has_otherwise { out.push(Line { id: out.size, depth, card: idle }) }
         }
       }
       :until(_) => {
         out.push(Line { id: out.size, depth, card })
-        rebuild(program, at + 1, end, depth + 1, puzzle, edit out)
+        rebuild(routine, at + 1, end, depth + 1, puzzle, edit out)
       }
       :act(_) if puzzle.deck().has(card) => out.push(Line { id: out.size, depth, card })
       :act(_) | :otherwise => out.push(Line { id: out.size, depth, card: idle })

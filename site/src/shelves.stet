@@ -24,7 +24,7 @@ pub view Shelf(spot: Spot, children: view()) {
 
 // Enter with Ctrl or ⌘ is left to the shortcut that runs the season.
 view Slate(spot: Spot) {
-  live mark = game.orders.chalk.get(spot)
+  live mark = game.plan.chalk.get(spot)
 
   <g
     class="chalkable"

@@ -14,7 +14,7 @@ pub view Stage() {
     <Picture frame={playback.frame} followed={playback.followed_wheel}><Paints/><Shelves/></Picture>
     <p class="caption" aria-live={if playback.is_playing { "off" } else { "polite" }}>
       <strong>"Day {playback.frame.cave.day} of {game.puzzle.days} "</strong>
-      <span>{narration.caption(playback.frame, game.orders.routine)}</span>
+      <span>{narration.caption(playback.frame, game.plan.routine)}</span>
     </p>
     if playback.followed_wheel is some(wheel) {
       <p class="whereabouts">{narration.whereabouts(playback.frame.cave, wheel)}</p>

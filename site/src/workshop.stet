@@ -8,7 +8,7 @@ import ./layout { Spot }
 import ./my_cave { Edition }
 import ./plan { Plan }
 
-data Version { orders: Plan, cursor: Gap }
+data Version { plan: Plan, cursor: Gap }
 
 // This tab's work on one plan.
 data Session { latest: Version, history: History<Version> }
@@ -19,18 +19,18 @@ data SessionKey { edition: Edition, is_practice: Bool }
 var sessions = Map<SessionKey, Session>()
 pub var cards_added = 0
 
-live program = game.orders.routine
+live routine = game.plan.routine
 live session_key = SessionKey { edition: game.edition, is_practice: game.is_practice }
 
 // A session ends when another tab changes its plan, since Undo mustn't erase that tab's work.
-live session = if @sessions.get(@session_key) is some(it) and it.latest.orders == game.orders {
+live session = if @sessions.get(@session_key) is some(it) and it.latest.plan == game.plan {
   it
 } else {
-  latest = Version { orders: game.orders, cursor: editing.last_gap(@program) }
+  latest = Version { plan: game.plan, cursor: editing.last_gap(@routine) }
   Session { latest, history: History<Version>.new() }
 }
 
-pub live draft = Draft { routine: @program, cursor: @session.latest.cursor }
+pub live draft = Draft { routine: @routine, cursor: @session.latest.cursor }
 pub live can_undo = @session.history.can_undo()
 pub live can_redo = @session.history.can_redo()
 
@@ -39,21 +39,21 @@ fn update(change: fn(edit Session)) {
   change(edit changed)
 
   // The session is kept first, since saving may bring news of another edition.
-  new_plan = copy changed.latest.orders
+  new_plan = copy changed.latest.plan
   @sessions[@session_key] = changed
-  if new_plan != game.orders { game.set_orders(new_plan) }
+  if new_plan != game.plan { game.set_plan(new_plan) }
 }
 
 fn revise(change: fn(edit Draft)) {
   var revised = copy @draft
   change(edit revised)
-  commit(Plan { ..game.orders, routine: revised.routine }, revised.cursor)
+  commit(Plan { ..game.plan, routine: revised.routine }, revised.cursor)
 }
 
 fn commit(new_plan: Plan, cursor: Gap) {
   update(it => {
-    if new_plan != it.latest.orders { it.history.record(it.latest) }
-    it.latest = Version { orders: new_plan, cursor }
+    if new_plan != it.latest.plan { it.history.record(it.latest) }
+    it.latest = Version { plan: new_plan, cursor }
   })
 }
 
@@ -67,11 +67,11 @@ pub fn open_fresh_copy() {
 }
 
 pub fn clear_cards() {
-  commit(Plan { chalk: game.orders.chalk }, Gap { at: 0, depth: 0 })
+  commit(Plan { chalk: game.plan.chalk }, Gap { at: 0, depth: 0 })
 }
 
 pub fn rechalk(shelf: Spot) {
-  var chalked = copy game.orders
+  var chalked = copy game.plan
   chalked.rechalk(shelf)
   commit(chalked, @draft.cursor)
 }
@@ -82,23 +82,23 @@ pub fn add(card: Card) {
 }
 
 pub fn remove(id: Int) {
-  at = @program.position_of(id) else return
+  at = @routine.position_of(id) else return
   revise(it => it.remove(at))
 }
 
 pub fn move(drop: Drop) { revise(it => it.move(drop)) }
 
 pub fn ask(id: Int, question: Question) {
-  at = @program.position_of(id) else return
+  at = @routine.position_of(id) else return
   revise(it => it.ask(at, question))
 }
 
-pub fn point_at(gap: Gap) { commit(game.orders, gap) }
+pub fn point_at(gap: Gap) { commit(game.plan, gap) }
 
 pub fn point_under(id: Int) {
-  point_at(editing.gap_under(@program, @program.position_of(id) else return))
+  point_at(editing.gap_under(@routine, @routine.position_of(id) else return))
 }
 
 pub fn step_out() {
-  point_at(editing.gap_past(@program, @draft.block_around_cursor() else return))
+  point_at(editing.gap_past(@routine, @draft.block_around_cursor() else return))
 }
