@@ -4,9 +4,9 @@ import ./cheese { Kind }
 import ./layout { Layout, Spot }
 import ./plan { Plan }
 import ./routine { written }
-import ./season { Delivery, Season }
+import ./puzzle as season { Delivery, Puzzle }
 
-pub const seasons: List<Season> = [
+pub const seasons: List<Puzzle> = [
   first_curds,
   long_row,
   chalk_marks,
@@ -22,7 +22,7 @@ fn chalked(marks: [(Int, Int, Mark)]) -> Map<Spot, Mark> {
   Map.of(marks, ((tier, column, mark)) => (Spot { column, tier }, mark))
 }
 
-const first_curds = Season {
+const first_curds = Puzzle {
   id: "first-curds",
   title: "First Curds",
   story: "Chèvre needs two nights in the cave, but this routine ships it the day it arrives. "
@@ -43,7 +43,7 @@ const first_curds = Season {
   },
 }
 
-const long_row = Season {
+const long_row = Puzzle {
   id: "long-row",
   title: "The Long Row",
   story: "Tomme takes five days, and wants turning on every one of them, from the day it comes "
@@ -64,7 +64,7 @@ const long_row = Season {
   },
 }
 
-const chalk_marks = Season {
+const chalk_marks = Puzzle {
   id: "chalk-marks",
   title: "Chalk Marks",
   story: "Taleggio wants turning on some days and washing on others. Click a shelf to chalk a "
@@ -92,7 +92,7 @@ const chalk_marks = Season {
   },
 }
 
-const slow_dairy = Season {
+const slow_dairy = Puzzle {
   id: "slow-dairy",
   title: "The Punctual Dairy",
   story: "Edam takes six days, and you have only three shelves. Luckily, this dairy delivers "
@@ -120,7 +120,7 @@ const slow_dairy = Season {
   },
 }
 
-const switchback = Season {
+const switchback = Puzzle {
   id: "switchback",
   title: "The Switchback",
   story: "Comté takes eight days, and this cave is only four shelves long. The cart has grown "
@@ -145,7 +145,7 @@ const switchback = Season {
   },
 }
 
-const upstairs = Season {
+const upstairs = Puzzle {
   id: "upstairs",
   title: "Upstairs, Downstairs",
   story: "Two dairies share the hatch now, in no particular order. Brie is ready in three days "
@@ -171,7 +171,7 @@ const upstairs = Season {
   },
 }
 
-const grandfather = Season {
+const grandfather = Puzzle {
   id: "grandfather",
   title: "The Grandfather Clock",
   story: "Bleu takes eight days. It comes only on odd days, but not on all of them, so the hatch "
@@ -201,7 +201,7 @@ const grandfather = Season {
   },
 }
 
-const full_cave = Season {
+const full_cave = Puzzle {
   id: "full-cave",
   title: "The Full Cave",
   story: "Word has got round the valley. Three dairies want your cave, and some mornings they "

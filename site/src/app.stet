@@ -24,7 +24,7 @@ claim before game.award(_) { not game.is_practice }
 claim never uses Storage.set except [
   game.save_plan,
   game.award,
-  game.open_season,
+  game.open_puzzle,
   saving.accept_loss,
   game.redesign,
   game.open_link,

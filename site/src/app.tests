@@ -1,5 +1,5 @@
 import test_tabs { css, open_blank_tab, open_tab, wait }
-import ./driver { add, caption, is_above_fold, open_season, outline, pick_season, row, step }
+import ./driver { add, caption, is_above_fold, open_puzzle, outline, pick_puzzle, row, step }
 import ./saves { saved_text }
 
 with test_tabs
@@ -11,13 +11,13 @@ test "the first cave has two shelves, and a new wheel at the hatch" {
 }
 
 test "a recipe shows what's due at each age" {
-  tab = open_season(3)
+  tab = open_puzzle(3)
   expect tab.texts(css(".recipe li"))
     == ["Age 0", "1 turn", "2 wash", "3 turn", "4 wash", "5 turn", "6 ship"]
 }
 
 test "the season that was open comes back after a reload" {
-  tab = open_season(7)
+  tab = open_puzzle(7)
   tab.reload()
   expect tab.texts(css(".brief h2")) == ["Season 7 The Grandfather Clock"]
   expect tab.texts(css(".recipe h3")) == ["Bleu", "Parmesan"]
@@ -26,7 +26,7 @@ test "the season that was open comes back after a reload" {
 
 test "each season's solution loads, shows all its questions and meets all three goals" {
   set_time_limit(120s)
-  tab = open_season(each(1..=8))
+  tab = open_puzzle(each(1..=8))
   tab.click("Hint")
   tab.click("Load a solution")
   expect tab.count(css(".routine select:not(:has(option:checked))")) == 0
@@ -35,7 +35,7 @@ test "each season's solution loads, shows all its questions and meets all three 
 }
 
 test "a solution comes with its chalk, and goes with it" {
-  tab = open_season(3)
+  tab = open_puzzle(3)
   add(tab, "Wash")
   tab.click("Hint")
   tab.click("Load a solution")
@@ -54,7 +54,7 @@ test "a running season waits while the rules are read" {
 }
 
 test "the shortcuts work while the routine has the focus" {
-  tab = open_season(2)
+  tab = open_puzzle(2)
   add(tab, "Lift, Turn, Wash")
   tab.click(row("Lift"))
   tab.press("ctrl+z")
@@ -76,7 +76,7 @@ test "the page fits a phone, and stepping doesn't scroll the cave out of sight" 
   step(tab, 2)
   expect tab.bounding_box(css("h1")).y > 0.0
   for number in 1..=8 {
-    pick_season(tab, number)
+    pick_puzzle(tab, number)
     expect not tab.overflows_horizontally(css("html"))
   }
 
@@ -88,7 +88,7 @@ test "in every season, Hint, Rules and Run are in view on a laptop" {
   tab = open_tab("/")
   tab.resize(1280, 800)
   for number in 1..=8 {
-    pick_season(tab, number)
+    pick_puzzle(tab, number)
     for control in ["Hint", "Rules", "Run the season"] { expect is_above_fold(tab, control) }
   }
 }
@@ -104,11 +104,11 @@ test "a finger can remove a card" {
 
 test "nothing panics under random use" {
   set_time_limit(120s)
-  open_season(each(1, 7)).run_random_steps(80)
+  open_puzzle(each(1, 7)).run_random_steps(80)
 }
 
 test "the shortcut that runs a season leaves the chalk alone" {
-  tab = open_season(3)
+  tab = open_puzzle(3)
   tab.click("Chalk shelf A1")
   tab.press("ctrl+enter")
   expect tab.texts(css(".shelf:has(.mark-ring)")) == ["A1"]
@@ -127,7 +127,7 @@ test "a shortcut for watching does its job and changes no plan, wherever the foc
     css("[role=tree]"),
     css(".seasons [aria-selected=true]"),
   )
-  tab = open_season(3)
+  tab = open_puzzle(3)
   add(tab, "If, Lift")
   saved = saved_text(tab)
   for modifier in ["ctrl", "meta"] {

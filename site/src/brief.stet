@@ -1,4 +1,4 @@
-// What a season asks for: its story, and a recipe for each cheese.
+// What a puzzle asks for: its story, and a recipe for each cheese.
 import icons { Icon }
 import ./cheese { Care, Kind }
 import ./game
@@ -9,7 +9,7 @@ pub view Brief(children: view()) {
   <section class="brief">
     <header>
       <h2>
-        if game.maker == :cellar_master { <small>"Season {game.season_index + 1} "</small> }
+        if game.maker == :cellar_master { <small>"Season {game.puzzle_index + 1} "</small> }
         {game.puzzle.title}
       </h2>
       <div class="tools">children()</div>

@@ -1,6 +1,6 @@
 // A damaged save loses only what can't be read, and the player is told.
 import test_tabs { css, open_tab, wait }
-import ./driver { add, open_season, outline, pick_season }
+import ./driver { add, open_puzzle, outline, pick_puzzle }
 import ./samples { two_seasons }
 import ./saves { has_copy_of, is_told_of_loss, overwrite, reload_with, reload_with_edit }
 
@@ -13,23 +13,23 @@ test "damaged saves give a fresh start" {
 }
 
 test "a card that can't be read costs no other season its routine" {
-  tab = open_season(2)
+  tab = open_puzzle(2)
   add(tab, "Lift")
-  pick_season(tab, 3)
+  pick_puzzle(tab, 3)
   add(tab, "Wash")
   reload_with_edit(tab, "wash", "brush")
-  pick_season(tab, 2)
+  pick_puzzle(tab, 2)
   expect outline(tab) == "Lift, Next card"
 }
 
 test "the player is told of a card that can't be read" {
-  tab = open_season(2)
+  tab = open_puzzle(2)
   add(tab, "Lift")
-  pick_season(tab, 3)
+  pick_puzzle(tab, 3)
   add(tab, "Wash")
   reload_with_edit(tab, "wash", "brush")
   expect is_told_of_loss(tab) and outline(tab) == "Next card"
-  pick_season(tab, 2)
+  pick_puzzle(tab, 2)
   expect outline(tab) == "Lift, Next card"
   tab.click("Dismiss")
   tab.reload()
@@ -38,7 +38,7 @@ test "the player is told of a card that can't be read" {
 
 test "a saved routine can be edited whatever its cards' ids" {
   id = each(-1, Int.max_value())
-  tab = open_season(2)
+  tab = open_puzzle(2)
   add(tab, "Lift")
   reload_with_edit(tab, `"id":1`, "\"id\":{id}")
   add(tab, "Put")
@@ -47,13 +47,13 @@ test "a saved routine can be edited whatever its cards' ids" {
 
 test "whichever value is damaged, the other seasons are kept, and so is a copy of the save" {
   set_time_limit(120s)
-  tab = open_season(1)
+  tab = open_puzzle(1)
   for value in [`:"long-row"`, ":3", ":4", ":7", `:"holding"`, `,"ring"`] {
     for junk in ["-1", `"brush"`, "[]"] {
       damaged = two_seasons.replace(value, value.first_bytes(1) + junk)
       reload_with(tab, damaged)
-      pick_season(tab, 3)
-      pick_season(tab, 2)
+      pick_puzzle(tab, 3)
+      pick_puzzle(tab, 2)
       expect outline(tab) == "Lift, Next card"
       expect tab.count(css(".seasons [role=tab]:first-child .earned")) == 2
       if junk == "[]" { expect has_copy_of(tab, damaged) }
@@ -76,7 +76,7 @@ fn damaged_saves() -> List<Text> {
 
 test "any damage is told of until the notice is dismissed, and a copy of the save is kept" {
   set_time_limit(120s)
-  tab = open_season(1)
+  tab = open_puzzle(1)
   for damaged in damaged_saves() {
     overwrite(tab, damaged, is_heard: false)
     tab.reload()
@@ -89,11 +89,11 @@ test "any damage is told of until the notice is dismissed, and a copy of the sav
 }
 
 test "the notice outlasts time, new saves and reloads, until it's dismissed in any tab" {
-  tab = open_season(1)
+  tab = open_puzzle(1)
   reload_with(tab, each(Text("not json"), two_seasons.replace(":4", ":[]")))
   wait(10m)
   expect is_told_of_loss(tab)
-  pick_season(tab, 4)
+  pick_puzzle(tab, 4)
   add(tab, "Lift")
   tab.reload()
   expect is_told_of_loss(tab)
@@ -103,7 +103,7 @@ test "the notice outlasts time, new saves and reloads, until it's dismissed in a
 }
 
 test "a tab that saves over damage which it hadn't heard of tells of it" {
-  tab = open_season(2)
+  tab = open_puzzle(2)
   overwrite(tab, "not json", is_heard: false)
   add(tab, "Lift")
   expect is_told_of_loss(tab)
@@ -114,7 +114,7 @@ test "a tab that saves over damage which it hadn't heard of tells of it" {
 
 test "an open tab keeps its work when the whole save is damaged, and saves it again" {
   set_time_limit(120s)
-  tab = open_season(2)
+  tab = open_puzzle(2)
   add(tab, "Lift")
   overwrite(tab, each("not json", `{"plans":7}`), is_heard: each(true, false))
   add(tab, "Put")
@@ -123,11 +123,11 @@ test "an open tab keeps its work when the whole save is damaged, and saves it ag
 }
 
 test "a notice that's dismissed while the storage is full stays away once there's room" {
-  tab = open_season(1)
+  tab = open_puzzle(1)
   overwrite(tab, each(Text("not json"), two_seasons.replace(":4", ":[]")))
   tab.set_storage_full(true)
   tab.click("OK")
-  pick_season(tab, 4)
+  pick_puzzle(tab, 4)
   add(tab, "Lift")
   expect not is_told_of_loss(tab)
   tab.set_storage_full(false)

@@ -2,7 +2,7 @@
 import json { Json }
 import ./cheese { Kind }
 import ./layout { Layout, Spot }
-import ./season { Delivery }
+import ./puzzle { Delivery }
 
 pub const longest_title = 40
 pub const most_tiers = 3

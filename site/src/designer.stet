@@ -8,7 +8,7 @@ import ./film { Frame }
 import ./game
 import ./layout { Layout, Spot }
 import ./picture { Picture }
-import ./season { Delivery }
+import ./puzzle { Delivery }
 import ./shelves { Shelf }
 import ./wheel_art { WheelIcon }
 
@@ -82,7 +82,7 @@ pub view Designer(on.close) {
         }
         if @was_refused and @sketch.flaw() is some(flaw) {
           <p class="alert danger" role="alert">{flaw.reason()}</p>
-        } else if game.my_cave.par() is some(par)
+        } else if game.my_puzzle.par() is some(par)
             and @sketch.untitled() != game.my_design.untitled() {
           <p class="alert warning" role="status">
             "This change clears your solution, its par of {par} and this cave's stars. Your cards stay."

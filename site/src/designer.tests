@@ -1,6 +1,6 @@
 import test_tabs { BrowserTab, css }
 import ./driver {
-  add, caption, my_cave, open_season, outline, pick_season, redesign, shelves, stars_on_tab, step,
+  add, caption, my_cave, open_puzzle, outline, pick_puzzle, redesign, shelves, stars_on_tab, step,
   tally,
 }
 import ./samples
@@ -14,7 +14,7 @@ const warning =
   "This change clears your solution, its par of 10 and this cave's stars. Your cards stay."
 
 test "the form opens with the design, and its picture follows each change" {
-  tab = open_season(my_cave)
+  tab = open_puzzle(my_cave)
   tab.click("Design")
   expect tab.value("Title") == "My Cave" and tab.value("Days") == "8"
   expect tab.texts(css(".tile:has(:checked)")) == ["Brie", "1", "2", "4", "7"]
@@ -54,7 +54,7 @@ test "a new title keeps the par and stars, and a longer tier keeps only the card
 }
 
 test "a Comté on day 1 needs nine days" {
-  tab = open_season(my_cave)
+  tab = open_puzzle(my_cave)
   redesign(tab, () => for box in ["Brie", "Comté", "Comté on day 1"] { tab.click(box) })
   expect notices(tab) == ["No wheel would be ripe by the last day."]
   tab.type("Days", "9")
@@ -63,7 +63,7 @@ test "a Comté on day 1 needs nine days" {
 }
 
 test "the Parmesan's tier can't be removed, and Cancel leaves all as it was" {
-  tab = open_season(my_cave)
+  tab = open_puzzle(my_cave)
   redesign(tab, () => {
     tab.click("Add a tier")
     tab.type("Parmesan", "On B2")
@@ -82,7 +82,7 @@ test "the Parmesan's tier can't be removed, and Cancel leaves all as it was" {
 
 test "Apply says which limit is broken, and saves nothing" {
   set_time_limit(120s)
-  tab = open_season(my_cave)
+  tab = open_puzzle(my_cave)
   saved = saved_text(tab)
   tab.click("Design")
   for cheese in ["Edam", "Bleu", "Tomme"] {
@@ -107,7 +107,7 @@ test "Apply says which limit is broken, and saves nothing" {
 }
 
 test "later days are dropped for good, with a cheese that has no others" {
-  tab = open_season(my_cave)
+  tab = open_puzzle(my_cave)
   redesign(tab, () => {
     for box in ["Chèvre", "Chèvre on day 8"] { tab.click(box) }
     tab.type("Days", "5")
@@ -119,19 +119,19 @@ test "later days are dropped for good, with a cheese that has no others" {
 }
 
 test "a redesign costs no season its cards, chalk or Undo" {
-  tab = open_season(3)
+  tab = open_puzzle(3)
   add(tab, "Lift")
   tab.click("Chalk shelf A6")
-  pick_season(tab, my_cave)
+  pick_puzzle(tab, my_cave)
   redesign(tab, () => tab.type("Tier A", "1 shelf"))
-  pick_season(tab, 3)
+  pick_puzzle(tab, 3)
   expect outline(tab) == "Lift, Next card" and tab.texts(css(".shelf:has(.mark)")) == ["A6"]
   expect not tab.is_disabled("Undo")
 }
 
 test "cards outlast the tier and the cheese that they're about, but chalk doesn't" {
   set_time_limit(120s)
-  tab = open_season(my_cave)
+  tab = open_puzzle(my_cave)
   redesign(tab, () => {
     tab.click("Add a tier")
     for day in [2, 4, 7] { tab.click("Brie on day {day}") }
@@ -161,7 +161,7 @@ test "cards outlast the tier and the cheese that they're about, but chalk doesn'
 }
 
 test "a cheese that can't ripen in time still shows the care that it needs" {
-  tab = open_season(my_cave)
+  tab = open_puzzle(my_cave)
   redesign(tab, () => {
     for box in ["Bleu", "Bleu on day 1"] { tab.click(box) }
     tab.type("Days", "4")
@@ -172,7 +172,7 @@ test "a cheese that can't ripen in time still shows the care that it needs" {
 
 test "the largest cave has 91 wheels, each with a name of its own" {
   set_time_limit(120s)
-  tab = open_season(my_cave)
+  tab = open_puzzle(my_cave)
   redesign(tab, () => {
     tab.type("Tier A", "8 shelves")
     for _ in 0..2 { tab.click("Add a tier") }
@@ -195,7 +195,7 @@ test "the largest cave has 91 wheels, each with a name of its own" {
 
 test "Every day ticks all of a cheese's days, and No days clears them but not the cheese" {
   set_time_limit(120s)
-  tab = open_season(my_cave)
+  tab = open_puzzle(my_cave)
   tab.click("Design")
   ticked = css(".tile:has(:checked)")
   tab.click("Every day for Brie")

@@ -1,18 +1,18 @@
 // Steps that the page tests share.
 import test_tabs { BrowserTab, css, open_tab, wait }
 
-pub fn open_season(number: Int) -> BrowserTab {
+pub fn open_puzzle(number: Int) -> BrowserTab {
   tab = open_tab("/")
-  pick_season(tab, number)
+  pick_puzzle(tab, number)
   tab
 }
 
-pub fn pick_season(tab: BrowserTab, number: Int) {
+pub fn pick_puzzle(tab: BrowserTab, number: Int) {
   tab.click(css(".seasons [role=tab]:nth-child({number})"))
 }
 
-pub fn stars_on_tab(tab: BrowserTab, season: Int) -> Text? {
-  tab.attribute(css(".seasons [role=tab]:nth-child({season}) .stars"), "aria-label")
+pub fn stars_on_tab(tab: BrowserTab, number: Int) -> Text? {
+  tab.attribute(css(".seasons [role=tab]:nth-child({number}) .stars"), "aria-label")
 }
 
 pub fn step(tab: BrowserTab, times: Int) {
@@ -36,7 +36,7 @@ pub fn load_solution(tab: BrowserTab) {
 }
 
 pub fn open_solved(number: Int) -> BrowserTab {
-  tab = open_season(number)
+  tab = open_puzzle(number)
   load_solution(tab)
   tab
 }
@@ -47,7 +47,7 @@ pub fn is_above_fold(tab: BrowserTab, target: Str) -> Bool {
   box.y >= 0.0 and box.y + box.height <= 800.0
 }
 
-// The positions of the tabs that follow the seasons.
+// The numbers of the puzzles that follow the seasons.
 pub const my_cave = 9
 pub const guest = 10
 

@@ -1,12 +1,12 @@
 import test_tabs { BrowserTab, css, open_tab, wait }
-import ./driver { add, caption, open_season, outline, pick_season, row, step }
+import ./driver { add, caption, open_puzzle, outline, pick_puzzle, row, step }
 
 with test_tabs
 
 fn inside_block(tab: BrowserTab) -> List<Text> { tab.texts(css("[aria-level='2'] .card-title")) }
 
 test "cards go into a new block until the player leaves it" {
-  tab = open_season(2)
+  tab = open_puzzle(2)
   add(tab, "Lift, Repeat until, Right")
   tab.click("Leave block")
   add(tab, "Put")
@@ -16,7 +16,7 @@ test "cards go into a new block until the player leaves it" {
 }
 
 test "a card can go after any other, or first" {
-  tab = open_season(2)
+  tab = open_puzzle(2)
   add(tab, "Lift, Put")
   tab.click(row("Lift"))
   add(tab, "Turn")
@@ -26,7 +26,7 @@ test "a card can go after any other, or first" {
 }
 
 test "a removed card leaves the slot in its place" {
-  tab = open_season(2)
+  tab = open_puzzle(2)
   add(tab, "Lift, Wash, Put")
   tab.hover(row("Wash"))
   tab.click("Remove Wash")
@@ -34,7 +34,7 @@ test "a removed card leaves the slot in its place" {
 }
 
 test "a card can be dragged into a block" {
-  tab = open_season(2)
+  tab = open_puzzle(2)
   add(tab, "Lift, If, Turn")
   tab.click("Leave block")
   tab.drag(row("Lift"), row("If"))
@@ -42,7 +42,7 @@ test "a card can be dragged into a block" {
 }
 
 test "the keys move the same card again and again" {
-  tab = open_season(2)
+  tab = open_puzzle(2)
   add(tab, "Lift, Turn, Wash, Put")
   tab.click(row("Wash"))
   tab.press("alt+shift+up")
@@ -53,7 +53,7 @@ test "the keys move the same card again and again" {
 }
 
 test "the cart asks the question that was picked, and its card lights up" {
-  tab = open_season(2)
+  tab = open_puzzle(2)
   add(tab, "If, Right, Otherwise, Lift")
   tab.type("Question on card 1", "no wheel is here")
   step(tab, 1)
@@ -64,7 +64,7 @@ test "the cart asks the question that was picked, and its card lights up" {
 }
 
 test "an Otherwise with no If says so" {
-  tab = open_season(2)
+  tab = open_puzzle(2)
   add(tab, "Lift, Otherwise")
   expect tab.is_visible("needs an If above it")
 }
@@ -79,36 +79,36 @@ test "a change in the middle of a run starts the season over" {
 }
 
 test "each season keeps its own routine through a reload" {
-  tab = open_season(2)
+  tab = open_puzzle(2)
   add(tab, "Lift, Turn")
-  pick_season(tab, 3)
+  pick_puzzle(tab, 3)
   add(tab, "Wash")
   tab.reload()
   expect outline(tab) == "Wash, Next card"
-  pick_season(tab, 2)
+  pick_puzzle(tab, 2)
   expect outline(tab) == "Lift, Turn, Next card"
 }
 
 test "two tabs that edit by turns lose nothing" {
-  (first, second) = (open_season(2), open_season(2))
+  (first, second) = (open_puzzle(2), open_puzzle(2))
   add(first, "Lift")
   add(second, "Turn")
-  pick_season(second, 3)
+  pick_puzzle(second, 3)
   add(second, "Wash")
   add(first, "Right")
-  pick_season(second, 2)
+  pick_puzzle(second, 2)
   expect outline(second) == "Lift, Turn, Right, Next card"
 }
 
 test "the slot stays in view as a routine grows" {
   set_time_limit(120s)
-  tab = open_season(2)
+  tab = open_puzzle(2)
   for _ in 0..30 { add(tab, "Left") }
   expect tab.bounding_box(css(".slot")).y < tab.bounding_box(css(".advice")).y
 }
 
 test "a shelf goes through the marks and back to bare, by click or by key" {
-  tab = open_season(5)
+  tab = open_puzzle(5)
   tab.click("Chalk shelf B2")
   expect tab.texts(css(".shelf:has(.mark-ring)")) == ["B2"]
   tab.click("Chalk shelf B2, which has a ring")
@@ -121,7 +121,7 @@ test "a shelf goes through the marks and back to bare, by click or by key" {
 }
 
 test "the cart reads the chalk" {
-  tab = open_season(3)
+  tab = open_puzzle(3)
   tab.click("Chalk shelf A1")
   add(tab, "Right, If")
   tab.type("Question on card 2", "at a chalk ring")
@@ -131,7 +131,7 @@ test "the cart reads the chalk" {
 
 test "stepping brings the card that's played into view" {
   set_time_limit(120s)
-  tab = open_season(2)
+  tab = open_puzzle(2)
   for _ in 0..30 { add(tab, "Left") }
   step(tab, 1)
   expect caption(tab) == "Day 1 of 12 Can't go any further left."
@@ -139,7 +139,7 @@ test "stepping brings the card that's played into view" {
 }
 
 test "the arrow keys change a question, and stay out of the tree" {
-  tab = open_season(2)
+  tab = open_puzzle(2)
   add(tab, "If, Turn")
   tab.press_in("Question on card 1", "down")
   expect tab.value("Question on card 1") == "holding a wheel"
@@ -147,13 +147,13 @@ test "the arrow keys change a question, and stay out of the tree" {
 }
 
 test "the slot isn't offered for removal" {
-  tab = open_season(2)
+  tab = open_puzzle(2)
   tab.hover(row("Next card"))
   expect tab.count(css(".routine [aria-label^=Remove]")) == 0
 }
 
 test "every Remove button removes a card, and leaves the keys in the routine" {
-  tab = open_season(2)
+  tab = open_puzzle(2)
   add(tab, "Lift, If, Turn")
   title = each("Lift", "If", "Turn", "Next card")
   tab.click(row(title))
@@ -166,7 +166,7 @@ test "every Remove button removes a card, and leaves the keys in the routine" {
 }
 
 test "the Left key doesn't hide a block's cards" {
-  tab = open_season(2)
+  tab = open_puzzle(2)
   add(tab, "If, Turn")
   tab.click(row("If"))
   tab.press("left")
@@ -175,7 +175,7 @@ test "the Left key doesn't hide a block's cards" {
 
 test "no key hides a card, whichever row it's pressed on" {
   set_time_limit(120s)
-  tab = open_season(2)
+  tab = open_puzzle(2)
   add(tab, "Repeat until, If, Turn")
   for key in ["left", "shift+left", "right", "enter", "space", "-", "*"] {
     tab.press_in(css("[role=tree]"), "home")
@@ -188,14 +188,14 @@ test "no key hides a card, whichever row it's pressed on" {
 }
 
 test "the warning on a nested Otherwise stays on its own line" {
-  tab = open_season(2)
+  tab = open_puzzle(2)
   add(tab, "If, If, If, If, If, Repeat until, Otherwise")
   expect tab.bounding_box(css(".stray")).height < tab.bounding_box(css(".slot")).height
 }
 
 test "at any depth, a card's words stay inside it, and it can be removed" {
   set_time_limit(120s)
-  tab = open_season(2)
+  tab = open_puzzle(2)
   for _ in 0..6 { add(tab, "If, Repeat until, Otherwise") }
   add(tab, "Wash")
   for width in [1280, 390] {
@@ -213,7 +213,7 @@ test "at any depth, a card's words stay inside it, and it can be removed" {
 }
 
 test "removing every card leaves the chalk" {
-  tab = open_season(3)
+  tab = open_puzzle(3)
   tab.click("Chalk shelf A2")
   add(tab, "Lift")
   tab.click("Remove every card")

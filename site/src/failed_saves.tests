@@ -4,7 +4,7 @@ import test_tabs { BrowserTab, css, open_tab }
 import ./almanac { seasons }
 import ./design { first_design }
 import ./driver {
-  add, load_solution, open_season, outline, pick_season, redesign, row, stars_on_tab, taste,
+  add, load_solution, open_puzzle, outline, pick_puzzle, redesign, row, stars_on_tab, taste,
 }
 import ./layout { Spot }
 import ./link
@@ -19,14 +19,14 @@ import ./saves {
 with test_tabs
 
 test "the game can be played when nothing can be saved" {
-  tab = open_season(2)
+  tab = open_puzzle(2)
   tab.set_storage_full(true)
   add(tab, "Lift, Turn")
   expect outline(tab) == "Lift, Turn, Next card"
 }
 
 test "changes that couldn't be saved outlast a look at the solution" {
-  tab = open_season(2)
+  tab = open_puzzle(2)
   tab.set_storage_full(true)
   add(tab, "Lift, Turn")
   load_solution(tab)
@@ -35,7 +35,7 @@ test "changes that couldn't be saved outlast a look at the solution" {
 }
 
 test "changes that couldn't be saved are reported, kept, and saved once there's room" {
-  tab = open_season(2)
+  tab = open_puzzle(2)
   add(tab, "Lift")
   tab.set_storage_full(true)
   add(tab, "Turn, Wash, Left")
@@ -49,7 +49,7 @@ test "changes that couldn't be saved are reported, kept, and saved once there's 
 
 // Season 2's Lift is saved, and its Turn isn't, though there's room again.
 fn with_unsaved_turn() -> BrowserTab {
-  tab = open_season(2)
+  tab = open_puzzle(2)
   add(tab, "Lift")
   tab.set_storage_full(true)
   add(tab, "Turn")
@@ -59,21 +59,21 @@ fn with_unsaved_turn() -> BrowserTab {
 }
 
 fn outline_in(tab: BrowserTab, season: Int) -> Text {
-  pick_season(tab, season)
+  pick_puzzle(tab, season)
   outline(tab)
 }
 
 test "a tab goes on saving after a failed save and another tab's save" {
   set_time_limit(120s)
   tab = with_unsaved_turn()
-  (other, adds_wash) = (open_season(3), each(true, false))
+  (other, adds_wash) = (open_puzzle(3), each(true, false))
   if adds_wash { add(other, "Wash") }
   other.close()
 
   solution =
     "Right, Right, Lift, Right, Put, Left, Left, Lift, Right, Put, Left, Left, Lift, Right, Put"
   add(tab, "Put")
-  pick_season(tab, 1)
+  pick_puzzle(tab, 1)
   tab.click("Remove every card")
   add(tab, solution)
   expect taste(tab) == ("100", 3) and not is_told_of_drop(tab)
@@ -87,11 +87,11 @@ test "where both changed a routine, the one that was saved wins, with a notice" 
   set_time_limit(120s)
   tab = with_unsaved_turn()
   other = open_tab("/")
-  for season in [3, 2] { pick_season(other, season) }
+  for season in [3, 2] { pick_puzzle(other, season) }
   add(other, "Wash")
   other.close()
 
-  pick_season(tab, 3)
+  pick_puzzle(tab, 3)
   add(tab, "Put")
   expect is_told_of_drop(tab)
   tab.reload()
@@ -100,12 +100,12 @@ test "where both changed a routine, the one that was saved wins, with a notice" 
 
 test "unsaved chalk joins another tab's cards, and a practice copy's chalk joins neither" {
   set_time_limit(120s)
-  tab = open_season(3)
+  tab = open_puzzle(3)
   tab.set_storage_full(true)
   tab.click("Chalk shelf A1")
   tab.click("Dismiss")
   tab.set_storage_full(false)
-  other = open_season(3)
+  other = open_puzzle(3)
   add(other, "Wash")
   other.close()
 
@@ -120,7 +120,7 @@ test "unsaved chalk joins another tab's cards, and a practice copy's chalk joins
 }
 
 test "two tabs that both have unsaved work each save theirs" {
-  (first, second) = (open_season(2), open_season(3))
+  (first, second) = (open_puzzle(2), open_puzzle(3))
   first.set_storage_full(true)
   add(first, "Lift")
   add(second, "Wash")
@@ -180,7 +180,7 @@ fn saved_after(work: Work, is_full: Bool, is_heard: Bool) -> Progress {
 
   tab.set_storage_full(false)
   save_elsewhere(tab, is_heard, it => it.plans["long-row"] = sweep)
-  pick_season(tab, 1)
+  pick_puzzle(tab, 1)
   expect not is_told_of_drop(tab)
   saved = saved_in(tab)
   tab.close()
@@ -236,7 +236,7 @@ fn changed(take plan: Plan, is_card: Bool, card: Str, column: Int) -> Plan {
 test "however failed saves and another tab's saves mix, work is saved or the player is told" {
   set_time_limit(120s)
   var rng = random.new(each(0..4))
-  tab = open_season(3)
+  tab = open_puzzle(3)
   var model = [Copies {}, Copies {}].map(it => it), open = 0
   for _ in 0..30 {
     (which, is_card, is_full) = (rng.below(2), rng.chance(0.6), rng.chance(0.6))
@@ -254,7 +254,7 @@ test "however failed saves and another tab's saves mix, work is saved or the pla
       is_dropped = hear_all(edit model)
       if which != open {
         open = which
-        pick_season(tab, 3 + open)
+        pick_puzzle(tab, 3 + open)
       } else {
         tab.click(if is_card { Text("Add Turn") } else { css("[aria-label^='Chalk shelf A1']") })
         if model[open].shown == before {

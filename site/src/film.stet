@@ -5,7 +5,7 @@ import ./cave { Cave, Wheel }
 import ./cheese { Care, Kind, Record }
 import ./morning { Step, entries_for, ships }
 import ./plan { Plan }
-import ./season { Season }
+import ./puzzle { Puzzle }
 
 pub data Day { first_frame: Int, dawn: Cave, steps: List<Step>, dusk: Cave }
 
@@ -33,8 +33,8 @@ spec fn roll_call(cave: Cave) -> [(Kind, Int)] {
   cave.wheels.map(wheel => (wheel.record.kind, wheel.arrived))
 }
 
-spec fn left_after(season: Season, days: [Day], count: Int) -> Arrangement {
-  if days.get(count - 1) is some(day) { day.dusk.arrangement() } else { season.opening() }
+spec fn left_after(puzzle: Puzzle, days: [Day], count: Int) -> Arrangement {
+  if days.get(count - 1) is some(day) { day.dusk.arrangement() } else { puzzle.opening() }
 }
 
 spec fn is_played_from(dawn: Arrangement, plan: Plan, day: Day) -> Bool {
@@ -42,36 +42,36 @@ spec fn is_played_from(dawn: Arrangement, plan: Plan, day: Day) -> Bool {
   day.dawn.arrangement() == dawn and day.steps == due.steps and day.dusk.arrangement() == due.dusk
 }
 
-pub fn shoot(season: Season, plan: Plan) -> Film {
-  claim result.days.size == max(0, season.days)
+pub fn shoot(puzzle: Puzzle, plan: Plan) -> Film {
+  claim result.days.size == max(0, puzzle.days)
   claim every i, day in result.days { day.dawn.day == i + 1 }
 
   // Each day plays the same plan, on what the day before left and the day's own deliveries.
   claim every i, day in result.days {
-    is_played_from(left_after(season, result.days, i).joined_by(season.due_on(i + 1)), plan, day)
+    is_played_from(left_after(puzzle, result.days, i).joined_by(puzzle.due_on(i + 1)), plan, day)
   }
 
-  claim result.end.arrangement() == left_after(season, result.days, result.days.size)
+  claim result.end.arrangement() == left_after(puzzle, result.days, result.days.size)
 
   // Every wheel that's delivered reaches the tasting with a true record, and no other wheel does.
-  claim roll_call(result.end) == season.due_by(season.days)
+  claim roll_call(result.end) == puzzle.due_by(puzzle.days)
   claim every number, wheel in result.end.wheels {
-    is_true_record(wheel, number, result.days, max(1, season.days))
+    is_true_record(wheel, number, result.days, max(1, puzzle.days))
   }
 
-  var cave = Cave(season.layout), days = List<Day>(), frames = 0
+  var cave = Cave(puzzle.layout), days = List<Day>(), frames = 0
 
   // allow(slow-guard): The cave has no wheels to search yet.
-  if season.resident is some((kind, spot)) { cave.stock(kind, spot) }
-  for day in 1..=season.days {
+  if puzzle.resident is some((kind, spot)) { cave.stock(kind, spot) }
+  for day in 1..=puzzle.days {
     invariant days.size == day - 1 and cave.day == max(1, days.size)
-    invariant cave.arrangement() == left_after(season, days, days.size)
-    invariant roll_call(cave) == season.due_by(days.size)
+    invariant cave.arrangement() == left_after(puzzle, days, days.size)
+    invariant roll_call(cave) == puzzle.due_by(days.size)
     invariant every number, wheel in cave.wheels { is_true_record(wheel, number, days, cave.day) }
     invariant every number: Size { number < cave.wheels.size or is_absent(days, number) }
 
     if day > 1 { cave.pass_night() }
-    take_in(edit cave, season.arrivals(day))
+    take_in(edit cave, puzzle.arrivals(day))
     prove every number, wheel in cave.wheels { is_true_record(wheel, number, days, day) } by {
       has_no_past(days, number, wheel.arrived)
     }

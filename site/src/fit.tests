@@ -9,7 +9,7 @@ import ./link
 import ./progress { Progress }
 import ./samples { largest_design, sweep }
 import ./saves { open_with }
-import ./season { Delivery }
+import ./puzzle { Delivery }
 
 with test_tabs
 
@@ -20,7 +20,7 @@ const longest_recipes: Design = Sketch {
   deliveries: [Kind.taleggio, :comte, :bleu].map(kind => Delivery { kind, days: [1, 2] }),
 }
 
-fn open_cave(plot: Design, width: Int) -> BrowserTab {
+fn open_design(plot: Design, width: Int) -> BrowserTab {
   last_link = link.write(first_design, sweep)
   tab = open_with(Progress { last_opened: my_cave_id, design: plot, last_link })
   tab.resize(width, 800)
@@ -36,7 +36,7 @@ fn is_inside(tab: BrowserTab, inner: Str, outer: Str) -> Bool {
 
 test "on a laptop, the cave's buttons are in view, even if it's tall, long or has long recipes" {
   set_time_limit(120s)
-  tab = open_cave(each(first_design, tallest, largest_design, longest_recipes), 1280)
+  tab = open_design(each(first_design, tallest, largest_design, longest_recipes), 1280)
   for control in ["Design", "Share", "Hint", "Rules", "Run the season"] {
     expect is_above_fold(tab, control)
   }
@@ -44,7 +44,7 @@ test "on a laptop, the cave's buttons are in view, even if it's tall, long or ha
 
 test "ten tabs and the largest cave fit, and are large enough to press and to read" {
   set_time_limit(120s)
-  tab = open_cave(each(largest_design, longest_recipes), each(1280, 390))
+  tab = open_design(each(largest_design, longest_recipes), each(1280, 390))
   tab.click("Day 30")
   expect tab.count(css(".seasons [role=tab]")) == 10
     and is_inside(tab, ".seasons [role=tab]", "main")
@@ -59,7 +59,7 @@ test "ten tabs and the largest cave fit, and are large enough to press and to re
 
 test "the fullest form fits, and its refusal and its buttons stay in view" {
   set_time_limit(120s)
-  tab = open_cave(largest_design, each(1280, 390))
+  tab = open_design(largest_design, each(1280, 390))
   tab.click("Design")
   tab.click("Remove tier C")
   tab.click("Apply")

@@ -10,7 +10,7 @@ import ./tasting { Stars }
 // This tab's version and the saved one both began as `base`.
 pub data Fork { base: Progress, own: Progress, saved: Progress }
 
-// The cave's routine and its chalk are each as saved, if another tab changed them.
+// The puzzle's routine and its chalk are each as saved, if another tab changed them.
 spec fn Fork.spares_theirs(self, id: Str, plans: Map<Text, Plan>) -> Bool {
   theirs = @saved.plans.get(id) else return true
   plan = plans.get(id) else return false
@@ -31,7 +31,7 @@ spec fn Fork.keeps_own(self, id: Str, plans: Map<Text, Plan>) -> Bool {
 }
 
 // Whether My cave is in the same edition in both.
-spec fn has_same_cave(one: Progress, other: Progress) -> Bool {
+spec fn has_same_edition(one: Progress, other: Progress) -> Bool {
   one.edition_of(my_cave_id) == other.edition_of(my_cave_id)
 }
 
@@ -49,24 +49,24 @@ pub fn Fork.joined(self) -> Progress {
       and (best == theirs or best.routine.lines.size < theirs.routine.lines.size)
   }
 
-  // A solution never ends up with a cave that it wasn't for.
+  // A solution never ends up with a design that it wasn't for.
   claim result.solution is none
-    or (result.solution == @saved.solution and has_same_cave(result, @saved))
-    or (result.solution == @own.solution and has_same_cave(result, @own))
+    or (result.solution == @saved.solution and has_same_edition(result, @saved))
+    or (result.solution == @own.solution and has_same_edition(result, @own))
 
   // This tab's work is kept. In My cave, that's claimed only of its cards.
   claim every id: Text { @keeps_own(id, result.plans) }
   claim every id: Text { id == my_cave_id or result.stars_in(id) >= @own.stars_in(id) }
 
-  cave = @joined_my_cave()
+  mine = @joined_my_cave()
   Progress {
     ..@saved,
     last_opened: pick(@base.last_opened, @own.last_opened, @saved.last_opened),
-    plans: @joined_plans(cave.design.layout),
+    plans: @joined_plans(mine.design.layout),
     stars: @best_stars(),
     has_lost_work: pick(@base.has_lost_work, @own.has_lost_work, @saved.has_lost_work),
     last_link: pick(@base.last_link, @own.last_link, @saved.last_link),
-  }.with_my_cave(cave)
+  }.with_my_cave(mine)
 }
 
 fn pick<T: Equal + Copy>(base: T, own: T, saved: T) -> T {
@@ -146,8 +146,8 @@ fn Fork.own_chalk_on(self, shape: Layout) -> Map<Spot, Mark> {
 // Whether any edit, tasting or design of this tab's is missing from `joined`.
 pub fn Fork.is_work_dropped(self, joined: Progress) -> Bool {
   // The better stars are always kept, so a tasting is dropped only with the edition that it was in.
-  cave = @own.my_cave()
-  (cave.has_earned_since(@base.my_cave()) and joined.my_cave().edition() != cave.edition())
+  mine = @own.my_cave()
+  (mine.has_earned_since(@base.my_cave()) and joined.my_cave().edition() != mine.edition())
     or is_dropped(@base.design, @own.design, joined.design)
     or @own.plans.any((id, own) => {
       (was, now) = (@base.plan_in(id), joined.plan_in(id))

@@ -1,4 +1,4 @@
-// Which season is open, and what the player has done in each.
+// Which puzzle is open, and what the player has done in each.
 import ./almanac { seasons }
 import ./design { Design }
 import ./homemade
@@ -6,25 +6,25 @@ import ./link { BadLink }
 import ./plan { Plan }
 import ./progress { guest_tab }
 import ./saving { save }
-import ./season { Season }
+import ./puzzle as season { Puzzle }
 import ./tasting { Stars }
 
 // These are apart, so that the solution is played again only when one of them changes.
 pub live my_design = saving.progress.design
 live my_solution = saving.progress.solution
-pub live my_cave = homemade.my_cave(@my_design, @my_solution)
+pub live my_puzzle = homemade.my_puzzle(@my_design, @my_solution)
 
 live last_link = saving.progress.last_link
-live guest_cave = if @last_link is some(code) { link.try_read(code) } else { none }
+live guest_puzzle = if @last_link is some(code) { link.try_read(code) } else { none }
 
-// The id of each tab's cave.
-pub live cave_ids: List<Text> = seasons.map(it => it.id)
-  + [@my_cave.id]
-  + if @guest_cave is some(guest) { [guest.id] } else { [] }
+// In the masthead's order: the seasons, My cave, and Guest if there is one.
+pub live puzzle_ids: List<Text> = seasons.map(it => it.id)
+  + [@my_puzzle.id]
+  + if @guest_puzzle is some(guest) { [guest.id] } else { [] }
 
 const guest_index = seasons.size + 1
 
-// Who made a cave.
+// Who made a puzzle.
 pub type Maker = cellar_master | player | friend
 
 pub fn maker_of(index: Int) -> Maker {
@@ -35,22 +35,22 @@ pub fn maker_of(index: Int) -> Maker {
 var chosen_index: Int = if saving.progress.last_opened == guest_tab {
   guest_index
 } else {
-  @cave_ids.find(saving.progress.last_opened) else 0
+  @puzzle_ids.find(saving.progress.last_opened) else 0
 }
 
 // Guest goes away if its link is lost from the save.
-pub live season_index: Int = if @chosen_index < @cave_ids.size { @chosen_index } else { 0 }
+pub live puzzle_index: Int = if @chosen_index < @puzzle_ids.size { @chosen_index } else { 0 }
 
 // While this copy of the solution is open, it's shown, played and edited in place of the player's
 // own plan. It's never saved.
 var practice_copy: Plan? = none
 
-pub live maker = maker_of(@season_index)
+pub live maker = maker_of(@puzzle_index)
 
-pub live puzzle: Season = match @maker {
-  :cellar_master => seasons[@season_index]
-  :player => @my_cave
-  :friend => @guest_cave else panic("Guest has a tab only while it has a cave")
+pub live puzzle: Puzzle = match @maker {
+  :cellar_master => seasons[@puzzle_index]
+  :player => @my_puzzle
+  :friend => @guest_puzzle else panic("Guest has a tab only while it has a cave")
 }
 
 pub live edition = saving.progress.edition_of(@puzzle.id)
@@ -60,8 +60,8 @@ pub live is_practice = @practice_copy is not none
 
 pub fn best_stars(id: Str) -> Stars { saving.progress.stars_in(id) }
 
-pub fn open_season(index: Int) {
-  if index != @season_index { end_practice() }
+pub fn open_puzzle(index: Int) {
+  if index != @puzzle_index { end_practice() }
   @chosen_index = index
   name: Text = if @maker == :friend { guest_tab } else { @puzzle.id }
   save(it => it.last_opened = name)

@@ -3,7 +3,7 @@ import codec
 import test_tabs { BrowserTab, css, open_tab, wait }
 import ./design { Sketch, first_design }
 import ./driver {
-  add, build_sweep, guest, load_solution, my_cave, open_season, outline, pick_season, shelves,
+  add, build_sweep, guest, load_solution, my_cave, open_puzzle, outline, pick_puzzle, shelves,
   stars_on_tab, tally, taste,
 }
 import ./link
@@ -35,7 +35,7 @@ test "a link opens its cave as Guest, where only the player's own routine earns 
   tab.click("Back to my routine")
   build_sweep(tab)
   expect taste(tab) == ("100", 3) and stars_on_tab(tab, guest) == "3 of 3 stars"
-  pick_season(tab, my_cave)
+  pick_puzzle(tab, my_cave)
   expect tally(tab) == "0 cards · no par" and stars_on_tab(tab, my_cave) == "0 of 3 stars"
 }
 
@@ -44,10 +44,10 @@ test "a reload returns to whichever tab was open" {
   expect tab.address() == "/"
   tab.reload()
   expect tally(tab) == "0 cards · par 10"
-  pick_season(tab, 2)
+  pick_puzzle(tab, 2)
   tab.reload()
   expect title(tab) == "Season 2 The Long Row"
-  pick_season(tab, guest)
+  pick_puzzle(tab, guest)
   tab.reload()
   expect tally(tab) == "0 cards · par 10"
 }
@@ -105,13 +105,13 @@ test "a link to the player's own cave is a cave apart" {
   tab.visit(first_link())
   expect tally(tab) == "0 cards · par 10" and stars_on_tab(tab, guest) == "0 of 3 stars"
   add(tab, "Lift")
-  pick_season(tab, my_cave)
+  pick_puzzle(tab, my_cave)
   expect tally(tab) == "10 cards · par 10" and stars_on_tab(tab, my_cave) == "3 of 3 stars"
 }
 
 test "a link in a page that's open ends its practice and its dialog, and doesn't load it again" {
   set_time_limit(120s)
-  tab = open_season(2)
+  tab = open_puzzle(2)
   add(tab, "Lift")
   for address in [first_link(), other_link()] {
     load_solution(tab)
@@ -123,7 +123,7 @@ test "a link in a page that's open ends its practice and its dialog, and doesn't
   load_solution(tab)
   tab.visit(other_link())
   expect outline(tab) == "Next card" and tab.count(css(".practice")) == 0
-  pick_season(tab, 2)
+  pick_puzzle(tab, 2)
   expect outline(tab) == "Lift, Next card" and not tab.is_disabled("Undo")
 }
 

@@ -1,4 +1,4 @@
-// The rules in brief, the rules in full, and each season's hint.
+// The rules in brief, the rules in full, and the puzzle's hint.
 import icons { Icon }
 import widgets/dialog
 import widgets/shortcuts

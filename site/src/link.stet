@@ -8,7 +8,7 @@ import ./homemade
 import ./layout { Spot }
 import ./plan { Plan }
 import ./routine { Line, Routine }
-import ./season { Season }
+import ./puzzle as season { Puzzle }
 
 // Each card comes with its depth. This counts as saved, since old links have to go on opening.
 data Letter { design: Sketch, cards: List<(Size, Card)>, chalk: List<(Spot, Mark)> }
@@ -24,7 +24,8 @@ pub fn BadLink.notice(self) -> Text {
   }
 }
 
-// The same cave and solution always give the same code, however their cards and chalk were edited.
+// The same design and solution always give the same code, however their cards and chalk were
+// edited.
 pub fn write(plot: Design, solution: Plan) -> Text {
   letter = Letter {
     design: plot,
@@ -36,7 +37,7 @@ pub fn write(plot: Design, solution: Plan) -> Text {
   codec.base64_url(json.encode(letter))
 }
 
-pub fn read(code: Str) -> Season fails BadLink {
+pub fn read(code: Str) -> Puzzle fails BadLink {
   claim if succeeds { result.par() is not none and homemade.has_fair_par(result) }
 
   bytes = codec.from_base64_exact(code, codec.base64_url_safe) else fail BadLink.unreadable
@@ -49,12 +50,12 @@ pub fn read(code: Str) -> Season fails BadLink {
   var solution = Plan { routine: Routine { lines }, chalk: Map.of(letter.chalk, it => it) }
   solution.wipe_chalk_outside(plot.layout)
 
-  puzzle = homemade.guest_cave(id_of(code), plot, solution)
+  puzzle = homemade.guest_puzzle(id_of(code), plot, solution)
   if puzzle.solution is none { fail BadLink.unsolved }
   puzzle
 }
 
-pub fn try_read(code: Str) -> Season? {
+pub fn try_read(code: Str) -> Puzzle? {
   read(code) catch _ { return none }
 }
 

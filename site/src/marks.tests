@@ -1,7 +1,7 @@
 // Ticks and stars differ by shape, and not by color alone.
 import random
 import test_tabs { BrowserTab, css }
-import ./driver { add, my_cave, open_season, open_solved }
+import ./driver { add, my_cave, open_puzzle, open_solved }
 import ./homemade { my_cave_id }
 import ./progress { Progress }
 import ./samples { largest_design }
@@ -19,12 +19,12 @@ fn stars_in(tab: BrowserTab, holder: Str) -> Text {
     .join("")
 }
 
-fn stars_of_cave(tab: BrowserTab, number: Int) -> Text {
+fn stars_of_puzzle(tab: BrowserTab, number: Int) -> Text {
   stars_in(tab, ".seasons [role=tab]:nth-child({number}) .stars")
 }
 
 test "a ticked cheese or day carries a mark" {
-  tab = open_season(my_cave)
+  tab = open_puzzle(my_cave)
   tab.click("Design")
   expect marked_tiles(tab) == ["Brie", "1", "2", "4", "7"]
   tab.click("Brie on day 3")
@@ -33,8 +33,8 @@ test "a ticked cheese or day carries a mark" {
 
 test "a cave's tab has a solid star for each that's earned, and outlines for the rest" {
   tab = open_with(Progress { stars: Map.of(["first-curds"], id => (Text(id), 2)) })
-  expect stars_of_cave(tab, 1) == "★★☆"
-  for number in 2..=my_cave { expect stars_of_cave(tab, number) == "☆☆☆" }
+  expect stars_of_puzzle(tab, 1) == "★★☆"
+  for number in 2..=my_cave { expect stars_of_puzzle(tab, number) == "☆☆☆" }
 }
 
 test "any number of stars is drawn as that many solid ones, on a tab and in the report" {
@@ -48,7 +48,7 @@ test "any number of stars is drawn as that many solid ones, on a tab and in the 
   drawn = "★".repeat(earned) + "☆".repeat(3 - earned)
   expect stars_in(tab, ".goals") == drawn
   overwrite(tab, "\{\"stars\":\{\"long-row\":{earned}}}")
-  expect stars_of_cave(tab, 2) == drawn
+  expect stars_of_puzzle(tab, 2) == drawn
 }
 
 test "whatever is ticked in the fullest form, just those tiles show a mark, and it's inside them" {

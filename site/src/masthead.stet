@@ -1,4 +1,4 @@
-// The title, and a tab for each season.
+// The title, and a tab for each puzzle.
 import widgets/tabs
 import ./game
 import ./star { Star }
@@ -11,9 +11,9 @@ pub view Masthead() {
       id="seasons"
       class="seasons"
       aria-label="Seasons"
-      items={List.filled_by(game.cave_ids.size, index => Int(index))}
-      selected={game.season_index}
-      on.select={game.open_season(value)}
+      items={List.filled_by(game.puzzle_ids.size, index => Int(index))}
+      selected={game.puzzle_index}
+      on.select={game.open_puzzle(value)}
     >
       view label(index) {
         match game.maker_of(index) {
@@ -23,7 +23,7 @@ pub view Masthead() {
           :player => <span class="cave-name">"My cave"</span>
           :friend => <span class="cave-name">"Guest"</span>
         }
-        <StarRow stars={game.best_stars(game.cave_ids[index])}/>
+        <StarRow stars={game.best_stars(game.puzzle_ids[index])}/>
       }
     </tabs.Tabs>
   </header>

@@ -3,7 +3,7 @@
 import json
 import test_tabs { BrowserTab, css, open_tab, wait }
 import ./design { Sketch, first_design }
-import ./driver { add, load_solution, open_season, outline, pick_season }
+import ./driver { add, load_solution, open_puzzle, outline, pick_puzzle }
 import ./homemade { my_cave_id }
 import ./layout { Spot }
 import ./link
@@ -17,7 +17,7 @@ with test_tabs
 
 // This tab adds the cards in season 3 and undoes the last few. Then another changes Lift to Wash.
 fn with_lift_replaced(titles: Str, undos: Int = 0, is_heard: Bool = false) -> BrowserTab {
-  tab = open_season(3)
+  tab = open_puzzle(3)
   add(tab, titles)
   for _ in 0..undos { tab.click("Undo") }
   overwrite(tab, saved_text(tab)?.replace("lift", "wash"), is_heard: is_heard)
@@ -72,7 +72,7 @@ test "the notice stays in its own tab, through time and other changes, until a r
   add(tab, "Put")
   wait(10m)
   add(tab, "Put")
-  pick_season(tab, 2)
+  pick_puzzle(tab, 2)
   other = open_tab("/")
   add(other, "Lift")
   expect is_told_of_drop(tab) and not is_told_of_drop(other)
@@ -93,7 +93,7 @@ test "a sound link takes away a bad link's notice, but not that of a dropped cha
   expect is_told_of_drop(tab) and not tab.is_visible(bad_link_notice)
   tab.click("OK")
   expect not is_told_of_drop(tab)
-  pick_season(tab, 3)
+  pick_puzzle(tab, 3)
   expect outline(tab) == "Wash, Next card"
 }
 
@@ -110,7 +110,7 @@ fn saved_after(tab: BrowserTab, move: Move?, missed: fn(edit Progress)) -> Progr
   saved_in(tab)
 }
 
-type Rival = other_cave | title | cards | chalk | redesign | same_move
+type Rival = other_puzzle | title | cards | chalk | redesign | same_move
 
 test "whatever a tab missed, it gives the notice just when its move isn't in the save" {
   set_time_limit(120s)
@@ -118,7 +118,7 @@ test "whatever a tab missed, it gives the notice just when its move isn't in the
   alone = saved_after(tab, move, _ => {})
   for rival in Rival.all {
     saved = saved_after(tab, move, it => match rival {
-      :other_cave => it.plans["long-row"] = sweep
+      :other_puzzle => it.plans["long-row"] = sweep
       :title => it.redesign(Sketch { ..first_design, title: "Theirs" })
       :cards => it.plans[my_cave_id] = followed_by(sweep, "Wash")
       :chalk => it.plans.get_or_insert(my_cave_id, Plan {}).rechalk(Spot { column: 2, tier: 0 })
@@ -133,6 +133,6 @@ test "whatever a tab missed, it gives the notice just when its move isn't in the
     }
 
     expect (rival, is_told_of_drop(tab)) == (rival, not is_kept)
-    if rival is :other_cave | :title | :same_move { expect is_kept }
+    if rival is :other_puzzle | :title | :same_move { expect is_kept }
   }
 }

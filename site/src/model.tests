@@ -12,11 +12,11 @@ import ./morning
 import ./plan { Plan }
 import ./routine { Routine, written }
 import ./samples { Tweak }
-import ./season { Season }
+import ./puzzle as season { Puzzle }
 import ./tasting
 
 type Model {
-  puzzle: Season,
+  puzzle: Puzzle,
   plan: Plan,
   records: List<Record> = [],
   line: List<Int> = [],
@@ -200,7 +200,7 @@ fn Model.report(self) -> List<List<Int>> {
   in_order
 }
 
-fn expect_same_season(puzzle: Season, plan: Plan) {
+fn expect_same_season(puzzle: Puzzle, plan: Plan) {
   var model = Model { puzzle, plan }
   if puzzle.resident is some((kind, spot)) {
     model.admit(kind)
@@ -232,7 +232,7 @@ fn expect_same_season(puzzle: Season, plan: Plan) {
 }
 
 // A routine of random cards seldom ripens a wheel, so some tests spoil a solution instead.
-fn spoiled(puzzle: Season, swaps: [(u8, Card)]) -> Plan {
+fn spoiled(puzzle: Puzzle, swaps: [(u8, Card)]) -> Plan {
   var lines = samples.solution_of(puzzle).routine.lines
   for (at, card) in swaps {
     edit line = lines[Int(at) % lines.size]
@@ -259,13 +259,13 @@ test "a solution with other cards, nesting and chalk plays as in the model" (
 }
 
 test "a random routine in a random cave plays as in the model" (seed: Int) {
-  puzzle = samples.random_season(seed)
+  puzzle = samples.random_puzzle(seed)
   expect_same_season(puzzle, samples.solution_of(puzzle))
 }
 
 test "every nesting of up to five cards plays as in the model" {
   set_time_limit(120s)
-  puzzle = Season { ..seasons[0], layout: Layout { rows: [1] }, days: 1 }
+  puzzle = Puzzle { ..seasons[0], layout: Layout { rows: [1] }, days: 1 }
   for nesting in samples.every_nesting(each(0..=5)) {
     expect_same_season(puzzle, Plan { routine: nesting })
   }

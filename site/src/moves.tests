@@ -4,7 +4,7 @@ import ./driver { add, row }
 
 pub type Move = add | remove | drag | move_by_key | ask | chalk | clear | undo | redo | redo_by_key
 
-// The cave has to offer chalk, and the routine has to begin with a block and have one Lift. Some
+// The puzzle has to offer chalk, and the routine has to begin with a block and have one Lift. Some
 // moves take other edits to set up, and `just_before` runs between those and the move itself.
 pub fn make(tab: BrowserTab, move: Move, just_before: fn()) {
   if move == :remove { add(tab, "Otherwise") }

@@ -5,11 +5,11 @@ import ./plan { Plan }
 import ./tasting { Stars }
 
 // The solution and the stars mean nothing without the design that they were for, so they're kept,
-// replaced or lost with it. The cards outlast a design, and are saved like any other cave's.
+// replaced or lost with it. The cards outlast a design, and are saved like any other puzzle's.
 pub data MyCave { design: Design, redesigns: u32, solution: Plan? = none, stars: Stars? = none }
 
-// A cave as it is between two redesigns. An edit, a tasting, a practice and Undo each belong to one
-// edition. The count tells of a design that was changed and then changed back.
+// A puzzle as it is between two redesigns. An edit, a tasting, a practice and Undo each belong to
+// one edition. The count tells of a design that was changed and then changed back.
 pub data Edition { id: Text, redesigns: u32 = 0, plot: Sketch? = none }
 
 pub fn MyCave.edition(self) -> Edition {
@@ -17,7 +17,7 @@ pub fn MyCave.edition(self) -> Edition {
 }
 
 pub fn MyCave.is_solved_by(self, plan: Plan) -> Bool {
-  homemade.my_cave(@design, plan).solution is not none
+  homemade.my_puzzle(@design, plan).solution is not none
 }
 
 pub fn MyCave.is_new_best(self, plan: Plan) -> Bool {

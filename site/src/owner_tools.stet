@@ -17,7 +17,7 @@ pub view OwnerTools() {
   }
 
   <button class="small" on.click={open(:design)}><Icon name={icons.pencil_ruler}/>"Design"</button>
-  <button class="small" disabled={game.my_cave.solution is none} on.click={open(:share)}>
+  <button class="small" disabled={game.my_puzzle.solution is none} on.click={open(:share)}>
     <Icon name={icons.share_2}/>"Share"
   </button>
   match @tool {

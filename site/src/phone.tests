@@ -3,7 +3,7 @@
 import random { Rng }
 import test_tabs { BoundingBox, BrowserTab, css, open_blank_tab, wait }
 import ./almanac { seasons }
-import ./driver { card, load_solution, outline, pick_season, tally }
+import ./driver { card, load_solution, outline, pick_puzzle, tally }
 import ./samples { solution_of }
 import ./saves { overwrite }
 
@@ -16,7 +16,7 @@ fn open_phone(size: (Int, Int), season: Int) -> Phone {
   tab.add_touch_screen()
   tab.resize(size.0, size.1)
   tab.visit("/")
-  pick_season(tab, season)
+  pick_puzzle(tab, season)
   Phone { tab, width: F64(size.0), height: F64(size.1) }
 }
 

@@ -1,4 +1,4 @@
-// Where the player is in the film of the open season.
+// Where the player is in the film of the open puzzle.
 import ./film
 import ./game
 import ./tasting

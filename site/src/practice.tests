@@ -4,7 +4,7 @@ import random
 import test_tabs { BrowserTab, css, wait }
 import ./almanac { seasons }
 import ./driver {
-  add, caption, load_solution, open_season, open_solved, outline, pick_season, stars_on_tab, step,
+  add, caption, load_solution, open_puzzle, open_solved, outline, pick_puzzle, stars_on_tab, step,
 }
 import ./moves { Move, make }
 import ./samples { two_seasons }
@@ -13,7 +13,7 @@ import ./saves { overwrite, reload_with, saved_text }
 with test_tabs
 
 test "the player's routine outlasts a look at the solution and a reload" {
-  tab = open_season(2)
+  tab = open_puzzle(2)
   add(tab, "Lift, Wash")
   load_solution(tab)
   expect tab.texts(css(".practice p"))
@@ -23,7 +23,7 @@ test "the player's routine outlasts a look at the solution and a reload" {
 }
 
 test "the player's cards, chalk and Redo are waiting when they come back" {
-  tab = open_season(3)
+  tab = open_puzzle(3)
   add(tab, "Lift, Turn")
   tab.click("Undo")
   load_solution(tab)
@@ -40,7 +40,7 @@ test "the player's cards, chalk and Redo are waiting when they come back" {
 }
 
 test "another tab's edit leaves the practice alone, and shows when it ends" {
-  (first, second) = (open_season(2), open_season(2))
+  (first, second) = (open_puzzle(2), open_puzzle(2))
   load_solution(first)
   step(first, 2)
   shown = (outline(first), caption(first))
@@ -52,7 +52,7 @@ test "another tab's edit leaves the practice alone, and shows when it ends" {
 }
 
 test "a double click on the way back doesn't land on the player's own cards" {
-  tab = open_season(2)
+  tab = open_puzzle(2)
   tab.resize(each(1280, 390), 800)
   add(tab, "Lift")
   load_solution(tab)
@@ -62,13 +62,13 @@ test "a double click on the way back doesn't land on the player's own cards" {
 
 test "a press on the tab of the season that's open doesn't end the practice" {
   tab = open_solved(2)
-  pick_season(tab, 2)
+  pick_puzzle(tab, 2)
   expect tab.is_visible("Back to my routine")
 }
 
 test "opening or leaving a copy starts the season over, even if the plan is the same" {
   set_time_limit(120s)
-  tab = open_season(1)
+  tab = open_puzzle(1)
   same = json.encode(samples.solution_of(seasons[0]))
   overwrite(tab, "\{\"plans\":\{\"first-curds\":{same}}}")
   expect tab.texts(css(".tally")) == ["15 cards · par 15"]
@@ -96,7 +96,7 @@ type Exit = reload | other_season | button
 test "whatever is done with a solution, the player's own plan stays as it was, in every tab" {
   set_time_limit(120s)
   exit = each(Exit.reload, :other_season, :button)
-  (tab, watcher) = (open_season(3), open_season(3))
+  (tab, watcher) = (open_puzzle(3), open_puzzle(3))
   add(tab, "Lift, Wash")
   tab.click("Chalk shelf A6")
   (saved, own) = (saved_plans(tab), cards_and_chalk(tab))
@@ -119,7 +119,7 @@ test "whatever is done with a solution, the player's own plan stays as it was, i
 
   match exit {
     :reload => tab.reload()
-    :other_season => for number in [4, 3] { pick_season(tab, number) }
+    :other_season => for number in [4, 3] { pick_puzzle(tab, number) }
     :button => tab.click("Back to my routine")
   }
 
@@ -127,15 +127,15 @@ test "whatever is done with a solution, the player's own plan stays as it was, i
 }
 
 test "the two saves that can come during practice leave the player's plans and stars alone" {
-  tab = open_season(1)
+  tab = open_puzzle(1)
   reload_with(tab, two_seasons.replace(":4", ":[]"))
   load_solution(tab)
   tab.click("Go to the tasting")
   tab.click("Back to the cave")
   tab.click("Dismiss")
-  pick_season(tab, 3)
+  pick_puzzle(tab, 3)
   tab.reload()
-  pick_season(tab, 2)
+  pick_puzzle(tab, 2)
   expect outline(tab) == "Lift, Next card"
   expect [1, 2, 3].map(number => stars_on_tab(tab, number) else "")
     == [2, 0, 3].map(stars => "{stars} of 3 stars")
@@ -169,7 +169,7 @@ test "the solution's very cards earn stars when built by hand, and practice take
   tab.click("Go to the tasting")
   tab.click("Next season")
   expect tab.count(css(".practice")) == 0 and outline(tab) == "Next card"
-  pick_season(tab, 2)
+  pick_puzzle(tab, 2)
   expect outline(tab) == "Next card" and stars_on_tab(tab, 2) == "0 of 3 stars"
 
   add(tab, "Repeat until, Right")

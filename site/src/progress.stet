@@ -8,7 +8,7 @@ import ./my_cave { Edition, MyCave }
 import ./plan { Plan }
 import ./tasting { Stars }
 
-// Seasons are known by their ids.
+// Puzzles are known by their ids.
 pub data Progress {
   last_opened: Text = "",
   plans: Map<Text, Plan> = Map(),
@@ -25,12 +25,12 @@ pub data Progress {
 
 pub Progress is Json
 
-// This stands for Guest in `last_opened`, since its cave's id changes with each link.
+// This stands for Guest in `last_opened`, since its puzzle's id changes with each link.
 pub const guest_tab = "guest"
 
 pub fn Progress.stars_in(self, id: Str) -> Stars { @stars.get(id) else 0 }
 
-// Until the player changes it, a plan is the season's starting one. Other caves start empty.
+// Until the player changes it, a plan is its season's starting one. My cave and Guest start empty.
 pub fn Progress.plan_in(self, id: Str) -> Plan {
   @plans.get(id) else seasons.first_where(it => it.id == id)?.starter else Plan {}
 }
@@ -40,8 +40,8 @@ pub fn Progress.my_cave(self) -> MyCave {
   MyCave { design: @design, redesigns: @redesigns, solution: @solution, stars }
 }
 
-pub fn Progress.with_my_cave(take self, take cave: MyCave) -> Progress {
-  MyCave { design, redesigns, solution, stars } = take cave
+pub fn Progress.with_my_cave(take self, take mine: MyCave) -> Progress {
+  MyCave { design, redesigns, solution, stars } = take mine
   if stars is some(earned) {
     @stars[my_cave_id] = earned
   } else {
@@ -56,7 +56,7 @@ pub fn Progress.wipe_stray_chalk(edit self) {
   if edit @plans.get(my_cave_id) is some(plan) { plan.wipe_chalk_outside(@design.layout) }
 }
 
-// No cave's plan or stars have changed, unless it's this one.
+// No puzzle's plan or stars have changed, unless it's this one.
 spec fn spares_all_but(id: Str, before: Progress, after: Progress) -> Bool {
   every other: Text {
     other == id
@@ -76,10 +76,10 @@ pub fn Progress.edition_of(self, id: Str) -> Edition {
   if id == my_cave_id { @my_cave().edition() } else { Edition { id } }
 }
 
-// A change was dropped, since another tab had changed its cave first.
+// A change was dropped, since another tab had changed its puzzle first.
 pub data Outrun {}
 
-// A tab may not have heard what another saved. If the cave or its plan is no longer the one that
+// A tab may not have heard what another saved. If the edition or the plan is no longer the one that
 // was shown, the change is dropped, unless the other tab made the same one.
 pub fn Progress.replace_plan(edit self, edition: Edition, shown: Plan, new_plan: Plan) {
   claim spares_all_but(edition.id, old self, self)

@@ -3,7 +3,7 @@ import json
 import test_tabs { BrowserTab, css, open_tab, wait }
 import ./design { first_design }
 import ./driver {
-  add, caption, load_solution, my_cave, pick_season, redesign, shelves, stars_on_tab, tally,
+  add, caption, load_solution, my_cave, pick_puzzle, redesign, shelves, stars_on_tab, tally,
 }
 import ./link
 import ./progress { Progress }
@@ -34,9 +34,9 @@ test "Undo doesn't come back with the old design, in a tab that was looking else
   set_time_limit(120s)
   (tab, designer) = (open_with(swept()), open_tab("/"))
   add(tab, "Left")
-  pick_season(tab, 2)
+  pick_puzzle(tab, 2)
   for days in ["9", "8"] { redesign(designer, () => designer.type("Days", days)) }
-  pick_season(tab, my_cave)
+  pick_puzzle(tab, my_cave)
   expect tally(tab) == "11 cards · no par" and tab.is_disabled("Undo")
 }
 
@@ -96,7 +96,7 @@ test "nothing panics under random use of My cave, its form or Guest" {
   tab = open_with(swept())
   tab.visit("/#{link.write(first_design, samples.sweep)}")
   if each(true, false) {
-    pick_season(tab, my_cave)
+    pick_puzzle(tab, my_cave)
     tab.click("Design")
   }
 

@@ -17,7 +17,7 @@ import ./travels { Travels }
 type Section = neglected | every_wheel
 
 pub view Report() {
-  live has_next = playback.stars > 0 and game.season_index + 1 < seasons.size
+  live has_next = playback.stars > 0 and game.puzzle_index + 1 < seasons.size
 
   <dialog.Dialog class="report" aria-label="Tasting report" on.close={playback.close_report()}>
     <div class="findings" tabindex="-1" autofocus>
@@ -37,7 +37,7 @@ pub view Report() {
         "Back to the cave"
       </button>
       if @has_next {
-        <button class="primary" on.click={game.open_season(game.season_index + 1)}>
+        <button class="primary" on.click={game.open_puzzle(game.puzzle_index + 1)}>
           "Next season"
         </button>
       }

@@ -1,6 +1,6 @@
 import test_tabs { BrowserTab, css, open_tab, wait }
 import ./driver {
-  add, caption, load_solution, names_on_cards, open_season, open_solved, pick_season, show_travels,
+  add, caption, load_solution, names_on_cards, open_puzzle, open_solved, pick_puzzle, show_travels,
   stars_on_tab,
 }
 
@@ -47,7 +47,7 @@ test "a card over par earns two stars, but doesn't take away an earlier third" {
 }
 
 test "the ledger has each wheel's record and score" {
-  tab = open_season(2)
+  tab = open_puzzle(2)
   add(tab, "Lift, Turn, Turn, Wash, Repeat until, Right")
   tab.click("Leave block")
   add(tab, "Put")
@@ -61,14 +61,14 @@ test "the ledger has each wheel's record and score" {
 }
 
 test "the report counts the mornings on which a Repeat never ended" {
-  tab = open_season(2)
+  tab = open_puzzle(2)
   add(tab, "Repeat until")
   tab.click("Go to the tasting")
   expect tab.has_text(css(".alert"), "The battery ran flat on 12 mornings.")
 }
 
 test "a neglected wheel's map and diary show what happened to it" {
-  tab = open_season(3)
+  tab = open_puzzle(3)
   add(tab, "Right, Lift, Turn, Wash, Repeat until, Right")
   tab.click("Leave block")
   add(tab, "Put, Repeat until, Left")
@@ -93,7 +93,7 @@ test "a neglected wheel's map and diary show what happened to it" {
 }
 
 test "a day in a diary leads back to that morning, with the wheel named" {
-  tab = open_season(2)
+  tab = open_puzzle(2)
   tab.click("Go to the tasting")
   basile = show_travels(tab, "Basile")
   expect tab.texts(css("{basile} li:last-child .fault")) == ["Never shipped −100"]
@@ -156,7 +156,7 @@ test "a neglected wheel is shown even if every wheel that was tasted is perfect"
 }
 
 test "a long report has all 24 neglected wheels, each under a name of its own" {
-  tab = open_season(8)
+  tab = open_puzzle(8)
   tab.click("Go to the tasting")
   names = names_on_cards(tab)
   expect names.size == 24 and Set.of(names).size == 24
@@ -166,14 +166,14 @@ test "a long report has all 24 neglected wheels, each under a name of its own" {
 }
 
 test "a diary leads to a wheel that's too far down the line to be in the picture" {
-  tab = open_season(8)
+  tab = open_puzzle(8)
   tab.click("Go to the tasting")
   tab.click(css("{show_travels(tab, "Jules")} li:nth-child(2) .diary-day"))
   expect tab.texts(css(".stage p")).has("Jules, age 1, is number 10 in line at the hatch.")
 }
 
 test "the stage says where a followed wheel is, in every kind of place" {
-  tab = open_season(2)
+  tab = open_puzzle(2)
   add(tab, "Repeat until, Lift, Right, Put")
   tab.click("Go to the tasting")
   tab.click(css("{show_travels(tab, "Basile")} .diary-day"))
@@ -205,7 +205,7 @@ fn headline(tab: BrowserTab) -> Text { tab.texts(css(".verdict h2"))[0] }
 
 test "the taster complains of a season with no cards, and praises one that neglects no wheel" {
   set_time_limit(120s)
-  tab = open_season(2)
+  tab = open_puzzle(2)
   tab.click("Go to the tasting")
   expect headline(tab) == "The taster asks for a glass of water."
   expect tab.texts(css(".travels h3")) == ["6 wheels of Tomme", "Gigi the Tomme", "Hugo the Tomme"]
@@ -234,7 +234,7 @@ test "one star is enough for Next season, but the last season has none to offer"
   expect tab.texts(css(".travels q")) == ["Has grown a fur coat.", "Has grown a fur coat."]
 
   tab.click("Back to the cave")
-  pick_season(tab, 8)
+  pick_puzzle(tab, 8)
   load_solution(tab)
   tab.click("Go to the tasting")
   expect headline(tab) == "A master affineur's season!" and not tab.is_visible("Next season")
@@ -242,7 +242,7 @@ test "one star is enough for Next season, but the last season has none to offer"
 
 test "the ledger sorts by score, from the lowest and then from the highest" {
   set_time_limit(120s)
-  tab = open_season(1)
+  tab = open_puzzle(1)
   tab.click("Remove every card")
   add(tab, "Lift, Right, Put, Right, Turn, Put, Right, Put")
   tab.click("Go to the tasting")

@@ -10,7 +10,7 @@ import ./layout { Layout, Spot }
 import ./plan { Plan }
 import ./progress { Progress }
 import ./routine { Line, Routine, written }
-import ./season { Delivery, Season }
+import ./puzzle as season { Delivery, Puzzle }
 import ./tasting
 
 data Row { depth: Int, card: Card }
@@ -27,7 +27,7 @@ fn outline_of(rows: [Row]) -> Routine {
   Routine { lines }
 }
 
-pub fn solution_of(puzzle: Season) -> Plan { puzzle.solution else panic("it has no solution") }
+pub fn solution_of(puzzle: Puzzle) -> Plan { puzzle.solution else panic("it has no solution") }
 
 // This solves the first design.
 pub const sweep = Plan {
@@ -87,7 +87,7 @@ pub type Tweak =
   | outdent(at: u8)
   | chalk(shelf: u8, mark: Mark?)
 
-pub fn tweaked_solution(puzzle: Season, tweaks: [Tweak]) -> Plan {
+pub fn tweaked_solution(puzzle: Puzzle, tweaks: [Tweak]) -> Plan {
   var rows =
     solution_of(puzzle).routine.lines.map(line => Row { depth: line.depth, card: line.card })
   var chalk = solution_of(puzzle).chalk
@@ -125,8 +125,8 @@ pub fn every_nesting(size: Int) -> List<Routine> {
 }
 
 // The cave is small, so that even random cards find its shelves and its chute. They're given as the
-// season's solution.
-pub fn random_season(seed: Int) -> Season {
+// puzzle's solution.
+pub fn random_puzzle(seed: Int) -> Puzzle {
   var rng = random.new(seed)
   shape = Layout { rows: List.filled_by(1 + rng.below(3), _ => Size(1 + rng.below(3))) }
   (days, shelves) = (1 + rng.below(12), shape.shelves())
@@ -150,7 +150,7 @@ pub fn random_season(seed: Int) -> Season {
     if rng.chance(0.5) { solution.chalk[shelf] = pick(edit rng, Mark.all) }
   }
 
-  Season {
+  Puzzle {
     id: "",
     title: "",
     story: "",
@@ -193,9 +193,9 @@ fn random_routine(edit rng: Rng, kinds: [Kind]) -> Routine {
 fn pick<T: Copy>(edit rng: Rng, items: [T]) -> T { items[rng.below(items.size)] }
 
 // Two carts that both did nothing would agree, so the samples mustn't become dull unnoticed.
-test "a tenth of the random seasons, or more, reach each case that the model should judge" {
+test "a tenth of the random puzzles, or more, reach each case that the model should judge" {
   shots =
-    List.filled_by(200, seed => film.shoot(random_season(seed), solution_of(random_season(seed))))
+    List.filled_by(200, seed => film.shoot(random_puzzle(seed), solution_of(random_puzzle(seed))))
   verdicts = shots.map(shot => tasting.taste(shot.end).verdicts)
   expect 20 <= shots.count(shot => shot.flat_battery_days() > 0) <= 180
   expect verdicts.count(all => all.any(it => 0 < (it.score else 0) < 100)) >= 20

@@ -10,7 +10,7 @@ pub view Sharing(on.close) {
   var page_address = "{window.origin}{router.url.cut('#').0}"
   var outcome = ""
   live address =
-    game.my_cave.solution.map(plan => "{@page_address}#{link.write(game.my_design, plan)}")
+    game.my_puzzle.solution.map(plan => "{@page_address}#{link.write(game.my_design, plan)}")
 
   // Another tab may redesign the cave meanwhile.
   task close_when_unsolved {

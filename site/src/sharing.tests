@@ -1,6 +1,6 @@
 import test_tabs { BrowserTab, css, open_tab }
 import ./driver {
-  add, build_sweep, load_solution, my_cave, open_season, pick_season, redesign, shelves, tally,
+  add, build_sweep, load_solution, my_cave, open_puzzle, pick_puzzle, redesign, shelves, tally,
   taste,
 }
 import ./samples { swept }
@@ -26,7 +26,7 @@ fn open_elsewhere(address: Str) -> BrowserTab {
 
 test "Share is on offer only while My cave has a solution, and its link outlasts a redesign" {
   set_time_limit(120s)
-  tab = open_season(my_cave)
+  tab = open_puzzle(my_cave)
   expect tab.is_disabled("Share")
   build_sweep(tab)
   expect tab.is_disabled("Share")
@@ -34,7 +34,7 @@ test "Share is on offer only while My cave has a solution, and its link outlasts
   address = shared_link(tab)
   redesign(tab, () => tab.type("Tier A", "4 shelves"))
   expect tab.is_disabled("Share")
-  pick_season(tab, 8)
+  pick_puzzle(tab, 8)
   expect not tab.is_visible("Share") and not tab.is_visible("Design")
 
   friend = open_elsewhere(address)

@@ -1,5 +1,5 @@
 import test_tabs { BrowserTab, css, open_tab, wait }
-import ./driver { add, caption, open_season, open_solved, pick_season, step }
+import ./driver { add, caption, open_puzzle, open_solved, pick_puzzle, step }
 
 with test_tabs
 
@@ -43,7 +43,7 @@ test "a season can be paused, and carries on from there" {
 }
 
 test "the calendar shows the deliveries, and goes to any morning" {
-  tab = open_season(8)
+  tab = open_puzzle(8)
   expect tab.attribute("Day 3", "data-tip") == "Delivery: Taleggio, Brie"
   expect tab.attribute("Day 12", "data-tip") == "No delivery"
   tab.click("Day 5")
@@ -56,7 +56,7 @@ test "changing season stops the one that's running" {
   tab = open_tab("/")
   tab.click("Run the season")
   wait(6s)
-  pick_season(tab, 2)
+  pick_puzzle(tab, 2)
   wait(2s)
   expect caption(tab) == "Day 1 of 12 Morning. New at the hatch: Agathe the Tomme."
 }
@@ -83,7 +83,7 @@ test "the gripper and a shelved wheel are drawn on the upper tier" {
 fn waiting(tab: BrowserTab) -> List<Text> { tab.texts(css(".picture .waiting")) }
 
 test "the picture says how long the line at the hatch is" {
-  tab = open_season(8)
+  tab = open_puzzle(8)
   tab.resize(each(1280, 390), 800)
   for (day, count) in [(1, 3), (3, 7), (14, 25)] {
     tab.click("Day {day}")
@@ -92,7 +92,7 @@ test "the picture says how long the line at the hatch is" {
 }
 
 test "a wheel on the cart isn't waiting, until the cart brings it home" {
-  tab = open_season(8)
+  tab = open_puzzle(8)
   add(tab, "Lift")
   for count in [3, 2, 3] {
     expect waiting(tab) == ["{count} waiting"]
@@ -104,7 +104,7 @@ const on_the_belt = ".wheel:is([style*='translate: 0px -84px'], [style*='transla
 
 test "after every step, two or more wheels on the belt are counted, and fewer aren't" {
   set_time_limit(120s)
-  tab = open_season(6)
+  tab = open_puzzle(6)
   add(tab, "Lift, Right, Put")
   var counts = Set<Int>()
   for _ in 0..25 {
@@ -119,10 +119,10 @@ test "after every step, two or more wheels on the belt are counted, and fewer ar
 
 test "in every cave and at every width, the count is large enough to read, and isn't cut off" {
   set_time_limit(120s)
-  tab = open_season(1)
+  tab = open_puzzle(1)
   tab.click("Remove every card")
   for number in 1..=8 {
-    pick_season(tab, number)
+    pick_puzzle(tab, number)
     tab.click(css(".calendar .day:last-child"))
     for width in [320, 390, 740, 930, 1280] {
       tab.resize(width, 800)
@@ -147,7 +147,7 @@ fn next_steps(tab: BrowserTab, count: Int) -> List<Text> {
 
 test "a card that can't be done says why, and Back to the start returns to the first morning" {
   set_time_limit(120s)
-  tab = open_season(1)
+  tab = open_puzzle(1)
   tab.click("Remove every card")
   add(tab, "Turn, Lift, Lift, Put, Right, Put")
   expect next_steps(tab, 7) == [
@@ -172,7 +172,7 @@ test "a card that can't be done says why, and Back to the start returns to the f
 
 test "stepping tells of a skipped Otherwise, and of a flat battery" {
   set_time_limit(120s)
-  tab = open_season(2)
+  tab = open_puzzle(2)
   add(tab, "Lift, If, Turn, Otherwise, Wash")
   tab.type("Question on card 2", "holding a wheel")
   expect next_steps(tab, 4)[2..] == ["Turns Agathe.", "Skips the Otherwise."]

@@ -2,7 +2,7 @@ import ./film
 import ./layout { Layout }
 import ./plan { Plan }
 import ./routine { written }
-import ./season { Delivery, Season }
+import ./puzzle { Delivery, Puzzle }
 
 // Every wheel is shipped at two days old and gets no care, which suits only Chèvre.
 fn tasting_of(chevre: List<Int>, brie: List<Int>) -> Tasting {
@@ -16,7 +16,7 @@ fn tasting_of(chevre: List<Int>, brie: List<Int>) -> Tasting {
     Delivery { kind: :chevre, days: chevre },
     Delivery { kind: :brie, days: brie },
   ]
-  trial = Season {
+  trial = Puzzle {
     id: "",
     title: "",
     story: "",

@@ -1,7 +1,7 @@
 // The report's cards, which wheels share if they went wrong in the same way.
 import test_tabs { BrowserTab, css, open_tab, wait }
 import ./design { first_design }
-import ./driver { add, caption, card, my_cave, names_on_cards, open_season, open_solved, redesign }
+import ./driver { add, caption, card, my_cave, names_on_cards, open_puzzle, open_solved, redesign }
 import ./homemade { my_cave_id }
 import ./link
 import ./progress { Progress }
@@ -64,7 +64,7 @@ test "the largest card comes first, and one more fault makes another card" {
 
 test "cheeses with the same fault stay apart, and a tie goes to the one that came first" {
   set_time_limit(120s)
-  tab = open_season(my_cave)
+  tab = open_puzzle(my_cave)
   redesign(tab, () => {
     tab.type("Tier A", "1 shelf")
     for cheese in ["Edam", "Taleggio"] { tab.click(cheese) }
@@ -84,7 +84,7 @@ test "cheeses with the same fault stay apart, and a tie goes to the one that cam
 
 test "thirty names fit one card on a phone, and each still has its row in the ledger" {
   set_time_limit(120s)
-  tab = open_season(my_cave)
+  tab = open_puzzle(my_cave)
   redesign(tab, () => {
     tab.type("Tier A", "1 shelf")
     tab.type("Days", "30")
@@ -126,7 +126,7 @@ test "a name shows that wheel's own map and diary, whose days lead back to it" {
 }
 
 test "the arrow keys choose a name on one card, and leave the other cards alone" {
-  tab = open_season(8)
+  tab = open_puzzle(8)
   tab.click("Go to the tasting")
   tab.press_in("Basile (day 1)", "right")
   expect tab.texts(css(".whose strong"))

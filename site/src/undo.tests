@@ -1,12 +1,12 @@
 // Each plan has its own Undo, in each tab.
 import random
 import test_tabs { BrowserTab, open_tab }
-import ./driver { add, load_solution, open_season, outline, pick_season, row }
+import ./driver { add, load_solution, open_puzzle, outline, pick_puzzle, row }
 
 with test_tabs
 
 test "Undo brings back cleared cards and the slot, and Redo clears them again" {
-  tab = open_season(2)
+  tab = open_puzzle(2)
   add(tab, "Lift, Put")
   tab.click(row("Lift"))
   tab.click("Remove every card")
@@ -17,9 +17,9 @@ test "Undo brings back cleared cards and the slot, and Redo clears them again" {
 }
 
 test "Undo reaches neither into another season nor past another tab's change" {
-  tab = open_season(2)
+  tab = open_puzzle(2)
   add(tab, "Lift")
-  pick_season(tab, 3)
+  pick_puzzle(tab, 3)
   expect tab.is_disabled("Undo")
   add(tab, "Lift")
   expect not tab.is_disabled("Undo")
@@ -28,23 +28,23 @@ test "Undo reaches neither into another season nor past another tab's change" {
 }
 
 test "a routine and its Undo outlast a look at the solution and the next season" {
-  tab = open_season(2)
+  tab = open_puzzle(2)
   add(tab, "Lift, Wash")
   tab.click("Hint")
   tab.click("Load a solution")
   tab.click("Go to the tasting")
   tab.click("Next season")
-  pick_season(tab, 2)
+  pick_puzzle(tab, 2)
   expect outline(tab) == "Lift, Wash, Next card"
   tab.press("ctrl+z")
   expect outline(tab) == "Lift, Next card"
 }
 
 test "Undo outlasts another tab's visit to a different season" {
-  tab = open_season(2)
+  tab = open_puzzle(2)
   add(tab, "Lift, Wash")
   tab.click("Remove every card")
-  add(open_season(5), "Turn")
+  add(open_puzzle(5), "Turn")
   tab.press("ctrl+z")
   expect outline(tab) == "Lift, Wash, Next card"
 }
@@ -55,13 +55,13 @@ data Versions { earlier: List<Text> = [], latest: Text = "Next card", undone: Li
 test "each tab can undo its changes to a season until the other changes that very routine" {
   set_time_limit(120s)
   var rng = random.new(each(0..3))
-  tabs = [open_season(2), open_season(2)]
+  tabs = [open_puzzle(2), open_puzzle(2)]
   var saved = List.filled(2, Text("Next card"))
   var remembered = Map<(Int, Int), Versions>()
   for _ in 0..40 {
     (who, which) = (rng.below(2), rng.below(2))
     tab = tabs[who]
-    pick_season(tab, 2 + which)
+    pick_puzzle(tab, 2 + which)
     edit own = remembered.get_or_insert((who, which), Versions {})
     if own.latest != saved[which] {
       expect tab.is_disabled("Undo") and tab.is_disabled("Redo")
@@ -82,7 +82,7 @@ test "a practice copy and the player's own routine each have their own versions"
   set_time_limit(120s)
   solution = "Repeat until, Right, Repeat until, Left, Lift, Turn, Right, Put, Left, Next card"
   var rng = random.new(each(0..2))
-  tab = open_season(2)
+  tab = open_puzzle(2)
   var own = Versions {}
   for round in 0..4 {
     for _ in 0..3 {
@@ -103,7 +103,7 @@ test "a practice copy and the player's own routine each have their own versions"
     if round % 2 == 0 {
       tab.click("Back to my routine")
     } else {
-      for number in [3, 2] { pick_season(tab, number) }
+      for number in [3, 2] { pick_puzzle(tab, number) }
     }
 
     expect own.is_shown_in(tab)

@@ -4,7 +4,7 @@ import ./film
 import ./routine { Line, Routine, written }
 import ./samples
 
-fn is_on_offer(card: Card, puzzle: Season) -> Bool {
+fn is_on_offer(card: Card, puzzle: Puzzle) -> Bool {
   if card.question() is some(question) {
     puzzle.questions().has(question)
   } else {
@@ -17,7 +17,7 @@ const idle = Card.when(Question { sense: :wheel_here })
 
 type Meaning = asks(Question) | always(Bool)
 
-fn meaning_of(question: Question, puzzle: Season) -> Meaning {
+fn meaning_of(question: Question, puzzle: Puzzle) -> Meaning {
   if puzzle.questions().has(question) { return :asks(question) }
   match question.sense {
     :at_left_wall => :asks(Question { ..question, sense: :at_hatch })
@@ -34,7 +34,7 @@ fn rebuild(
   from: Size,
   to: Size,
   depth: Size,
-  puzzle: Season,
+  puzzle: Puzzle,
   edit out: List<Line>,
 ) {
   var at = from
@@ -72,8 +72,8 @@ fn rebuild(
 }
 
 test "a solution with leftover cards can be matched by as few from those on offer" (seed: Int) {
-  earlier = samples.random_season(seed)
-  puzzle = Season {
+  earlier = samples.random_puzzle(seed)
+  puzzle = Puzzle {
     ..earlier,
     layout: Layout { rows: earlier.layout.rows[..1] },
     deliveries: earlier.deliveries[..1],
@@ -90,10 +90,10 @@ test "a solution with leftover cards can be matched by as few from those on offe
 
 test "only a Repeat in the solution adds a question, and none does in the eight seasons" {
   for puzzle in seasons {
-    expect puzzle.questions() == Season { ..puzzle, solution: none }.questions()
+    expect puzzle.questions() == Puzzle { ..puzzle, solution: none }.questions()
   }
 
   solution = Plan { routine: written("If holding Edam, Repeat until holding Bleu") }
-  expect Season { ..seasons[0], solution }.questions()
+  expect Puzzle { ..seasons[0], solution }.questions()
     == seasons[0].questions() + [Question { sense: :holding_kind(:bleu) }]
 }
