@@ -15,9 +15,9 @@ import ./wheel_art { WheelIcon }
 // A cheese that's put aside keeps its days until the form closes.
 data CheeseChoice { key kind: Kind, is_chosen: Bool, days: List<Int> }
 
-fn choices_in(plot: Sketch) -> List<CheeseChoice> {
+fn choices_in(design: Sketch) -> List<CheeseChoice> {
   Kind.all.filter(kind => kind != :parmesan).map(kind => {
-    days = plot.deliveries.filter(it => it.kind == kind).flat_map(it => it.days)
+    days = design.deliveries.filter(it => it.kind == kind).flat_map(it => it.days)
     CheeseChoice { kind, is_chosen: not days.is_empty(), days }
   })
 }
@@ -43,12 +43,12 @@ pub view Designer(on.close) {
   }.tidied()
 
   fn apply() {
-    plot = @sketch.settle() catch _ {
+    design = @sketch.settle() catch _ {
       @was_refused = true
       return
     }
 
-    if game.redesign(plot) { on.close() } else { @was_outrun = true }
+    if game.redesign(design) { on.close() } else { @was_outrun = true }
   }
 
   // A click outside doesn't close it, since a calendar takes a while to fill in.

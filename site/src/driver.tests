@@ -55,7 +55,7 @@ pub fn tally(tab: BrowserTab) -> Text { tab.texts(css(".tally"))[0] }
 
 pub fn shelves(tab: BrowserTab) -> Text { tab.texts(css(".stage .shelf-name")).join(" ") }
 
-// These ten cards solve the first design. The slot is left after them, outside every block.
+// These ten cards solve the first design. The cursor is left after them, outside every block.
 pub fn build_sweep(tab: BrowserTab) {
   add(tab, "Repeat until, Right")
   tab.click("Leave block")

@@ -5,15 +5,16 @@ import ./routine { Line, Routine }
 // A place for a card, just before the line at `at`.
 pub data Gap { at: Size, depth: Size }
 
-// The cursor is shown as a row among the cards, called the slot, and can be moved as they are.
-pub const slot_id = -1
+// The cursor is shown as a row among the cards, which reads "Next card", and can be moved as they
+// are.
+pub const cursor_id = -1
 
 // The row `id` is dropped just before another, or else last in `parent` or in the whole routine.
 pub data Drop { id: Int, parent: Int? = none, before: Int? = none }
 
 pub data Draft { routine: Routine, cursor: Gap }
 
-// A saved card's id could be the slot's, or so large that a new card can't have the next.
+// A saved card's id could be the cursor's, or so large that a new card can't have the next.
 pub fn mend_ids(edit routine: Routine) {
   if routine.lines.all(line => u32.of(line.id) is not none) { return }
   lines = List.filled_by(routine.lines.size, id => Line { ..routine.lines[id], id })
@@ -71,10 +72,10 @@ pub fn Draft.remove(edit self, at: Size) {
   @routine = Routine { lines }
 }
 
-// The routine with the slot among its lines. The slot's card is never played.
+// The routine with the cursor among its lines. The cursor's card is never played.
 pub fn Draft.rows(self) -> Routine {
   var lines = @routine.lines
-  lines.insert(@cursor.at, Line { id: slot_id, depth: @cursor.depth, card: :act(:left) })
+  lines.insert(@cursor.at, Line { id: cursor_id, depth: @cursor.depth, card: :act(:left) })
   Routine { lines }
 }
 
@@ -83,8 +84,8 @@ pub fn Draft.move(edit self, drop: Drop) {
   rows = @rows()
   at = rows.position_of(drop.id) else return
   var lines = moved_to(rows, at, drop.gap_in(rows) else return)
-  slot = lines.find_where(line => line.id == slot_id) else panic("a move keeps every row")
-  @cursor = Gap { at: slot, depth: lines.remove(slot).depth }
+  cursor_at = lines.find_where(line => line.id == cursor_id) else panic("a move keeps every row")
+  @cursor = Gap { at: cursor_at, depth: lines.remove(cursor_at).depth }
   @routine = Routine { lines }
 }
 

@@ -25,7 +25,7 @@ test "a card can go after any other, or first" {
   expect outline(tab) == "Left, Next card, Lift, Turn, Put"
 }
 
-test "a removed card leaves the slot in its place" {
+test "a removed card leaves the cursor in its place" {
   tab = open_puzzle(2)
   add(tab, "Lift, Wash, Put")
   tab.hover(row("Wash"))
@@ -100,11 +100,11 @@ test "two tabs that edit by turns lose nothing" {
   expect outline(second) == "Lift, Turn, Right, Next card"
 }
 
-test "the slot stays in view as a routine grows" {
+test "the cursor stays in view as a routine grows" {
   set_time_limit(120s)
   tab = open_puzzle(2)
   for _ in 0..30 { add(tab, "Left") }
-  expect tab.bounding_box(css(".slot")).y < tab.bounding_box(css(".advice")).y
+  expect tab.bounding_box(css(".cursor")).y < tab.bounding_box(css(".advice")).y
 }
 
 test "a shelf goes through the marks and back to bare, by click or by key" {
@@ -146,7 +146,7 @@ test "the arrow keys change a question, and stay out of the tree" {
   expect tab.is_focused("Question on card 1") and outline(tab) == "If, Turn, Next card"
 }
 
-test "the slot isn't offered for removal" {
+test "the cursor isn't offered for removal" {
   tab = open_puzzle(2)
   tab.hover(row("Next card"))
   expect tab.count(css(".routine [aria-label^=Remove]")) == 0
@@ -190,7 +190,7 @@ test "no key hides a card, whichever row it's pressed on" {
 test "the warning on a nested Otherwise stays on its own line" {
   tab = open_puzzle(2)
   add(tab, "If, If, If, If, If, Repeat until, Otherwise")
-  expect tab.bounding_box(css(".stray")).height < tab.bounding_box(css(".slot")).height
+  expect tab.bounding_box(css(".stray")).height < tab.bounding_box(css(".cursor")).height
 }
 
 test "at any depth, a card's words stay inside it, and it can be removed" {
@@ -200,9 +200,9 @@ test "at any depth, a card's words stay inside it, and it can be removed" {
   add(tab, "Wash")
   for width in [1280, 390] {
     tab.resize(width, 800)
-    expect not tab.overflows_horizontally(css(".routine :is(.command, .slot), html"))
-    height = tab.bounding_box(css(".slot")).height
-    for words in tab.bounding_boxes(css(".routine :is(.command, .slot) > *")) {
+    expect not tab.overflows_horizontally(css(".routine :is(.command, .cursor), html"))
+    height = tab.bounding_box(css(".cursor")).height
+    for words in tab.bounding_boxes(css(".routine :is(.command, .cursor) > *")) {
       expect words.height <= height
     }
   }

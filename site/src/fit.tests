@@ -20,9 +20,9 @@ const longest_recipes: Design = Sketch {
   deliveries: [Kind.taleggio, :comte, :bleu].map(kind => Delivery { kind, days: [1, 2] }),
 }
 
-fn open_design(plot: Design, width: Int) -> BrowserTab {
+fn open_design(design: Design, width: Int) -> BrowserTab {
   last_link = link.write(first_design, sweep)
-  tab = open_with(Progress { last_opened: my_cave_id, design: plot, last_link })
+  tab = open_with(Progress { last_opened: my_cave_id, design, last_link })
   tab.resize(width, 800)
   tab
 }

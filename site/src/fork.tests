@@ -10,22 +10,22 @@ type Deed = add_card | chalk_a1 | chalk_a3 | solve | solve_shorter | rename | sh
 
 fn after(take version: Progress, deeds: [Deed]) -> Progress {
   for deed in deeds {
-    (edition, plot) = (version.edition_of(my_cave_id), copy version.design)
+    (edition, design) = (version.edition_of(my_cave_id), copy version.design)
     edit plan = version.plans.get_or_insert(my_cave_id, Plan {})
     match deed {
       :add_card => plan = followed_by(plan, "Turn")
       :chalk_a1 => plan.rechalk(Spot { column: 1, tier: 0 })
-      :chalk_a3 => if plot.layout.rows == [3] { plan.rechalk(Spot { column: 3, tier: 0 }) }
-      :solve | :solve_shorter => if plot.layout.rows == [3] {
+      :chalk_a3 => if design.layout.rows == [3] { plan.rechalk(Spot { column: 3, tier: 0 }) }
+      :solve | :solve_shorter => if design.layout.rows == [3] {
         version.record_tasting(
           edition,
           if deed == :solve { followed_by(sweep, "Up") } else { sweep },
           3,
         )
       }
-      :rename => version.redesign(Sketch { ..plot, title: "{plot.title.size}" })
-      :shrink => version.redesign(Sketch { ..plot, layout: two_shelves.layout })
-      :lengthen => version.redesign(Sketch { ..plot, days: if plot.days == 8 { 9 } else { 8 } })
+      :rename => version.redesign(Sketch { ..design, title: "{design.title.size}" })
+      :shrink => version.redesign(Sketch { ..design, layout: two_shelves.layout })
+      :lengthen => version.redesign(Sketch { ..design, days: if design.days == 8 { 9 } else { 8 } })
     }
   }
 

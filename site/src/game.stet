@@ -107,8 +107,8 @@ pub fn award(stars: Stars) {
 
 // If another tab has changed the design or solved it unheard, the form may not have warned of what
 // would be lost. Then nothing changes, and this returns false.
-pub fn redesign(plot: Design) -> Bool {
+pub fn redesign(design: Design) -> Bool {
   shown = (@my_design, @my_solution is none)
-  save(it => if (it.design, it.solution is none) == shown { it.redesign(plot) })
-  @my_design == plot
+  save(it => if (it.design, it.solution is none) == shown { it.redesign(design) })
+  @my_design == design
 }

@@ -17,28 +17,28 @@ pub spec fn has_fair_par(puzzle: Puzzle) -> Bool {
     and tasting.taste(film.shoot(puzzle, plan).end).stars(plan.routine.lines.size, par) == 3
 }
 
-pub fn my_puzzle(plot: Design, take solution: Plan?) -> Puzzle {
+pub fn my_puzzle(design: Design, take solution: Plan?) -> Puzzle {
   claim has_fair_par(result)
 
   story = "This cave is yours to design. Neglect no wheel to set its par, and then share it."
-  puzzle_of(my_cave_id, story, plot, solution)
+  puzzle_of(my_cave_id, story, design, solution)
 }
 
-pub fn guest_puzzle(id: Str, plot: Design, take solution: Plan) -> Puzzle {
+pub fn guest_puzzle(id: Str, design: Design, take solution: Plan) -> Puzzle {
   story = "Someone designed this cave, solved it and sent it to you. Can you match their par?"
-  puzzle_of(id, story, plot, solution)
+  puzzle_of(id, story, design, solution)
 }
 
 // The puzzle has no solution unless this one works.
-fn puzzle_of(id: Str, story: Str, plot: Design, take solution: Plan?) -> Puzzle {
+fn puzzle_of(id: Str, story: Str, design: Design, take solution: Plan?) -> Puzzle {
   puzzle = Puzzle {
     id,
-    title: plot.title,
+    title: design.title,
     story,
-    layout: plot.layout,
-    days: plot.days,
-    deliveries: plot.deliveries,
-    resident: plot.parmesan.map(spot => (Kind.parmesan, spot)),
+    layout: design.layout,
+    days: design.days,
+    deliveries: design.deliveries,
+    resident: design.parmesan.map(spot => (Kind.parmesan, spot)),
     solution,
   }
 

@@ -26,11 +26,11 @@ pub fn BadLink.notice(self) -> Text {
 
 // The same design and solution always give the same code, however their cards and chalk were
 // edited.
-pub fn write(plot: Design, solution: Plan) -> Text {
+pub fn write(design: Design, solution: Plan) -> Text {
   letter = Letter {
-    design: plot,
+    design,
     cards: solution.routine.lines.map(line => (line.depth, line.card)),
-    chalk: plot.layout.shelves()
+    chalk: design.layout.shelves()
       .filter_map(spot => solution.chalk.get(spot).map(mark => (spot, mark))),
   }
 
@@ -42,15 +42,15 @@ pub fn read(code: Str) -> Puzzle fails BadLink {
 
   bytes = codec.from_base64_exact(code, codec.base64_url_safe) else fail BadLink.unreadable
   letter = json.decode_strict<Letter>(bytes) catch json.Error(_) { fail BadLink.unreadable }
-  plot = letter.design.settle() catch flaw { fail BadLink.refused(flaw) }
+  design = letter.design.settle() catch flaw { fail BadLink.refused(flaw) }
 
   var lines = List<Line>()
   for id, (depth, card) in letter.cards { lines.push(Line { id, depth, card }) }
   if not routine.is_outline(lines) { fail BadLink.unreadable }
   var solution = Plan { routine: Routine { lines }, chalk: Map.of(letter.chalk, it => it) }
-  solution.wipe_chalk_outside(plot.layout)
+  solution.wipe_chalk_outside(design.layout)
 
-  puzzle = homemade.guest_puzzle(id_of(code), plot, solution)
+  puzzle = homemade.guest_puzzle(id_of(code), design, solution)
   if puzzle.solution is none { fail BadLink.unsolved }
   puzzle
 }

@@ -27,7 +27,7 @@ test "a link that has been sent keeps its text, and the id that work on it is sa
 
 test "each season comes through a link with its shape, wheels, cards and chalk" {
   original = seasons[each(0..8)]
-  plot = Sketch {
+  design = Sketch {
     title: "Chez <b>Zoé</b> & co #100% 🧀",
     layout: original.layout,
     days: original.days,
@@ -35,8 +35,8 @@ test "each season comes through a link with its shape, wheels, cards and chalk" 
     parmesan: original.resident?.1,
   }.settle()
 
-  guest = read(write(plot, samples.solution_of(original)))
-  expect guest.title == plot.title and guest.solution == original.solution
+  guest = read(write(design, samples.solution_of(original)))
+  expect guest.title == design.title and guest.solution == original.solution
   expect (guest.layout, guest.days, guest.resident)
     == (original.layout, original.days, original.resident)
   expect guest.deliveries == original.deliveries.sorted_by(it => Int(it.kind))

@@ -10,10 +10,10 @@ pub data MyCave { design: Design, redesigns: u32, solution: Plan? = none, stars:
 
 // A puzzle as it is between two redesigns. An edit, a tasting, a practice and Undo each belong to
 // one edition. The count tells of a design that was changed and then changed back.
-pub data Edition { id: Text, redesigns: u32 = 0, plot: Sketch? = none }
+pub data Edition { id: Text, redesigns: u32 = 0, design: Sketch? = none }
 
 pub fn MyCave.edition(self) -> Edition {
-  Edition { id: my_cave_id, redesigns: @redesigns, plot: @design.untitled() }
+  Edition { id: my_cave_id, redesigns: @redesigns, design: @design.untitled() }
 }
 
 pub fn MyCave.is_solved_by(self, plan: Plan) -> Bool {

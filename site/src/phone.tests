@@ -67,7 +67,8 @@ fn Phone.swipe_to(self, target: Str) -> Bool {
 // The same for a row of the routine, counted from 0. Only those near the routine's view are drawn.
 fn Phone.swipe_to_row(self, position: Int) -> Bool {
   if not @swipe_to(css(".routine")) { return false }
-  (row, shown) = (css("[data-position='{position}'] :is(.command, .slot)"), @shown_part(".routine"))
+  (row, shown) =
+    (css("[data-position='{position}'] :is(.command, .cursor)"), @shown_part(".routine"))
   x = middle_of(@tab.bounding_box(css(".routine"))).0
   for _ in 0..20 {
     far = if position == 0 { 300.0 } else { -300.0 }
@@ -134,11 +135,11 @@ test "in any window from 320 by 320, all of the panel can be reached, before and
   }
 }
 
-fn Phone.shows_slot(self) -> Bool {
-  (slot, frame) = (@tab.bounding_box(css(".slot")), @tab.bounding_box(css(".routine")))
-  shortfall(slot, @shown_part(".routine")) == 0.0
-    and frame.x - 0.5 <= slot.x
-    and slot.x + slot.width <= frame.x + frame.width + 0.5
+fn Phone.shows_cursor(self) -> Bool {
+  (cursor, frame) = (@tab.bounding_box(css(".cursor")), @tab.bounding_box(css(".routine")))
+  shortfall(cursor, @shown_part(".routine")) == 0.0
+    and frame.x - 0.5 <= cursor.x
+    and cursor.x + cursor.width <= frame.x + frame.width + 0.5
 }
 
 fn Phone.scroll_to_bottom(self) {
@@ -151,13 +152,13 @@ fn Phone.tap_in_place(self, button: Str, times: Int) {
   for _ in 0..times { @tap_at(spot) }
 }
 
-test "on an upright phone, three taps on one spot add three Rights, and the slot stays in view" {
+test "on an upright phone, three taps on one spot add three Rights, and the cursor stays in view" {
   set_time_limit(120s)
   phone = open_phone(each((390, 800), (390, 844), (768, 1024)), 1)
   phone.scroll_to_bottom()
   phone.tap_in_place("Add Right", 3)
   expect outline(phone.tab) == "Lift, Right, Right, Right, Put, Right, Right, Right, Next card"
-  expect phone.shows_slot()
+  expect phone.shows_cursor()
 }
 
 test "on an upright phone, Right, Undo and Redo each stay under a finger" {
@@ -170,15 +171,15 @@ test "on an upright phone, Right, Undo and Redo each stay under a finger" {
   }
 }
 
-test "the slot stays in view however deep in blocks it goes, and when it comes out again" {
+test "the cursor stays in view however deep in blocks it goes, and when it comes out again" {
   set_time_limit(120s)
   phone = open_phone((390, 800), 2)
   phone.scroll_to_bottom()
   phone.tap_in_place("Add If", 18)
-  expect phone.shows_slot()
+  expect phone.shows_cursor()
   phone.swipe_and_tap("Every morning, from the hatch")
   phone.tap_in_place("Add Lift", 1)
-  expect phone.shows_slot()
+  expect phone.shows_cursor()
 }
 
 type Start = top | tray_in_view | bottom
@@ -211,7 +212,7 @@ fn Phone.expect_still_buttons(self, edit rng: Rng) {
     if shortfall(box, (0.0, @height)) != 0.0 { continue }
     @tap_at(middle_of(box))
     expect @tab.bounding_boxes(css(panel_buttons)) == buttons
-    if is_whole and label.starts_with("Add") { expect @shows_slot() }
+    if is_whole and label.starts_with("Add") { expect @shows_cursor() }
   }
 }
 

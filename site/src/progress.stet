@@ -112,13 +112,13 @@ pub fn Progress.record_tasting(edit self, edition: Edition, plan: Plan, stars: S
   if id == my_cave_id and @my_cave().is_new_best(plan) { @solution = plan }
 }
 
-pub fn Progress.redesign(edit self, plot: Design) {
+pub fn Progress.redesign(edit self, design: Design) {
   claim spares_all_but(my_cave_id, old self, self) and @last_link == old @last_link
-  claim @design == plot
+  claim @design == design
 
-  spec is_only_renamed = plot == Sketch { ..old @design, title: plot.title }
+  spec is_only_renamed = design == Sketch { ..old @design, title: design.title }
   claim if is_only_renamed {
-    identical(self, Progress { ..old self, design: plot })
+    identical(self, Progress { ..old self, design })
   } else {
     @solution is none and not @stars.has(my_cave_id) and @redesigns != old @redesigns
   }
@@ -126,16 +126,16 @@ pub fn Progress.redesign(edit self, plot: Design) {
   // All cards stay, and so does the chalk on every shelf that does.
   claim if not is_only_renamed and (old @plans).get(my_cave_id) is some(was) {
     @plans.get(my_cave_id) is some(now) and now.routine == was.routine and every spot: Spot {
-      now.chalk.get(spot) == if plot.layout.has_shelf(spot) { was.chalk.get(spot) } else { none }
+      now.chalk.get(spot) == if design.layout.has_shelf(spot) { was.chalk.get(spot) } else { none }
     }
   }
 
-  if plot.untitled() == @design.untitled() {
-    @design = plot
+  if design.untitled() == @design.untitled() {
+    @design = design
     return
   }
 
   // Counts are only ever compared for equality, so this one may wrap.
-  self = @with_my_cave(MyCave { design: plot, redesigns: @redesigns +% 1 })
+  self = @with_my_cave(MyCave { design, redesigns: @redesigns +% 1 })
   @wipe_stray_chalk()
 }

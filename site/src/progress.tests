@@ -64,8 +64,8 @@ test "chalk on a removed shelf goes for good, and only in My cave" {
 test "an edit or a tasting from before a redesign is dropped, even if the design came back" {
   var saved = Progress {}
   earlier = saved.edition_of(my_cave_id)
-  for plot in [two_shelves, first_design] {
-    saved.redesign(plot)
+  for design in [two_shelves, first_design] {
+    saved.redesign(design)
     before = copy saved
     expect saved.replace_plan(earlier, Plan {}, sweep) fails Outrun {}
     expect saved.record_tasting(earlier, sweep, 3) fails Outrun {}

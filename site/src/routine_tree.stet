@@ -5,7 +5,7 @@ import extra/tree_view/movable
 import extra/viewers/trees
 import ./card_art { CardFace, suit_of }
 import ./cards { Question }
-import ./editing { Drop, slot_id }
+import ./editing { Drop, cursor_id }
 import ./game
 import ./playback
 import ./routine { Routine }
@@ -17,7 +17,7 @@ fn outline_of(rows: Routine) -> trees.Tree {
     List.filled_by(rows.lines.size, at => at),
     at => {
       line = rows.lines[at]
-      label = if line.id == slot_id { "Next card" } else { line.card.label() }
+      label = if line.id == cursor_id { "Next card" } else { line.card.label() }
       trees.Item { id: "{line.id}", label, is_branch: line.card.is_block() }
     },
     at => rows.parent_of(at).map(parent => "{rows.lines[parent].id}"),
@@ -63,10 +63,10 @@ pub view RoutineTree() {
 
   <movable.Movable tree={@tree} label="Routine" class="routine" on.move={land(value)}>
     view text(row) {
-      if position_of(row.id) is some(at) { <PlacedCard at={at}/> } else { <Slot/> }
+      if position_of(row.id) is some(at) { <PlacedCard at={at}/> } else { <Cursor/> }
     }
     view buttons(row) {
-      if row.id.to_int() is some(id) and id != slot_id {
+      if row.id.to_int() is some(id) and id != cursor_id {
         <button
           class="ghost icon small"
           aria-label="Remove {row.label}"
@@ -126,8 +126,8 @@ view QuestionPicker(label: Str, question: Question, on.pick: Question) {
   </span>
 }
 
-view Slot() {
-  <span id="slot" class="slot">
+view Cursor() {
+  <span id="cursor" class="cursor">
     <span class="card-title">"Next card"</span>
     if workshop.draft.cursor.depth > 0 {
       <button class="link" on.click={workshop.step_out()}>

@@ -52,7 +52,7 @@ pub helper scrolling(tree: tree_view.tree, followed_row: Text?) {
     await hold_page_through_draw()
 
     // The tree doesn't scroll sideways, which a cursor that's deep in blocks needs.
-    Window.scroll_into_view("slot")
+    Window.scroll_into_view("cursor")
     await hold_page_through_draw()
   }
 }

@@ -5,7 +5,7 @@ import ./driver { add, load_solution, open_puzzle, outline, pick_puzzle, row }
 
 with test_tabs
 
-test "Undo brings back cleared cards and the slot, and Redo clears them again" {
+test "Undo brings back cleared cards and the cursor, and Redo clears them again" {
   tab = open_puzzle(2)
   add(tab, "Lift, Put")
   tab.click(row("Lift"))
