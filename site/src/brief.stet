@@ -1,5 +1,6 @@
 // What a puzzle asks for: its story, and a recipe for each cheese.
 import icons { Icon }
+import ./card_art { care_icon }
 import ./cheese { Care, Kind }
 import ./game
 import ./wheel_art { WheelIcon }
@@ -44,11 +45,4 @@ view Recipe(kind: Kind) {
       </ol>
     }
   </section>
-}
-
-pub fn care_icon(care: Care) -> icons.Drawing {
-  match care {
-    :turn => icons.refresh_cw
-    :wash => icons.droplets
-  }
 }

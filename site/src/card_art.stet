@@ -1,6 +1,7 @@
 // How each card looks, and what it says about itself.
 import icons { Icon }
 import ./cards { Card }
+import ./cheese { Care }
 
 pub view CardFace(card: Card) {
   <Icon name={icon_of(card)}/>
@@ -14,11 +15,17 @@ table icon_of(card: Card) -> icons.Drawing {
   :act(:down)  => icons.arrow_down
   :act(:lift)  => icons.arrow_up_from_line
   :act(:put)   => icons.arrow_down_to_line
-  :act(:turn)  => icons.refresh_cw
-  :act(:wash)  => icons.droplets
+  :act(:turn)  => care_icon(:turn)
+  :act(:wash)  => care_icon(:wash)
   :when(_)     => icons.eye
   :otherwise   => icons.split
   :until(_)    => icons.repeat
+}
+
+// A care looks the same on its card, in a recipe and in a diary.
+pub table care_icon(care: Care) -> icons.Drawing {
+  :turn => icons.refresh_cw
+  :wash => icons.droplets
 }
 
 // The suits' colors are in style.css.

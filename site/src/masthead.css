@@ -19,14 +19,9 @@ h1 { display: flex; flex: 1; align-items: center; gap: 0.5rem; margin: 0; font-s
 .seasons :global([role=tab]):has(.cave-name) { width: 4.8rem }
 .season-number, .cave-name { font: 700 1.05rem/1 var(--font-heading); white-space: nowrap }
 
-.stars { display: inline-flex; color: var(--muted-foreground) }
-.stars :global(svg) { display: block; width: var(--star-size, 0.7rem); height: auto }
-.earned { color: var(--gold) }
-
 /* The open tab is let off the theme's colors, so it has to ask for them. */
 @media (forced-colors: active) {
   .seasons :global([aria-selected=true]) { background: Highlight; color: HighlightText }
-  .stars, .earned { color: inherit }
 }
 
 @media (width < 46rem) {

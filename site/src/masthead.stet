@@ -1,7 +1,7 @@
 // The title, and a tab for each puzzle.
 import widgets/tabs
 import ./game
-import ./star { Star }
+import ./star { StarRow }
 import ./wheel_art { WheelIcon }
 
 pub view Masthead() {
@@ -27,12 +27,4 @@ pub view Masthead() {
       }
     </tabs.Tabs>
   </header>
-}
-
-pub view StarRow(stars: Int) {
-  <span class="stars" role="img" aria-label="{stars} of 3 stars">
-    for star in 0..3 {
-      <span class.earned={star < stars}><Star is_earned={star < stars}/></span>
-    }
-  </span>
 }

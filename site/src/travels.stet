@@ -2,7 +2,7 @@
 import icons { Icon }
 import widgets/tabs
 import ./batches { Batch }
-import ./brief { care_icon }
+import ./card_art { care_icon }
 import ./cheese { Care }
 import ./game
 import ./journey { Journey, Leg }
