@@ -237,7 +237,7 @@ test "however failed saves and another tab's saves mix, work is saved or the pla
   set_time_limit(120s)
   var rng = random.new(each(0..4))
   tab = open_puzzle(3)
-  var model = [Copies {}, Copies {}].map(it => it), open = 0
+  var model = List.filled(2, Copies {}), open = 0
   for _ in 0..30 {
     (which, is_card, is_full) = (rng.below(2), rng.chance(0.6), rng.chance(0.6))
     var is_dropped = false

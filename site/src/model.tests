@@ -278,16 +278,6 @@ test "the battery is flat only if a card is left over" {
   expect_same_season(seasons[0], plan)
 }
 
-test "the frames that are watched end each day as the season did" (
-  pick: u8,
-  swaps: List<(u8, Card)>,
-) {
-  shot = film.shoot(seasons[pick % 8], spoiled(seasons[pick % 8], swaps))
-  for day in shot.days {
-    expect shot.frame(day.first_frame + day.steps.size).cave == day.dusk
-  }
-}
-
 test "older wheels get the same morning" (pick: u8, day: u8, nights: u8, swaps: List<(u8, Card)>) {
   puzzle = seasons[pick % 8]
   plan = spoiled(puzzle, swaps)

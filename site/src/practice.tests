@@ -3,12 +3,16 @@ import json
 import random
 import test_tabs { BrowserTab, css, wait }
 import ./almanac { seasons }
+import ./design { first_design }
 import ./driver {
-  add, caption, load_solution, open_puzzle, open_solved, outline, pick_puzzle, stars_on_tab, step,
+  add, caption, load_solution, open_puzzle, open_solved, outline, pick_puzzle, redesign,
+  stars_on_tab, step, taste,
 }
+import ./link
 import ./moves { Move, make }
-import ./samples { two_seasons }
-import ./saves { overwrite, reload_with, saved_text }
+import ./progress { Progress }
+import ./samples { sweep, swept, two_seasons }
+import ./saves { open_with, overwrite, reload_with, saved_in, saved_text }
 
 with test_tabs
 
@@ -126,7 +130,7 @@ test "whatever is done with a solution, the player's own plan stays as it was, i
   expect saved_plans(tab) == saved and cards_and_chalk(tab) == own
 }
 
-test "the two saves that can come during practice leave the player's plans and stars alone" {
+test "dismissing a notice or choosing a season during practice saves no plan or stars" {
   tab = open_puzzle(1)
   reload_with(tab, two_seasons.replace(":4", ":[]"))
   load_solution(tab)
@@ -139,6 +143,21 @@ test "the two saves that can come during practice leave the player's plans and s
   expect outline(tab) == "Lift, Next card"
   expect [1, 2, 3].map(number => stars_on_tab(tab, number) else "")
     == [2, 0, 3].map(stars => "{stars} of 3 stars")
+}
+
+test "applying a design or opening a link during practice saves no plan or stars" {
+  set_time_limit(120s)
+  own = Progress { ..swept(), stars: Map() }
+  tab = open_with(own)
+  load_solution(tab)
+  add(tab, "Left")
+  _ = taste(tab)
+  redesign(tab, () => tab.type("Title", "Mine"))
+  expect tab.is_visible("Back to my routine")
+  tab.visit("/#{link.write(first_design, sweep)}")
+  saved = saved_in(tab)
+  expect saved.design.title == "Mine" and saved.last_link is not none
+  expect (saved.plans, saved.stars, saved.solution) == (own.plans, own.stars, own.solution)
 }
 
 const no_stars = "This was a practice copy of the solution, so no stars were recorded."

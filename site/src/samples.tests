@@ -1,4 +1,4 @@
-// Routines, chalk and seasons for model.tests to try.
+// The plans, designs, saves and random puzzles that the tests share.
 import random { Rng }
 import ./cards { Card, Mark, Question }
 import ./cave { Action }

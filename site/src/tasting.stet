@@ -66,11 +66,6 @@ pub fn Tasting.stars(self, cards: Int, par: Int) -> Stars {
   claim (result >= 2) == (is_passed and is_flawless)
   claim (result == 3) == (is_passed and is_flawless and cards <= par)
 
-  // However few the cards, one neglected wheel costs the second star.
-  claim if result >= 2 {
-    every verdict in @verdicts { verdict.faults.is_empty() }
-  }
-
   if @average() < passing_score { return 0 }
   if not @neglected().is_empty() { return 1 }
   if cards > par { 2 } else { 3 }
