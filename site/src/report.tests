@@ -1,7 +1,7 @@
 import test_tabs { BrowserTab, css, open_tab, wait }
 import ./driver {
-  add, caption, load_solution, names_on_cards, open_puzzle, open_solved, pick_puzzle, show_travels,
-  stars_on_tab,
+  add, caption, load_solution, names_on_cards, open_puzzle, open_solved, outline, pick_puzzle,
+  show_travels, stars_on_tab, tally, taste,
 }
 
 with test_tabs
@@ -22,6 +22,16 @@ test "a season ends with its report, where six wheels that are two days young av
   expect tab.attribute(css(".score-wheel g"), "stroke-dasharray") == "50 100"
   expect tab.texts(css(".grades .badge")) == ["6 poor"]
   expect tab.count(css(".met")) == 0 and not tab.is_visible("Next season")
+}
+
+test "the example in README.md runs as shown" {
+  set_time_limit(120s)
+  tab = open_tab("/")
+  expect outline(tab) == "Lift, Right, Right, Right, Put, Next card" and taste(tab) == ("50", 0)
+  tab.click("Remove every card")
+  add(tab, "Right, Right, Lift, Right, Put")
+  for _ in 0..2 { add(tab, "Left, Left, Lift, Right, Put") }
+  expect tally(tab) == "15 cards · par 15" and taste(tab) == ("100", 3)
 }
 
 test "solving a season earns three stars, which are kept" {
