@@ -3,8 +3,8 @@ import ./cards { Mark }
 import ./cheese { Kind }
 import ./layout { Layout, Spot }
 import ./plan { Plan }
+import ./puzzle { Delivery, Puzzle }
 import ./routine { written }
-import ./puzzle as season { Delivery, Puzzle }
 
 pub const seasons: List<Puzzle> = [
   first_curds,

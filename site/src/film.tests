@@ -1,6 +1,6 @@
 import ./layout { Layout, Spot }
-import ./routine { written }
 import ./puzzle { Delivery }
+import ./routine { written }
 
 // The cart ships yesterday's wheel from the one shelf, and then turns and shelves the next in line.
 pub const overnight = Plan {

@@ -7,9 +7,9 @@ import ./homemade { my_cave_id }
 import ./layout { Layout }
 import ./link
 import ./progress { Progress }
+import ./puzzle { Delivery }
 import ./samples { largest_design, sweep }
 import ./saves { open_with }
-import ./puzzle { Delivery }
 
 with test_tabs
 

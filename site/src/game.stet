@@ -5,8 +5,8 @@ import ./homemade
 import ./link { BadLink }
 import ./plan { Plan }
 import ./progress { guest_tab }
+import ./puzzle { Puzzle }
 import ./saving { save }
-import ./puzzle as season { Puzzle }
 import ./tasting { Stars }
 
 // These are apart, so that the solution is played again only when one of them changes.

@@ -4,7 +4,7 @@ import ./cheese { Kind }
 import ./design { Design }
 import ./film
 import ./plan { Plan }
-import ./puzzle as season { Puzzle }
+import ./puzzle { Puzzle }
 import ./tasting
 
 pub const my_cave_id = "my-cave"

@@ -7,8 +7,8 @@ import ./design { Design, Flaw, Sketch }
 import ./homemade
 import ./layout { Spot }
 import ./plan { Plan }
+import ./puzzle { Puzzle }
 import ./routine { Line, Routine }
-import ./puzzle as season { Puzzle }
 
 // Each card comes with its depth. This counts as saved, since old links have to go on opening.
 data Letter { design: Sketch, cards: List<(Size, Card)>, chalk: List<(Spot, Mark)> }

@@ -10,9 +10,9 @@ import ./journey { Journey, Leg }
 import ./layout { Layout, Spot }
 import ./morning
 import ./plan { Plan }
+import ./puzzle { Puzzle }
 import ./routine { Routine, written }
 import ./samples { Tweak }
-import ./puzzle as season { Puzzle }
 import ./tasting
 
 type Model {

@@ -1,7 +1,7 @@
 import ./layout { Layout, Spot, hatch }
+import ./puzzle { Delivery }
 import ./routine { written }
 import ./samples { chalked_at, followed_by, sweep, two_shelves }
-import ./puzzle { Delivery }
 
 fn after_tasting(plans: [Plan]) -> Progress {
   var saved = Progress {}

@@ -9,7 +9,8 @@ import ./plan { Plan }
 import ./progress { Progress }
 import ./tasting { Stars }
 
-// Returns none if the text is damaged and none of its work can be read.
+// Returns none if the text is damaged and none of its work can be read. saving.stet then decides
+// what stands in for it.
 pub fn read_progress(text: Str) -> Progress? {
   var found = json.decode_strict<Progress>(text) catch json.Error(_) {
     with_loss_noted(try readable_part(text))

@@ -9,8 +9,8 @@ import ./homemade { my_cave_id }
 import ./layout { Layout, Spot }
 import ./plan { Plan }
 import ./progress { Progress }
+import ./puzzle { Delivery, Puzzle }
 import ./routine { Line, Routine, written }
-import ./puzzle as season { Delivery, Puzzle }
 import ./tasting
 
 data Row { depth: Int, card: Card }

@@ -1,8 +1,8 @@
 import ./film
 import ./layout { Layout }
 import ./plan { Plan }
-import ./routine { written }
 import ./puzzle { Delivery, Puzzle }
+import ./routine { written }
 
 // Every wheel is shipped at two days old and gets no care, which suits only Chèvre.
 fn tasting_of(chevre: List<Int>, brie: List<Int>) -> Tasting {
