@@ -38,17 +38,6 @@ fn row_to_show() -> Text? {
   "{game.plan.routine.lines[try playback.frame.step?.line].id}"
 }
 
-// The tree's Left key folds a block, which would then look empty.
-helper unfolding(tree: tree_view.tree) {
-  task unfold {
-    run while tree.shown.rows.size < tree.shown.nodes.size
-
-    for position in 0..tree.shown.nodes.size {
-      if tree.row(position).is_open == false { tree.toggle(position) }
-    }
-  }
-}
-
 pub view RoutineTree() {
   live blocks = game.plan.routine.lines.filter(line => line.card.is_block())
   live tree = tree_view.tree(
@@ -58,8 +47,16 @@ pub view RoutineTree() {
     selects_branches: true,
     on.select: if value.to_int() is some(id) { workshop.point_under(id) },
   )
-  live unfolded = unfolding(@tree)
-  live scrolled = stillness.scrolling(@tree, row_to_show())
+  live scrolling = stillness.scrolling(row_to_show(), on.go_to: @tree.go_to(value))
+
+  // The tree's Left key folds a block, which would then look empty.
+  task unfold {
+    run while @tree.shown.rows.size < @tree.shown.nodes.size
+
+    for position in 0..@tree.shown.nodes.size {
+      if @tree.row(position).is_open == false { @tree.toggle(position) }
+    }
+  }
 
   <movable.Movable tree={@tree} label="Routine" class="routine" on.move={land(value)}>
     view text(row) {

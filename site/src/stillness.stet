@@ -1,6 +1,5 @@
 // Keeps the page still while what's on it changes, so that no button moves from under a finger.
 import browser
-import extra/tree_view
 import ./workshop
 
 // Keeps the most height that its children have had at this width. An edit starts the season over,
@@ -32,8 +31,9 @@ task watch_columns {
 }
 
 // Scrolls the routine, and never the page. The tree goes to the row that it follows by itself, and
-// this takes it to the cursor whenever a card is added.
-pub helper scrolling(tree: tree_view.tree, followed_row: Text?) {
+// this takes it to the cursor whenever a card is added. It isn't passed the tree, since all of that
+// would then be compared at every step.
+pub helper scrolling(followed_row: Text?, on.go_to: Size) {
   var added_earlier = workshop.cards_added
 
   task follow_card {
@@ -48,7 +48,7 @@ pub helper scrolling(tree: tree_view.tree, followed_row: Text?) {
     restart on workshop.cards_added
 
     await next_draw()
-    tree.go_to(workshop.draft.cursor.at)
+    on.go_to(workshop.draft.cursor.at)
     await hold_page_through_draw()
 
     // The tree doesn't scroll sideways, which a cursor that's deep in blocks needs.
